@@ -1,0 +1,36 @@
+fn offsets(layout: Layout) -> List<Size> {
+  :record(members) = layout.shape else panic("not a record")
+  members.map(member => member.offset)
+}
+
+test "fields are aligned, and a record is padded to its widest field" {
+  layout = layout_of(:record([:u8, :f64, :i16, :record([:u8, :i32]), :u8]), 8)
+  expect offsets(layout) == [0, 8, 16, 20, 28]
+  expect layout.size == 32 and layout.alignment == 8
+}
+
+test "with 4-byte words, pointers are smaller and nothing is aligned to 8" {
+  layout = layout_of(:record([:u8, :f64, :pointer, :u8]), 4)
+  expect offsets(layout) == [0, 4, 12, 16]
+  expect layout.size == 20 and layout.alignment == 4
+}
+
+test "empty records and arrays have no bytes" {
+  expect layout_of(:record([]), 8).size == 0
+  expect layout_of(:array(:i64, 0), 8).size == 0
+  expect layout_of(:array(:record([]), 1 << 50), 8).size == 0
+}
+
+test "a type that's larger than the address space is refused" {
+  expect layout_of(:array(:u8, 1 << 32), 4).size == 1 << 32
+  expect layout_of(:record([:array(:u8, 1 << 32), :u8]), 4) fails TooLarge {}
+  expect layout_of(:array(:array(:u64, 1 << 40), 1 << 40), 8) fails TooLarge {}
+}
+
+test "integers are found through nested records and arrays, but not in padding" {
+  layout = layout_of(:array(:record([:f32, :record([:u8]), :f64]), 1 << 40), 8)
+  last = layout.size - 16
+  expect layout.has_integer(last, last + 8)
+  expect not layout.has_integer(last, last + 4)
+  expect not layout.has_integer(last + 5, last + 100)
+}
