@@ -2,8 +2,26 @@
 
 pub module
 
+import ./core/conventions
 import ./core/layouts
+import ./core/placing
+import ./core/plans
 
-pub type Type = layouts.Type
+// What the caller describes.
+pub type Convention = conventions.Convention
+pub type Registers = placing.Registers
 pub type WordSize = layouts.WordSize
+pub type Signature = plans.Signature
+pub type Type = layouts.Type
+
+// What the package decides.
+pub type Planner = plans.Planner
+pub type Plan = plans.Plan
+pub type Placement = placing.Placement
+pub type Register = placing.Register
+pub type Bank = placing.Bank
+pub type Span = placing.Span
+
+// What it refuses.
+pub type BadConvention = conventions.BadConvention
 pub type TooLarge = layouts.TooLarge

@@ -1,0 +1,42 @@
+// The rules of a calling convention, as its inventor describes them.
+
+import ./layouts { WordSize }
+import ./placing { Bank, Register, Registers }
+
+pub data Convention {
+  word_size: WordSize = 8,
+  argument_registers: Registers,
+  // Whether a value may begin in the last registers and end on the stack.
+  splits: Bool = false,
+  // Whether later arguments may use a bank's leftover registers once a value has found too few.
+  backfills: Bool = true,
+  // Whether floats travel in integer registers, as on a processor that has no others.
+  floats_as_integers: Bool = false,
+  // Bytes at the stack pointer that hold no argument, such as room for a return address.
+  reserved_stack_bytes: Size = 0,
+}
+
+pub type BadConvention = repeated_register(Register)
+
+BadConvention is Shown {
+  fn text(self) -> Text {
+    match self {
+      :repeated_register(register) =>
+        "{register.bank.name} register {register.number} is listed twice"
+    }
+  }
+}
+
+pub fn check(convention: Convention) fails BadConvention {
+  refuse_repeats(convention.argument_registers.integers, :integer)
+  refuse_repeats(convention.argument_registers.floats, :float)
+}
+
+// A register that was listed twice would be given to two values.
+fn refuse_repeats(numbers: [Size], bank: Bank) fails BadConvention {
+  var seen = Set<Size>()
+  for number in numbers {
+    if seen.has(number) { fail :repeated_register(Register { bank, number }) }
+    seen.add(number)
+  }
+}

@@ -1,0 +1,48 @@
+// Makes a plan from a convention and a signature.
+
+import ./conventions { BadConvention, Convention }
+import ./layouts { Layout, TooLarge, Type, layout_of }
+import ./placing { Bank, Demand, Placement, Registers, Rules, place_all }
+
+pub data Signature { parameters: List<Type> }
+
+// A convention that has been checked.
+pub type Planner { convention: Convention }
+
+// Where a call's values go. It can be used for any number of calls with the same signature.
+pub type Plan { pub readonly arguments: List<Placement> }
+
+pub fn Planner.new(take convention: Convention) -> Planner fails BadConvention {
+  conventions.check(convention)
+  Planner { convention }
+}
+
+pub fn Planner.plan(self, signature: Signature) -> Plan fails TooLarge {
+  convention = @convention
+  layouts = signature.parameters.map(type => layout_of(type, convention.word_size))
+  rules = Rules {
+    word_size: convention.word_size,
+    registers: convention.argument_registers,
+    splits: convention.splits,
+    backfills: convention.backfills,
+    reserved_stack_bytes: convention.reserved_stack_bytes,
+  }
+
+  demands = layouts.map(layout => classify(layout, convention, rules.registers))
+  Plan { arguments: place_all(demands, rules).placements }
+}
+
+// Cuts a value into word-sized pieces. A piece that holds only floats goes in a float register.
+fn classify(layout: Layout, convention: Convention, pool: Registers) -> Demand {
+  word_size = convention.word_size
+
+  // One piece more than there are registers is enough to find which bank runs out.
+  count = min(layout.size.ceil_div(word_size), pool.integers.size + pool.floats.size + 1)
+  banks = List<Bank>.filled_by(count, piece => {
+    from = piece * word_size
+    is_integer = convention.floats_as_integers or layout.has_integer(from, from + word_size)
+    if is_integer { :integer } else { :float }
+  })
+
+  Demand { size: layout.size, banks }
+}

@@ -1,0 +1,79 @@
+// A slow and plain version of the rules, which works a byte at a time and calls none of the
+// package's code.
+import argplan { Bank, Convention, Placement, Register, Signature, Span, Type }
+
+pub type Byte = padding | integer | float
+
+pub fn bytes_of(type: Type, word_size: Size) -> List<Byte> {
+  match type {
+    :i8 | :u8 => List.filled(1, Byte.integer)
+    :i16 | :u16 => List.filled(2, Byte.integer)
+    :i32 | :u32 => List.filled(4, Byte.integer)
+    :i64 | :u64 => List.filled(8, Byte.integer)
+    :pointer => List.filled(word_size, Byte.integer)
+    :f32 => List.filled(4, Byte.float)
+    :f64 => List.filled(8, Byte.float)
+    :array(item, count) => bytes_of(item, word_size).repeat(count)
+    :record(fields) => {
+      var bytes = List<Byte>()
+      for field in fields {
+        while bytes.size % alignment_of(field, word_size) != 0 { bytes.push(:padding) }
+        bytes.extend(bytes_of(field, word_size))
+      }
+
+      while bytes.size % alignment_of(type, word_size) != 0 { bytes.push(:padding) }
+      bytes
+    }
+  }
+}
+
+fn alignment_of(type: Type, word_size: Size) -> Int {
+  match type {
+    :array(item, _) => alignment_of(item, word_size)
+    :record(fields) => fields.map(field => alignment_of(field, word_size)).max() else 1
+    else => min(bytes_of(type, word_size).size, word_size)
+  }
+}
+
+fn pieces_of(type: Type, convention: Convention) -> List<Bank> {
+  bytes_of(type, convention.word_size).chunks(convention.word_size).map(piece => {
+    if convention.floats_as_integers or piece.has(:integer) { Bank.integer } else { Bank.float }
+  })
+}
+
+fn both_banks(integers: [Size], floats: [Size]) -> List<Register> {
+  integers.map(number => Register { bank: :integer, number })
+    + floats.map(number => Register { bank: :float, number })
+}
+
+// The free registers that the pieces would take, up to the first piece that finds none.
+fn leading_registers(pieces: [Bank], free: [Register]) -> List<Register> {
+  var taken = List<Register>()
+  for bank in pieces {
+    taken.push(free.first_where(each => each.bank == bank and not taken.has(each)) else break)
+  }
+
+  taken
+}
+
+pub fn placements(convention: Convention, signature: Signature) -> List<Placement> {
+  word_size = convention.word_size
+  pool = convention.argument_registers
+  var free = both_banks(pool.integers, pool.floats), out = List<Placement>()
+  var stack: Size = convention.reserved_stack_bytes.round_up(word_size)
+  for type in signature.parameters {
+    pieces = pieces_of(type, convention)
+    var registers = leading_registers(pieces, free)
+    if registers.size < pieces.size {
+      if not convention.backfills { free.retain(each => each.bank != pieces[registers.size]) }
+      if not convention.splits { registers = [] }
+    }
+
+    free.retain(each => not registers.has(each))
+    size = (pieces.size - registers.size) * word_size
+    out.push(Placement { registers, stack: Span { offset: stack, size } })
+    stack += size
+  }
+
+  out
+}

@@ -1,0 +1,59 @@
+// Generated conventions and signatures. They're small, so that registers often run out, and values
+// often share a word.
+import argplan { Convention, Registers, Signature, Type }
+
+type Few = Int where 0 <= it <= 4
+type Pick = Int where 0 <= it <= 10
+type Bytes40 = Int where 0 <= it <= 40
+
+const scalars: List<Type> = [:i8, :i16, :i32, :i64, :u8, :u16, :u32, :u64, :f32, :f64, :pointer]
+
+pub type SampleField = scalar(Pick) | float(Bool) | pair(Pick, Pick) | array(Pick, Few)
+pub type SampleType = one(SampleField) | record(List<SampleField>) | rows(List<SampleField>, Few)
+
+fn SampleField.type(self) -> Type {
+  match self {
+    :scalar(pick) => scalars[pick]
+    :float(is_wide) => if is_wide { :f64 } else { :f32 }
+    :pair(a, b) => :record([scalars[a], scalars[b]])
+    :array(pick, count) => :array(scalars[pick], count)
+  }
+}
+
+fn SampleType.type(self) -> Type {
+  match self {
+    :one(field) => field.type()
+    :record(fields) => :record(fields.map(field => field.type()))
+    :rows(fields, count) => :array(:record(fields.map(field => field.type())), count)
+  }
+}
+
+pub data Sample {
+  is_wide: Bool,
+  integers: Few,
+  floats: Few,
+  splits: Bool,
+  backfills: Bool,
+  floats_as_integers: Bool,
+  reserved_stack_bytes: Bytes40,
+  parameters: List<SampleType>,
+}
+
+pub fn Sample.convention(self) -> Convention {
+  Convention {
+    word_size: if @is_wide { 8 } else { 4 },
+    argument_registers: registers([7, 6, 2, 1], @integers, [0, 5, 2, 3], @floats),
+    splits: @splits,
+    backfills: @backfills,
+    floats_as_integers: @floats_as_integers,
+    reserved_stack_bytes: @reserved_stack_bytes,
+  }
+}
+
+fn registers(integers: [Size], integer_count: Few, floats: [Size], float_count: Few) -> Registers {
+  Registers { integers: copy integers[..integer_count], floats: copy floats[..float_count] }
+}
+
+pub fn Sample.signature(self) -> Signature {
+  Signature { parameters: @parameters.map(sample => sample.type()) }
+}
