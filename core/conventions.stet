@@ -6,6 +6,8 @@ import ./placing { Bank, Register, Registers }
 pub data Convention {
   word_size: WordSize = 8,
   argument_registers: Registers,
+  // A record or an array of more bytes than this is copied, and passed by its address.
+  largest_direct_record: Size = 16,
   // Whether a value may begin in the last registers and end on the stack.
   splits: Bool = false,
   // Whether later arguments may use a bank's leftover registers once a value has found too few.
@@ -14,15 +16,18 @@ pub data Convention {
   floats_as_integers: Bool = false,
   // Bytes at the stack pointer that hold no argument, such as room for a return address.
   reserved_stack_bytes: Size = 0,
+  // The stack pointer is a multiple of this at each call. It has to be a power of two.
+  stack_alignment: Size = 16,
 }
 
-pub type BadConvention = repeated_register(Register)
+pub type BadConvention = repeated_register(Register) | stack_alignment(Size)
 
 BadConvention is Shown {
   fn text(self) -> Text {
     match self {
       :repeated_register(register) =>
         "{register.bank.name} register {register.number} is listed twice"
+      :stack_alignment(bytes) => "a stack alignment of {bytes} isn't a power of two"
     }
   }
 }
@@ -30,6 +35,8 @@ BadConvention is Shown {
 pub fn check(convention: Convention) fails BadConvention {
   refuse_repeats(convention.argument_registers.integers, :integer)
   refuse_repeats(convention.argument_registers.floats, :float)
+  alignment = convention.stack_alignment
+  if not alignment.is_power_of_two() { fail :stack_alignment(alignment) }
 }
 
 // A register that was listed twice would be given to two values.

@@ -12,11 +12,13 @@ pub data Registers { integers: List<Size> = [], floats: List<Size> = [] }
 pub data Span { offset: Size, size: Size }
 
 // Where one value travels. Its leading pieces are in `registers`, one in each, and the rest are in
-// `stack`, whose size is 0 if there are none.
-pub data Placement { registers: List<Register>, stack: Span }
+// `stack`, whose size is 0 if there are none. If it has a `buffer`, the value lies there, and what
+// travels is the buffer's address.
+pub data Placement { registers: List<Register>, stack: Span, buffer: Span? = none }
 
 // What one value needs. `banks` has the bank of each leading piece that may go in a register.
-pub data Demand { size: Size, banks: List<Bank> }
+// For an address, `buffer_size` is the size of the value that it points to.
+pub data Demand { size: Size, banks: List<Bank>, buffer_size: Size? = none }
 
 pub data Rules {
   word_size: WordSize,
@@ -29,14 +31,22 @@ pub data Rules {
 // What a call has used so far. Registers go in order, so a count says which ones those are.
 data Used { integers: Size, floats: Size, stack: Size }
 
-// `stack_size` is where the last value on the stack ends.
-pub data Frame { placements: List<Placement>, stack_size: Size }
+// `stack_size` is where the last value on the stack ends. The buffers lie between there and `size`.
+pub data Frame { placements: List<Placement>, stack_size: Size, size: Size }
 
 pub fn place_all(demands: [Demand], rules: Rules) -> Frame fails TooLarge {
   start = addressable(rules.reserved_stack_bytes.round_up(rules.word_size), rules.word_size)
   var used = Used { integers: 0, floats: 0, stack: start }, placements = List<Placement>()
   for demand in demands { placements.push(place(demand, rules, edit used)) }
-  Frame { placements, stack_size: used.stack }
+
+  var end = used.stack
+  for index, demand in demands {
+    size = demand.buffer_size else continue
+    placements[index].buffer = Span { offset: end, size }
+    end = addressable(end + size.round_up(rules.word_size), rules.word_size)
+  }
+
+  Frame { placements, stack_size: used.stack, size: end }
 }
 
 fn place(demand: Demand, rules: Rules, edit used: Used) -> Placement fails TooLarge {

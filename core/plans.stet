@@ -1,7 +1,7 @@
 // Makes a plan from a convention and a signature.
 
 import ./conventions { BadConvention, Convention }
-import ./layouts { Layout, TooLarge, Type, layout_of }
+import ./layouts { Layout, TooLarge, Type, addressable, layout_of }
 import ./placing { Bank, Demand, Placement, Registers, Rules, place_all }
 
 pub data Signature { parameters: List<Type> }
@@ -10,7 +10,11 @@ pub data Signature { parameters: List<Type> }
 pub type Planner { convention: Convention }
 
 // Where a call's values go. It can be used for any number of calls with the same signature.
-pub type Plan { pub readonly arguments: List<Placement> }
+pub type Plan {
+  pub readonly arguments: List<Placement>,
+  // How many bytes of stack a call takes, including its buffers.
+  pub readonly frame_size: Size,
+}
 
 pub fn Planner.new(take convention: Convention) -> Planner fails BadConvention {
   conventions.check(convention)
@@ -28,8 +32,26 @@ pub fn Planner.plan(self, signature: Signature) -> Plan fails TooLarge {
     reserved_stack_bytes: convention.reserved_stack_bytes,
   }
 
-  demands = layouts.map(layout => classify(layout, convention, rules.registers))
-  Plan { arguments: place_all(demands, rules).placements }
+  demands = layouts.map(layout => demand_of(layout, convention, rules.registers))
+  frame = place_all(demands, rules)
+  frame_size = addressable(frame.size.round_up(convention.stack_alignment), convention.word_size)
+  Plan { arguments: frame.placements, frame_size }
+}
+
+fn demand_of(layout: Layout, convention: Convention, pool: Registers) -> Demand {
+  if is_large(layout, convention) {
+    address_of(layout, convention)
+  } else {
+    classify(layout, convention, pool)
+  }
+}
+
+fn is_large(layout: Layout, convention: Convention) -> Bool {
+  layout.shape is not :scalar(_) and layout.size > convention.largest_direct_record
+}
+
+fn address_of(layout: Layout, convention: Convention) -> Demand {
+  Demand { size: convention.word_size, banks: [:integer], buffer_size: layout.size }
 }
 
 // Cuts a value into word-sized pieces. A piece that holds only floats goes in a float register.

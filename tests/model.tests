@@ -35,6 +35,11 @@ fn alignment_of(type: Type, word_size: Size) -> Int {
   }
 }
 
+fn is_large(type: Type, convention: Convention) -> Bool {
+  type is :record(_) | :array(_, _)
+    and bytes_of(type, convention.word_size).size > convention.largest_direct_record
+}
+
 fn pieces_of(type: Type, convention: Convention) -> List<Bank> {
   bytes_of(type, convention.word_size).chunks(convention.word_size).map(piece => {
     if convention.floats_as_integers or piece.has(:integer) { Bank.integer } else { Bank.float }
@@ -62,7 +67,7 @@ pub fn placements(convention: Convention, signature: Signature) -> List<Placemen
   var free = both_banks(pool.integers, pool.floats), out = List<Placement>()
   var stack: Size = convention.reserved_stack_bytes.round_up(word_size)
   for type in signature.parameters {
-    pieces = pieces_of(type, convention)
+    pieces = pieces_of(if is_large(type, convention) { :pointer } else { type }, convention)
     var registers = leading_registers(pieces, free)
     if registers.size < pieces.size {
       if not convention.backfills { free.retain(each => each.bank != pieces[registers.size]) }
@@ -73,6 +78,13 @@ pub fn placements(convention: Convention, signature: Signature) -> List<Placemen
     size = (pieces.size - registers.size) * word_size
     out.push(Placement { registers, stack: Span { offset: stack, size } })
     stack += size
+  }
+
+  for index, type in signature.parameters {
+    if not is_large(type, convention) { continue }
+    size = bytes_of(type, word_size).size
+    out[index].buffer = Span { offset: stack, size }
+    stack += size.round_up(word_size)
   }
 
   out

@@ -1,4 +1,4 @@
-import argplan { Bank, Convention, Planner, Register, Registers, Signature, Span, Type }
+import argplan { Bank, Convention, Planner, Register, Registers, Signature, Span, TooLarge, Type }
 import ./model
 import ./samples { Sample }
 
@@ -26,11 +26,37 @@ test "the convention decides a piece's size, and whether floats have their own r
 }
 
 test "a huge value is placed without looking at all of its pieces" {
-  plan = Planner(Convention { ..roomy, splits: true })
+  plan = Planner(Convention { ..roomy, splits: true, largest_direct_record: 1 << 50 })
     .plan(Signature { parameters: [:array(:i64, 1 << 40)] })
 
   expect plan.arguments[0].registers.size == 4
   expect plan.arguments[0].stack == Span { offset: 0, size: (8 << 40) - 32 }
+}
+
+test "a large record is copied above the stack arguments, and its address is passed" {
+  large: Type = :array(:u8, 17)
+  plan = Planner(Convention { argument_registers: Registers { integers: [5] } })
+    .plan(Signature { parameters: [large, :array(:u8, 16), large] })
+
+  expect plan.arguments[0].registers == [Register { bank: :integer, number: 5 }]
+  expect plan.arguments.map(each => each.stack.size) == [0, 16, 8]
+  expect plan.arguments.map(each => each.buffer?.offset) == [24, none, 48]
+  expect plan.frame_size == 80
+}
+
+test "a scalar is never passed by address" {
+  expect banks(Convention { ..roomy, largest_direct_record: 0 }, :f64) == [:float]
+}
+
+test "buffers that together exceed the address space are refused" {
+  half: Type = :array(:u8, 1 << 31)
+  planner = Planner(Convention { ..roomy, word_size: 4 })
+  expect planner.plan(Signature { parameters: [half, half, half] }) fails TooLarge {}
+}
+
+test "the stack's alignment has to be a power of two" {
+  alignment: Size = each(0, 12)
+  expect Planner(Convention { ..roomy, stack_alignment: alignment }) fails :stack_alignment(_)
 }
 
 test "a register can't be listed twice" {
@@ -42,4 +68,15 @@ test "a register can't be listed twice" {
 test "a plan agrees with the plain version" (sample: Sample) {
   plan = Planner(sample.convention()).plan(sample.signature())
   expect plan.arguments == model.placements(sample.convention(), sample.signature())
+}
+
+test "the frame is aligned, and holds everything that's on the stack" (sample: Sample) {
+  convention = sample.convention()
+  plan = Planner(convention).plan(sample.signature())
+  expect plan.frame_size % convention.stack_alignment == 0
+  expect plan.frame_size >= convention.reserved_stack_bytes
+  for placement in plan.arguments {
+    span = placement.buffer else placement.stack
+    expect span.offset + span.size <= plan.frame_size
+  }
 }

@@ -32,10 +32,12 @@ pub data Sample {
   is_wide: Bool,
   integers: Few,
   floats: Few,
+  largest_direct_record: Bytes40,
   splits: Bool,
   backfills: Bool,
   floats_as_integers: Bool,
   reserved_stack_bytes: Bytes40,
+  alignment_bits: Few,
   parameters: List<SampleType>,
 }
 
@@ -43,10 +45,12 @@ pub fn Sample.convention(self) -> Convention {
   Convention {
     word_size: if @is_wide { 8 } else { 4 },
     argument_registers: registers([7, 6, 2, 1], @integers, [0, 5, 2, 3], @floats),
+    largest_direct_record: @largest_direct_record,
     splits: @splits,
     backfills: @backfills,
     floats_as_integers: @floats_as_integers,
     reserved_stack_bytes: @reserved_stack_bytes,
+    stack_alignment: 2 << @alignment_bits,
   }
 }
 
