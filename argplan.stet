@@ -10,6 +10,7 @@ import ./core/plans
 // What the caller describes.
 pub type Convention = conventions.Convention
 pub type Registers = placing.Registers
+pub type Trailing = conventions.Trailing
 pub type WordSize = layouts.WordSize
 pub type Signature = plans.Signature
 pub type Type = layouts.Type

@@ -3,6 +3,9 @@
 import ./layouts { WordSize }
 import ./placing { Bank, Register, Registers }
 
+// How the optional arguments of a variadic call travel.
+pub type Trailing = like_fixed | as_integers | on_stack
+
 pub data Convention {
   word_size: WordSize = 8,
   argument_registers: Registers,
@@ -14,6 +17,7 @@ pub data Convention {
   backfills: Bool = true,
   // Whether floats travel in integer registers, as on a processor that has no others.
   floats_as_integers: Bool = false,
+  trailing: Trailing = :like_fixed,
   // Bytes at the stack pointer that hold no argument, such as room for a return address.
   reserved_stack_bytes: Size = 0,
   // The stack pointer is a multiple of this at each call. It has to be a power of two.

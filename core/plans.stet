@@ -1,16 +1,18 @@
 // Makes a plan from a convention and a signature.
 
-import ./conventions { BadConvention, Convention }
+import ./conventions { BadConvention, Convention, Trailing }
 import ./layouts { Layout, TooLarge, Type, addressable, layout_of }
 import ./placing { Bank, Demand, Placement, Registers, Rules, place_all }
 
-pub data Signature { parameters: List<Type> }
+// For a variadic function, `trailing` has the types of the optional arguments of one call.
+pub data Signature { parameters: List<Type>, trailing: List<Type> = [] }
 
 // A convention that has been checked.
 pub type Planner { convention: Convention }
 
 // Where a call's values go. It can be used for any number of calls with the same signature.
 pub type Plan {
+  // One for each parameter, and then one for each trailing argument.
   pub readonly arguments: List<Placement>,
   // How many bytes of stack a call takes, including its buffers.
   pub readonly frame_size: Size,
@@ -23,7 +25,9 @@ pub fn Planner.new(take convention: Convention) -> Planner fails BadConvention {
 
 pub fn Planner.plan(self, signature: Signature) -> Plan fails TooLarge {
   convention = @convention
-  layouts = signature.parameters.map(type => layout_of(type, convention.word_size))
+  layouts =
+    (signature.parameters + signature.trailing).map(type => layout_of(type, convention.word_size))
+
   rules = Rules {
     word_size: convention.word_size,
     registers: convention.argument_registers,
@@ -32,7 +36,17 @@ pub fn Planner.plan(self, signature: Signature) -> Plan fails TooLarge {
     reserved_stack_bytes: convention.reserved_stack_bytes,
   }
 
-  demands = layouts.map(layout => demand_of(layout, convention, rules.registers))
+  var demands = List<Demand>()
+  for index, layout in layouts {
+    passing: Trailing = if index < signature.parameters.size {
+      :like_fixed
+    } else {
+      convention.trailing
+    }
+
+    demands.push(passed(demand_of(layout, convention, rules.registers), passing))
+  }
+
   frame = place_all(demands, rules)
   frame_size = addressable(frame.size.round_up(convention.stack_alignment), convention.word_size)
   Plan { arguments: frame.placements, frame_size }
@@ -44,6 +58,16 @@ fn demand_of(layout: Layout, convention: Convention, pool: Registers) -> Demand 
   } else {
     classify(layout, convention, pool)
   }
+}
+
+fn passed(take demand: Demand, passing: Trailing) -> Demand {
+  match passing {
+    :like_fixed => {}
+    :as_integers => demand.banks.fill(:integer)
+    :on_stack => demand.banks.clear()
+  }
+
+  demand
 }
 
 fn is_large(layout: Layout, convention: Convention) -> Bool {

@@ -66,10 +66,18 @@ pub fn placements(convention: Convention, signature: Signature) -> List<Placemen
   pool = convention.argument_registers
   var free = both_banks(pool.integers, pool.floats), out = List<Placement>()
   var stack: Size = convention.reserved_stack_bytes.round_up(word_size)
-  for type in signature.parameters {
-    pieces = pieces_of(if is_large(type, convention) { :pointer } else { type }, convention)
+  types = signature.parameters + signature.trailing
+  for index, type in types {
+    is_trailing = index >= signature.parameters.size
+    var pieces = pieces_of(if is_large(type, convention) { :pointer } else { type }, convention)
+    if is_trailing and convention.trailing == :as_integers {
+      pieces = pieces.map(_ => Bank.integer)
+    }
+
     var registers = leading_registers(pieces, free)
-    if registers.size < pieces.size {
+    if is_trailing and convention.trailing == :on_stack {
+      registers = []
+    } else if registers.size < pieces.size {
       if not convention.backfills { free.retain(each => each.bank != pieces[registers.size]) }
       if not convention.splits { registers = [] }
     }
@@ -80,7 +88,7 @@ pub fn placements(convention: Convention, signature: Signature) -> List<Placemen
     stack += size
   }
 
-  for index, type in signature.parameters {
+  for index, type in types {
     if not is_large(type, convention) { continue }
     size = bytes_of(type, word_size).size
     out[index].buffer = Span { offset: stack, size }

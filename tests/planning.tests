@@ -1,4 +1,6 @@
-import argplan { Bank, Convention, Planner, Register, Registers, Signature, Span, TooLarge, Type }
+import argplan {
+  Bank, Convention, Planner, Register, Registers, Signature, Span, TooLarge, Trailing, Type,
+}
 import ./model
 import ./samples { Sample }
 
@@ -42,6 +44,20 @@ test "a large record is copied above the stack arguments, and its address is pas
   expect plan.arguments.map(each => each.stack.size) == [0, 16, 8]
   expect plan.arguments.map(each => each.buffer?.offset) == [24, none, 48]
   expect plan.frame_size == 80
+}
+
+test "trailing arguments follow their own rule" {
+  signature = Signature { parameters: [:f64], trailing: [:f64, :array(:u8, 99)] }
+  rule = each(Trailing.all)
+  plan = Planner(Convention { ..roomy, trailing: rule }).plan(signature)
+  expected: List<List<Bank>> = match rule {
+    :like_fixed => [[:float], [:float], [:integer]]
+    :as_integers => [[:float], [:integer], [:integer]]
+    :on_stack => [[:float], [], []]
+  }
+
+  expect plan.arguments.map(each => each.registers.map(register => register.bank)) == expected
+  expect plan.arguments[2].buffer is not none
 }
 
 test "a scalar is never passed by address" {

@@ -1,6 +1,6 @@
 // Generated conventions and signatures. They're small, so that registers often run out, and values
 // often share a word.
-import argplan { Convention, Registers, Signature, Type }
+import argplan { Convention, Registers, Signature, Trailing, Type }
 
 type Few = Int where 0 <= it <= 4
 type Pick = Int where 0 <= it <= 10
@@ -38,7 +38,9 @@ pub data Sample {
   floats_as_integers: Bool,
   reserved_stack_bytes: Bytes40,
   alignment_bits: Few,
+  trailing_rule: Trailing,
   parameters: List<SampleType>,
+  trailing: List<SampleType>,
 }
 
 pub fn Sample.convention(self) -> Convention {
@@ -49,6 +51,7 @@ pub fn Sample.convention(self) -> Convention {
     splits: @splits,
     backfills: @backfills,
     floats_as_integers: @floats_as_integers,
+    trailing: @trailing_rule,
     reserved_stack_bytes: @reserved_stack_bytes,
     stack_alignment: 2 << @alignment_bits,
   }
@@ -59,5 +62,8 @@ fn registers(integers: [Size], integer_count: Few, floats: [Size], float_count: 
 }
 
 pub fn Sample.signature(self) -> Signature {
-  Signature { parameters: @parameters.map(sample => sample.type()) }
+  Signature {
+    parameters: @parameters.map(sample => sample.type()),
+    trailing: @trailing.map(sample => sample.type()),
+  }
 }
