@@ -19,6 +19,7 @@ pub type Type = layouts.Type
 pub type Planner = plans.Planner
 pub type Plan = plans.Plan
 pub type Placement = placing.Placement
+pub type ResultPlacement = plans.ResultPlacement
 pub type Register = placing.Register
 pub type Bank = placing.Bank
 pub type Span = placing.Span

@@ -9,6 +9,10 @@ pub type Trailing = like_fixed | as_integers | on_stack
 pub data Convention {
   word_size: WordSize = 8,
   argument_registers: Registers,
+  // A result that's large, or doesn't fit in these, is written to an address that the caller gives.
+  result_registers: Registers,
+  // The integer register that carries that address. With none, it's a hidden first argument.
+  result_address_register: Size? = none,
   // A record or an array of more bytes than this is copied, and passed by its address.
   largest_direct_record: Size = 16,
   // Whether a value may begin in the last registers and end on the stack.
@@ -36,9 +40,19 @@ BadConvention is Shown {
   }
 }
 
+// The registers for a call whose result goes by address. That address is always placed first, so
+// giving it a register of its own just means putting that one at the front.
+pub fn Convention.registers_with_result_address(self) -> Registers {
+  number = @result_address_register else return @argument_registers
+  Registers { ..@argument_registers, integers: [number] + @argument_registers.integers }
+}
+
 pub fn check(convention: Convention) fails BadConvention {
-  refuse_repeats(convention.argument_registers.integers, :integer)
-  refuse_repeats(convention.argument_registers.floats, :float)
+  for pool in [convention.registers_with_result_address(), convention.result_registers] {
+    refuse_repeats(pool.integers, :integer)
+    refuse_repeats(pool.floats, :float)
+  }
+
   alignment = convention.stack_alignment
   if not alignment.is_power_of_two() { fail :stack_alignment(alignment) }
 }

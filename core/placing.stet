@@ -23,9 +23,9 @@ pub data Demand { size: Size, banks: List<Bank>, buffer_size: Size? = none }
 pub data Rules {
   word_size: WordSize,
   registers: Registers,
-  splits: Bool,
-  backfills: Bool,
-  reserved_stack_bytes: Size,
+  splits: Bool = false,
+  backfills: Bool = true,
+  reserved_stack_bytes: Size = 0,
 }
 
 // What a call has used so far. Registers go in order, so a count says which ones those are.

@@ -2,10 +2,14 @@
 
 import ./conventions { BadConvention, Convention, Trailing }
 import ./layouts { Layout, TooLarge, Type, addressable, layout_of }
-import ./placing { Bank, Demand, Placement, Registers, Rules, place_all }
+import ./placing { Bank, Demand, Placement, Register, Registers, Rules, place_all }
 
 // For a variadic function, `trailing` has the types of the optional arguments of one call.
-pub data Signature { parameters: List<Type>, trailing: List<Type> = [] }
+// A function that returns nothing has an empty record as its result.
+pub data Signature { parameters: List<Type>, trailing: List<Type> = [], result: Type = :record([]) }
+
+// For a result that goes by address, the placement is that of the hidden address.
+pub type ResultPlacement = in_registers(List<Register>) | by_address(Placement)
 
 // A convention that has been checked.
 pub type Planner { convention: Convention }
@@ -14,6 +18,7 @@ pub type Planner { convention: Convention }
 pub type Plan {
   // One for each parameter, and then one for each trailing argument.
   pub readonly arguments: List<Placement>,
+  pub readonly result: ResultPlacement,
   // How many bytes of stack a call takes, including its buffers.
   pub readonly frame_size: Size,
 }
@@ -25,31 +30,49 @@ pub fn Planner.new(take convention: Convention) -> Planner fails BadConvention {
 
 pub fn Planner.plan(self, signature: Signature) -> Plan fails TooLarge {
   convention = @convention
-  layouts =
-    (signature.parameters + signature.trailing).map(type => layout_of(type, convention.word_size))
+  word_size = convention.word_size
+  layouts = (signature.parameters + signature.trailing).map(type => layout_of(type, word_size))
+  result_layout = layout_of(signature.result, word_size)
 
-  rules = Rules {
-    word_size: convention.word_size,
-    registers: convention.argument_registers,
-    splits: convention.splits,
-    backfills: convention.backfills,
-    reserved_stack_bytes: convention.reserved_stack_bytes,
+  returned = result_registers(result_layout, convention)
+  pool = if returned is none {
+    convention.registers_with_result_address()
+  } else {
+    convention.argument_registers
   }
 
   var demands = List<Demand>()
+  if returned is none { demands.push(address_of(result_layout, convention)) }
   for index, layout in layouts {
-    passing: Trailing = if index < signature.parameters.size {
-      :like_fixed
-    } else {
-      convention.trailing
-    }
-
-    demands.push(passed(demand_of(layout, convention, rules.registers), passing))
+    demand = demand_of(layout, convention, pool)
+    is_fixed = index < signature.parameters.size
+    demands.push(if is_fixed { demand } else { as_trailing(demand, convention.trailing) })
   }
 
-  frame = place_all(demands, rules)
-  frame_size = addressable(frame.size.round_up(convention.stack_alignment), convention.word_size)
-  Plan { arguments: frame.placements, frame_size }
+  frame = place_all(demands, Rules {
+    word_size,
+    registers: pool,
+    splits: convention.splits,
+    backfills: convention.backfills,
+    reserved_stack_bytes: convention.reserved_stack_bytes,
+  })
+
+  Plan {
+    arguments: frame.placements.last_items(layouts.size),
+    result: match returned {
+      some(registers) => :in_registers(registers)
+      none => :by_address(frame.placements[0])
+    },
+    frame_size: addressable(frame.size.round_up(convention.stack_alignment), word_size),
+  }
+}
+
+// Returns none if the result has to go by address. A result is never split.
+fn result_registers(layout: Layout, convention: Convention) -> List<Register>? fails TooLarge {
+  if is_large(layout, convention) { return none }
+  rules = Rules { word_size: convention.word_size, registers: convention.result_registers }
+  placement = place_all([classify(layout, convention, rules.registers)], rules).placements[0]
+  if placement.stack.size == 0 { placement.registers } else { none }
 }
 
 fn demand_of(layout: Layout, convention: Convention, pool: Registers) -> Demand {
@@ -60,8 +83,8 @@ fn demand_of(layout: Layout, convention: Convention, pool: Registers) -> Demand 
   }
 }
 
-fn passed(take demand: Demand, passing: Trailing) -> Demand {
-  match passing {
+fn as_trailing(take demand: Demand, rule: Trailing) -> Demand {
+  match rule {
     :like_fixed => {}
     :as_integers => demand.banks.fill(:integer)
     :on_stack => demand.banks.clear()

@@ -1,6 +1,6 @@
 // A slow and plain version of the rules, which works a byte at a time and calls none of the
 // package's code.
-import argplan { Bank, Convention, Placement, Register, Signature, Span, Type }
+import argplan { Bank, Convention, Placement, Register, ResultPlacement, Signature, Span, Type }
 
 pub type Byte = padding | integer | float
 
@@ -61,15 +61,40 @@ fn leading_registers(pieces: [Bank], free: [Register]) -> List<Register> {
   taken
 }
 
-pub fn placements(convention: Convention, signature: Signature) -> List<Placement> {
+pub fn plan(convention: Convention, signature: Signature) -> (List<Placement>, ResultPlacement) {
+  pieces = pieces_of(signature.result, convention)
+  pool = convention.result_registers
+  registers = leading_registers(pieces, both_banks(pool.integers, pool.floats))
+  if registers.size == pieces.size and not is_large(signature.result, convention) {
+    return (placements(convention, signature, is_hidden: false), :in_registers(registers))
+  }
+
+  all = placements(convention, signature, is_hidden: true)
+  (copy all[1..], :by_address(all[0]))
+}
+
+// If the result's address is hidden among the arguments, its placement comes first.
+fn placements(convention: Convention, signature: Signature, is_hidden: Bool) -> List<Placement> {
   word_size = convention.word_size
   pool = convention.argument_registers
   var free = both_banks(pool.integers, pool.floats), out = List<Placement>()
   var stack: Size = convention.reserved_stack_bytes.round_up(word_size)
-  types = signature.parameters + signature.trailing
+  var types = signature.parameters + signature.trailing
+  var by_address = types.map(type => is_large(type, convention))
+  if is_hidden {
+    types.insert(0, signature.result)
+    by_address.insert(0, true)
+  }
+
   for index, type in types {
-    is_trailing = index >= signature.parameters.size
-    var pieces = pieces_of(if is_large(type, convention) { :pointer } else { type }, convention)
+    if is_hidden and index == 0 and convention.result_address_register is some(number) {
+      own = Register { bank: :integer, number }
+      out.push(Placement { registers: [own], stack: Span { offset: stack, size: 0 } })
+      continue
+    }
+
+    is_trailing = index >= types.size - signature.trailing.size
+    var pieces = pieces_of(if by_address[index] { :pointer } else { type }, convention)
     if is_trailing and convention.trailing == :as_integers {
       pieces = pieces.map(_ => Bank.integer)
     }
@@ -89,7 +114,7 @@ pub fn placements(convention: Convention, signature: Signature) -> List<Placemen
   }
 
   for index, type in types {
-    if not is_large(type, convention) { continue }
+    if not by_address[index] { continue }
     size = bytes_of(type, word_size).size
     out[index].buffer = Span { offset: stack, size }
     stack += size.round_up(word_size)

@@ -6,6 +6,7 @@ import ./samples { Sample }
 
 const roomy = Convention {
   argument_registers: Registers { integers: [0, 1, 2, 3], floats: [0, 1, 2, 3] },
+  result_registers: Registers { integers: [0, 1], floats: [0] },
 }
 
 fn banks(convention: Convention, type: Type) -> List<Bank> {
@@ -37,7 +38,7 @@ test "a huge value is placed without looking at all of its pieces" {
 
 test "a large record is copied above the stack arguments, and its address is passed" {
   large: Type = :array(:u8, 17)
-  plan = Planner(Convention { argument_registers: Registers { integers: [5] } })
+  plan = Planner(Convention { ..roomy, argument_registers: Registers { integers: [5] } })
     .plan(Signature { parameters: [large, :array(:u8, 16), large] })
 
   expect plan.arguments[0].registers == [Register { bank: :integer, number: 5 }]
@@ -60,6 +61,29 @@ test "trailing arguments follow their own rule" {
   expect plan.arguments[2].buffer is not none
 }
 
+fn integer(number: Size) -> Register { Register { bank: :integer, number } }
+
+test "a small result comes back in registers" {
+  plan = Planner(roomy).plan(Signature { parameters: [:i32], result: :record([:f64, :u8]) })
+  expect plan.result == :in_registers([Register { bank: :float, number: 0 }, integer(0)])
+  expect plan.arguments[0].registers == [integer(0)]
+}
+
+test "a result that's large or doesn't fit takes the first argument register for its address" {
+  result: Type = each(Type.array(:i64, 3), Type.array(:f64, 2))
+  plan = Planner(roomy).plan(Signature { parameters: [:i32], result })
+  expect plan.result is :by_address(address) and address.registers == [integer(0)]
+  expect plan.arguments[0].registers == [integer(1)]
+}
+
+test "a register that's set aside for the result's address carries nothing else" {
+  planner = Planner(Convention { ..roomy, result_address_register: 8 })
+  plan = planner.plan(Signature { parameters: [:i32], result: :array(:i64, 3) })
+  expect plan.result is :by_address(address) and address.registers == [integer(8)]
+  expect plan.arguments[0].registers == [integer(0)]
+  expect planner.plan(Signature { parameters: [:i32] }).arguments[0].registers == [integer(0)]
+}
+
 test "a scalar is never passed by address" {
   expect banks(Convention { ..roomy, largest_direct_record: 0 }, :f64) == [:float]
 }
@@ -77,13 +101,23 @@ test "the stack's alignment has to be a power of two" {
 
 test "a register can't be listed twice" {
   expect Planner(Convention {
+    ..roomy,
     argument_registers: Registers { floats: [1, 2, 1] },
   }) fails :repeated_register(Register { bank: :float, number: 1 })
+
+  expect Planner(Convention {
+    ..roomy,
+    result_registers: Registers { integers: [4, 4] },
+  }) fails :repeated_register(Register { bank: :integer, number: 4 })
+
+  expect Planner(Convention { ..roomy, result_address_register: 2 }) fails :repeated_register(
+    Register { bank: :integer, number: 2 }
+  )
 }
 
 test "a plan agrees with the plain version" (sample: Sample) {
   plan = Planner(sample.convention()).plan(sample.signature())
-  expect plan.arguments == model.placements(sample.convention(), sample.signature())
+  expect (plan.arguments, plan.result) == model.plan(sample.convention(), sample.signature())
 }
 
 test "the frame is aligned, and holds everything that's on the stack" (sample: Sample) {

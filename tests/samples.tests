@@ -32,6 +32,9 @@ pub data Sample {
   is_wide: Bool,
   integers: Few,
   floats: Few,
+  result_integers: Few,
+  result_floats: Few,
+  has_address_register: Bool,
   largest_direct_record: Bytes40,
   splits: Bool,
   backfills: Bool,
@@ -41,12 +44,15 @@ pub data Sample {
   trailing_rule: Trailing,
   parameters: List<SampleType>,
   trailing: List<SampleType>,
+  result: SampleType,
 }
 
 pub fn Sample.convention(self) -> Convention {
   Convention {
     word_size: if @is_wide { 8 } else { 4 },
     argument_registers: registers([7, 6, 2, 1], @integers, [0, 5, 2, 3], @floats),
+    result_registers: registers([0, 2, 7, 3], @result_integers, [0, 1, 2, 4], @result_floats),
+    result_address_register: if @has_address_register { 8 } else { none },
     largest_direct_record: @largest_direct_record,
     splits: @splits,
     backfills: @backfills,
@@ -65,5 +71,6 @@ pub fn Sample.signature(self) -> Signature {
   Signature {
     parameters: @parameters.map(sample => sample.type()),
     trailing: @trailing.map(sample => sample.type()),
+    result: @result.type(),
   }
 }
