@@ -4,6 +4,7 @@ pub module
 
 import ./core/conventions
 import ./core/layouts
+import ./core/machines
 import ./core/placing
 import ./core/plans
 
@@ -24,6 +25,10 @@ pub type Register = placing.Register
 pub type Bank = placing.Bank
 pub type Span = placing.Span
 
+// What a plan fills and reads.
+pub type Machine = machines.Machine
+
 // What it refuses.
 pub type BadConvention = conventions.BadConvention
 pub type TooLarge = layouts.TooLarge
+pub type CallError = machines.CallError

@@ -1,7 +1,11 @@
 // Makes a plan from a convention and a signature.
 
+part calls
+
 import ./conventions { BadConvention, Convention, Trailing }
-import ./layouts { Layout, TooLarge, Type, addressable, layout_of }
+import ./layouts { Layout, TooLarge, Type, WordSize, address_space, addressable, layout_of }
+import ./machines { CallError, Machine }
+import ./moves { Moves }
 import ./placing { Bank, Demand, Placement, Register, Registers, Rules, place_all }
 
 // For a variadic function, `trailing` has the types of the optional arguments of one call.
@@ -21,6 +25,11 @@ pub type Plan {
   pub readonly result: ResultPlacement,
   // How many bytes of stack a call takes, including its buffers.
   pub readonly frame_size: Size,
+  // Where each argument begins in the bytes that are sent and received.
+  pub readonly argument_offsets: List<Size>,
+  word_size: WordSize,
+  stack_alignment: Size,
+  argument_moves: Moves,
 }
 
 pub fn Planner.new(take convention: Convention) -> Planner fails BadConvention {
@@ -57,13 +66,23 @@ pub fn Planner.plan(self, signature: Signature) -> Plan fails TooLarge {
     reserved_stack_bytes: convention.reserved_stack_bytes,
   })
 
+  arguments = frame.placements.last_items(layouts.size)
+  var argument_moves = Moves(word_size), argument_offsets = List<Size>()
+  for index, layout in layouts {
+    argument_offsets.push(argument_moves.add(layout, arguments[index]))
+  }
+
   Plan {
-    arguments: frame.placements.last_items(layouts.size),
+    arguments,
     result: match returned {
       some(registers) => :in_registers(registers)
       none => :by_address(frame.placements[0])
     },
     frame_size: addressable(frame.size.round_up(convention.stack_alignment), word_size),
+    argument_offsets,
+    word_size,
+    stack_alignment: convention.stack_alignment,
+    argument_moves,
   }
 }
 

@@ -1,6 +1,8 @@
 // A slow and plain version of the rules, which works a byte at a time and calls none of the
 // package's code.
-import argplan { Bank, Convention, Placement, Register, ResultPlacement, Signature, Span, Type }
+import argplan {
+  Bank, Convention, Machine, Placement, Register, ResultPlacement, Signature, Span, Type,
+}
 
 pub type Byte = padding | integer | float
 
@@ -121,4 +123,44 @@ fn placements(convention: Convention, signature: Signature, is_hidden: Bool) -> 
   }
 
   out
+}
+
+// Puts one value in its place, in a machine whose stack pointer is at the call's frame.
+pub fn put(type: Type, value: [u8], placement: Placement, word_size: Size, edit machine: Machine) {
+  if placement.buffer is some(buffer) {
+    for at, byte in value {
+      machine.memory[machine.stack_pointer + buffer.offset + at] = byte
+    }
+
+    return put_address(placement, word_size, edit machine)
+  }
+
+  is_negative = type is :i8 | :i16 | :i32 | :i64 and value[value.size - 1] >= 0x80
+  var bytes = copy value
+  while bytes.size % word_size != 0 {
+    bytes.push(if is_negative { 0xff } else { 0 })
+  }
+
+  put_words(bytes, placement, word_size, edit machine)
+}
+
+pub fn put_address(placement: Placement, word_size: Size, edit machine: Machine) {
+  buffer = placement.buffer else panic("not passed by address")
+  address = u64(machine.stack_pointer + buffer.offset)
+  put_words(address.le_bytes()[..word_size], placement, word_size, edit machine)
+}
+
+fn put_words(bytes: [u8], placement: Placement, word_size: Size, edit machine: Machine) {
+  for piece, register in placement.registers {
+    var word = u64(0)
+    for at in 0..word_size { word |= u64(bytes[piece * word_size + at]) << (8 * at) }
+    match register.bank {
+      :integer => machine.integers[register.number] = word
+      :float => machine.floats[register.number] = word
+    }
+  }
+
+  for at, byte in bytes[placement.registers.size * word_size..] {
+    machine.memory[machine.stack_pointer + placement.stack.offset + at] = byte
+  }
 }

@@ -1,6 +1,7 @@
 // Generated conventions and signatures. They're small, so that registers often run out, and values
 // often share a word.
-import argplan { Convention, Registers, Signature, Trailing, Type }
+import argplan { Convention, Machine, Registers, Signature, Trailing, Type }
+import random
 
 type Few = Int where 0 <= it <= 4
 type Pick = Int where 0 <= it <= 10
@@ -45,6 +46,7 @@ pub data Sample {
   parameters: List<SampleType>,
   trailing: List<SampleType>,
   result: SampleType,
+  seed: u32,
 }
 
 pub fn Sample.convention(self) -> Convention {
@@ -72,5 +74,22 @@ pub fn Sample.signature(self) -> Signature {
     parameters: @parameters.map(sample => sample.type()),
     trailing: @trailing.map(sample => sample.type()),
     result: @result.type(),
+  }
+}
+
+pub fn noise(size: Size, seed: Int) -> List<u8> {
+  var rng = random.new(seed)
+  List.filled_by(size, _ => u8(rng.below(256)))
+}
+
+// A machine that's full of leftovers, with just enough stack for the frame, and memory around it.
+pub fn Sample.machine(self, frame_size: Size) -> Machine {
+  top = (frame_size + 64).round_up(32)
+  Machine {
+    integers: noise(9 * 8, @seed).load_le64s(word => word),
+    floats: noise(6 * 8, Int(@seed) + 1).load_le64s(word => word),
+    memory: noise(top + 16, Int(@seed) + 2),
+    stack_pointer: top,
+    stack_limit: top - frame_size,
   }
 }

@@ -1,0 +1,41 @@
+// The simulated processor that a plan fills and reads.
+
+// An address is an index into `memory`, which is little-endian. The stack grows down, and no call
+// takes it below `stack_limit`.
+pub data Machine {
+  integers: List<u64>,
+  floats: List<u64>,
+  memory: List<u8>,
+  stack_pointer: Size,
+  stack_limit: Size = 0,
+}
+
+// Returns a machine that's all zeros, with that many registers in each bank, and its stack pointer
+// at the end of its memory.
+pub fn Machine.new(register_count: Size, memory_size: Size) -> Machine {
+  Machine {
+    integers: List.filled(register_count, u64(0)),
+    floats: List.filled(register_count, u64(0)),
+    memory: List.filled(memory_size, u8(0)),
+    stack_pointer: memory_size,
+  }
+}
+
+pub type CallError =
+  | too_few_bytes(Size)
+  | too_few_registers
+  | bad_stack_pointer(Size)
+  | stack_overflow
+  | bad_address(u64)
+
+CallError is Shown {
+  fn text(self) -> Text {
+    match self {
+      :too_few_bytes(needed) => "the plan needs {needed} bytes to hold the values"
+      :too_few_registers => "the plan uses a register that the machine doesn't have"
+      :bad_stack_pointer(at) => "the stack pointer {at} is misaligned, or reaches outside memory"
+      :stack_overflow => "the stack has no room for the call"
+      :bad_address(address) => "the value at address {address} reaches outside memory"
+    }
+  }
+}

@@ -1,0 +1,159 @@
+// Placements, compiled to the copies that carry them out.
+//
+// The values are in one run of bytes, each padded to whole words, so a piece is always moved by one
+// load and one store. Each kind of move has its own list, so no loop has to ask which kind is next.
+
+import ./layouts { Layout, WordSize }
+import ./machines { CallError, Machine }
+import ./placing { Placement }
+
+// `machine_at` is a register's number or a stack offset. `mask` has the bits that belong to the
+// value, and `sign` has the top one of those if it's to be extended.
+data WordMove { value_at: Size, machine_at: Size, mask: u64, sign: u64 }
+
+data Block { value_at: Size, stack_at: Size, size: Size }
+
+// A value that's copied to a buffer, and the place that carries the buffer's address.
+data Indirect { block: Block, carrier: Carrier }
+type Carrier = register(Size) | stack(Size)
+
+// A run on the stack is moved as a block if it has more words than this.
+const longest_word_run = 4
+
+pub type Moves {
+  word_size: WordSize,
+  integers: List<WordMove> = [],
+  floats: List<WordMove> = [],
+  stack_words: List<WordMove> = [],
+  blocks: List<Block> = [],
+  indirects: List<Indirect> = [],
+  // How many registers of each bank a machine has to have.
+  integer_count: Int = 0,
+  float_count: Int = 0,
+  pub readonly values_size: Size = 0,
+}
+
+pub fn Moves.new(word_size: WordSize) -> Moves { Moves { word_size } }
+
+// Adds a value after the others, and returns the offset of its bytes.
+pub fn Moves.add(edit self, layout: Layout, placement: Placement) -> Size {
+  start = @values_size
+  @values_size += layout.size.round_up(@word_size)
+  if placement.buffer is some(buffer) {
+    block = Block { value_at: start, stack_at: buffer.offset, size: buffer.size }
+    carrier = @add_carrier(placement)
+    @indirects.push(Indirect { block, carrier })
+  } else {
+    @add_pieces(start, layout, placement)
+  }
+
+  start
+}
+
+fn Moves.add_carrier(edit self, placement: Placement) -> Carrier {
+  register = placement.registers.first() else return :stack(placement.stack.offset)
+  @integer_count = max(@integer_count, register.number + 1)
+  :register(register.number)
+}
+
+fn Moves.add_pieces(edit self, start: Size, layout: Layout, placement: Placement) {
+  word_size = @word_size
+  for piece, register in placement.registers {
+    move = word_move(layout, start, piece * word_size, register.number, word_size)
+    match register.bank {
+      :integer => {
+        @integers.push(move)
+        @integer_count = max(@integer_count, register.number + 1)
+      }
+      :float => {
+        @floats.push(move)
+        @float_count = max(@float_count, register.number + 1)
+      }
+    }
+  }
+
+  // A block leaves out the last word, which may need a mask.
+  stack = placement.stack
+  in_registers = placement.registers.size * word_size
+  in_block = if stack.size > longest_word_run * word_size { stack.size - word_size } else { 0 }
+  if in_block > 0 {
+    @blocks.push(Block { value_at: start + in_registers, stack_at: stack.offset, size: in_block })
+  }
+
+  for at in in_block..stack.size by word_size {
+    @stack_words.push(word_move(layout, start, in_registers + at, stack.offset + at, word_size))
+  }
+}
+
+// The move for the piece at `offset` in a value whose bytes begin at `start`.
+fn word_move(
+  layout: Layout,
+  start: Size,
+  offset: Size,
+  machine_at: Size,
+  word_size: WordSize,
+) -> WordMove {
+  bits = 8 * min(layout.size - offset, word_size)
+  sign = if layout.shape is :scalar(:signed) { u64(1) << (bits - 1) } else { 0 }
+  WordMove { value_at: start + offset, machine_at, mask: u64.max_value() >> (64 - bits), sign }
+}
+
+pub inline fn Moves.check_room(self, values: [u8], machine: Machine) fails CallError {
+  if values.size < @values_size { fail :too_few_bytes(@values_size) }
+  if machine.integers.size < @integer_count or machine.floats.size < @float_count {
+    fail :too_few_registers
+  }
+}
+
+// Copies the values into the machine, whose stack pointer is already at the call's frame.
+pub inline fn Moves.write(self, values: [u8], edit machine: Machine) {
+  // A literal gives each word size its own loops.
+  if @word_size == 8 {
+    @write_words(8, values, edit machine)
+  } else {
+    @write_words(4, values, edit machine)
+  }
+}
+
+inline fn Moves.write_words(self, word_size: WordSize, values: [u8], edit machine: Machine) {
+  frame = machine.stack_pointer
+  edit integers = machine.integers[..]
+  edit floats = machine.floats[..]
+  edit stack = machine.memory[frame..]
+  for move in @integers { integers[move.machine_at] = move.extended(word_size, values) }
+  for move in @floats {
+    floats[move.machine_at] = load(word_size, values, move.value_at) & move.mask
+  }
+
+  for move in @stack_words {
+    store(word_size, edit stack, move.machine_at, move.extended(word_size, values))
+  }
+
+  for block in @blocks { block.write(values, edit stack) }
+  for indirect in @indirects {
+    indirect.block.write(values, edit stack)
+    address = u64(frame + indirect.block.stack_at)
+    match indirect.carrier {
+      :register(number) => integers[number] = address
+      :stack(at) => store(word_size, edit stack, at, address)
+    }
+  }
+}
+
+// Fills the rest of the word with the sign, or with zeros. The subtraction wraps to do that.
+inline fn WordMove.extended(self, word_size: WordSize, values: [u8]) -> u64 {
+  word = ((load(word_size, values, @value_at) & @mask) ^ @sign) -% @sign
+  if word_size == 8 { word } else { word & 0xffff_ffff }
+}
+
+inline fn Block.write(self, values: [u8], edit stack: [u8]) {
+  stack[@stack_at..@stack_at + @size].copy_from(values[@value_at..@value_at + @size])
+}
+
+inline fn load(word_size: WordSize, bytes: [u8], at: Int) -> u64 {
+  if word_size == 8 { bytes.load_le64(at) } else { bytes.load_le32(at) }
+}
+
+inline fn store(word_size: WordSize, edit bytes: [u8], at: Int, word: u64) {
+  if word_size == 8 { bytes.store_le64(at, word) } else { bytes.store_le32(at, u32(word)) }
+}
