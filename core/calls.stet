@@ -21,3 +21,15 @@ pub fn Plan.send_arguments(self, arguments: [u8], edit machine: Machine) fails C
   machine.stack_pointer = top - @frame_size
   @argument_moves.write(arguments, edit machine)
 }
+
+// The receiver's first step. It copies the arguments out of the machine.
+//
+// A variadic function can receive its fixed arguments by a plan with no trailing ones, learn from
+// them what follows, and then receive again by the longer plan.
+pub fn Plan.receive_arguments(self, machine: Machine, edit arguments: [u8]) fails CallError {
+  claim never allocates
+
+  @argument_moves.check_room(arguments, machine)
+  machine.check_stack(@stack_size)
+  @argument_moves.read(machine, edit arguments)
+}

@@ -21,6 +21,17 @@ pub fn Machine.new(register_count: Size, memory_size: Size) -> Machine {
   }
 }
 
+// Returns an address as an index, if memory has `size` bytes there.
+internal inline fn Machine.locate(self, address: u64, size: Size) -> Size fails CallError {
+  if size > @memory.size or address > u64(@memory.size - size) { fail :bad_address(address) }
+  Int(address)
+}
+
+// Fails unless memory has `size` bytes at the stack pointer.
+internal inline fn Machine.check_stack(self, size: Size) fails CallError {
+  if @stack_pointer + size > @memory.size { fail :bad_stack_pointer(@stack_pointer) }
+}
+
 pub type CallError =
   | too_few_bytes(Size)
   | too_few_registers

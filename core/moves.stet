@@ -140,10 +140,62 @@ inline fn Moves.write_words(self, word_size: WordSize, values: [u8], edit machin
   }
 }
 
+// Copies the values out of the machine, and zeroes the bytes between them. It follows the addresses
+// that it finds, since compiled code may keep its buffers anywhere.
+pub inline fn Moves.read(self, machine: Machine, edit values: [u8]) fails CallError {
+  if @word_size == 8 {
+    @read_words(8, machine, edit values)
+  } else {
+    @read_words(4, machine, edit values)
+  }
+}
+
+inline fn Moves.read_words(self, word_size: WordSize, machine: Machine, edit values: [u8])
+    fails CallError {
+  for indirect in @indirects {
+    _ = machine.locate(indirect.carrier.address(word_size, machine), indirect.block.size)
+  }
+
+  integers = machine.integers[..]
+  floats = machine.floats[..]
+  stack = machine.memory[machine.stack_pointer..]
+  for move in @integers { move.keep(word_size, integers[move.machine_at], edit values) }
+  for move in @floats { move.keep(word_size, floats[move.machine_at], edit values) }
+  for move in @stack_words {
+    move.keep(word_size, load(word_size, stack, move.machine_at), edit values)
+  }
+
+  for block in @blocks { block.read(stack[block.stack_at..], edit values) }
+  for indirect in @indirects {
+    block = indirect.block
+    last_word = (block.size - 1) & ~(word_size - 1)
+    store(word_size, edit values, block.value_at + last_word, 0)
+    block.read(machine.memory[Int(indirect.carrier.address(word_size, machine))..], edit values)
+  }
+}
+
+inline fn Carrier.address(self, word_size: WordSize, machine: Machine) -> u64 {
+  match self {
+    :register(number) => low_word(word_size, machine.integers[number])
+    :stack(at) => load(word_size, machine.memory, machine.stack_pointer + at)
+  }
+}
+
+inline fn WordMove.keep(self, word_size: WordSize, word: u64, edit values: [u8]) {
+  store(word_size, edit values, @value_at, word & @mask)
+}
+
 // Fills the rest of the word with the sign, or with zeros. The subtraction wraps to do that.
 inline fn WordMove.extended(self, word_size: WordSize, values: [u8]) -> u64 {
-  word = ((load(word_size, values, @value_at) & @mask) ^ @sign) -% @sign
-  if word_size == 8 { word } else { word & 0xffff_ffff }
+  low_word(word_size, ((load(word_size, values, @value_at) & @mask) ^ @sign) -% @sign)
+}
+
+inline fn low_word(word_size: WordSize, bits: u64) -> u64 {
+  if word_size == 8 { bits } else { bits & 0xffff_ffff }
+}
+
+inline fn Block.read(self, source: [u8], edit values: [u8]) {
+  values[@value_at..@value_at + @size].copy_from(source[..@size])
 }
 
 inline fn Block.write(self, values: [u8], edit stack: [u8]) {

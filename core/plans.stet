@@ -29,6 +29,7 @@ pub type Plan {
   pub readonly argument_offsets: List<Size>,
   word_size: WordSize,
   stack_alignment: Size,
+  stack_size: Size,
   argument_moves: Moves,
 }
 
@@ -82,6 +83,7 @@ pub fn Planner.plan(self, signature: Signature) -> Plan fails TooLarge {
     argument_offsets,
     word_size,
     stack_alignment: convention.stack_alignment,
+    stack_size: frame.stack_size,
     argument_moves,
   }
 }

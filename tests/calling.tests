@@ -9,6 +9,18 @@ const small = Convention {
 
 fn plan_for(take parameters: List<Type>) -> Plan { Planner(small).plan(Signature { parameters }) }
 
+// Noise for each value's own bytes, and zeros up to the end of its last word.
+fn values_of(types: [Type], sample: Sample) -> List<u8> {
+  word_size = sample.convention().word_size
+  var bytes = List<u8>()
+  for type in types {
+    bytes.extend(noise(model.bytes_of(type, word_size).size, sample.seed + bytes.size + 9))
+    bytes.grow_to(bytes.size.round_up(word_size), 0)
+  }
+
+  bytes
+}
+
 test "a narrow integer fills its word with its sign, or with zeros" {
   plan = plan_for([:i8, :u8, :i16])
   var machine = Machine(3, 64)
@@ -48,4 +60,57 @@ test "arguments that can't be sent leave the machine as it was" {
   var narrow = Machine(2, 64)
   expect plan.send_arguments(arguments, edit narrow) fails :too_few_registers
   expect narrow == Machine(2, 64)
+}
+
+test "the receiver gets exactly the arguments that were sent" (sample: Sample) {
+  signature = sample.signature()
+  plan = Planner(sample.convention()).plan(signature)
+  sent = values_of(signature.parameters + signature.trailing, sample)
+  var machine = sample.machine(plan.frame_size), received = noise(sent.size, 5)
+  plan.send_arguments(sent, edit machine)
+  plan.receive_arguments(machine, edit received)
+  expect received == sent
+}
+
+test "a receiver that knows only the first few arguments gets those" (sample: Sample) {
+  planner = Planner(sample.convention())
+  signature = sample.signature()
+  plan = planner.plan(signature)
+  sent = values_of(signature.parameters + signature.trailing, sample)
+  var machine = sample.machine(plan.frame_size)
+  plan.send_arguments(sent, edit machine)
+
+  for known in 0..=signature.trailing.size {
+    shorter = planner.plan(Signature { ..signature, trailing: signature.trailing[..known] })
+    var received = shorter.new_arguments()
+    shorter.receive_arguments(machine, edit received)
+    expect received == sent[..received.size]
+  }
+}
+
+test "the receiver ignores the spare bits of a register" {
+  var machine = Machine(3, 0), received = noise(8, 1)
+  machine.integers[2] = 0xdead_beef_cafe_1234
+  plan_for([:i16]).receive_arguments(machine, edit received)
+  expect received.le64(0) == 0x1234
+}
+
+test "the receiver follows an address to wherever it points, but not out of memory" {
+  plan = plan_for([:i64, :array(:u8, 17)])
+  var machine = Machine { ..Machine(3, 0), memory: noise(100, 1) }, received = noise(32, 2)
+  machine.integers[1] = each(u64(84), u64(1) << 63, u64.max_value())
+  expect plan.receive_arguments(machine, edit received) fails :bad_address(_)
+  expect received == noise(32, 2)
+
+  machine.integers[1] = 83
+  plan.receive_arguments(machine, edit received)
+  expect received[8..25] == machine.memory[83..]
+}
+
+test "the receiver doesn't read past the end of the stack" {
+  var received = noise(16, 1)
+  expect plan_for([:f64, :f64])
+    .receive_arguments(Machine(3, 64), edit received) fails :bad_stack_pointer(64)
+
+  expect received == noise(16, 1)
 }
