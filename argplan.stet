@@ -20,13 +20,13 @@ pub type Type = layouts.Type
 pub type Planner = plans.Planner
 pub type Plan = plans.Plan
 pub type Placement = placing.Placement
-pub type ResultPlacement = plans.ResultPlacement
 pub type Register = placing.Register
 pub type Bank = placing.Bank
 pub type Span = placing.Span
 
 // What a plan fills and reads.
 pub type Machine = machines.Machine
+pub type Reply = plans.Reply
 
 // What it refuses.
 pub type BadConvention = conventions.BadConvention

@@ -2,8 +2,14 @@
 
 part of plans
 
+// What the receiver has to remember in order to send its result. By then, other calls may have
+// overwritten the register that held the result's address.
+pub type Reply { result_address: u64? }
+
 // Returns zeroed bytes that can hold the arguments of one call, and be used again for the next.
 pub fn Plan.new_arguments(self) -> List<u8> { List.filled(@argument_moves.values_size, u8(0)) }
+
+pub fn Plan.new_result(self) -> List<u8> { List.filled(@result_moves.values_size, u8(0)) }
 
 // The caller's first step. It pushes the call's frame, and puts each argument in its place.
 pub fn Plan.send_arguments(self, arguments: [u8], edit machine: Machine) fails CallError {
@@ -26,10 +32,44 @@ pub fn Plan.send_arguments(self, arguments: [u8], edit machine: Machine) fails C
 //
 // A variadic function can receive its fixed arguments by a plan with no trailing ones, learn from
 // them what follows, and then receive again by the longer plan.
-pub fn Plan.receive_arguments(self, machine: Machine, edit arguments: [u8]) fails CallError {
+pub fn Plan.receive_arguments(self, machine: Machine, edit arguments: [u8]) -> Reply
+    fails CallError {
   claim never allocates
 
   @argument_moves.check_room(arguments, machine)
   machine.check_stack(@stack_size)
   @argument_moves.read(machine, edit arguments)
+  Reply { result_address: @argument_moves.read_result_address(machine) }
+}
+
+// The receiver's last step. `reply` has to be from this call's `receive_arguments`.
+pub fn Plan.send_result(self, value: [u8], reply: Reply, edit machine: Machine) fails CallError {
+  claim never allocates
+
+  @result_moves.check_room(value, machine)
+  if @result.buffer is some(buffer) {
+    address = reply.result_address else panic("the reply is from a call with another result type")
+    at = machine.locate(address, buffer.size)
+    machine.memory[at..at + buffer.size].copy_from(value[..buffer.size])
+  } else {
+    machine.check_stack(0)
+    @result_moves.write(value, edit machine)
+  }
+}
+
+// The caller's last step, even if there's no result. It copies the result out, and pops the frame.
+// The stack pointer has to be where `send_arguments` left it.
+pub fn Plan.receive_result(self, edit machine: Machine, edit value: [u8]) fails CallError {
+  claim never allocates
+
+  @result_moves.check_room(value, machine)
+  machine.check_stack(@frame_size)
+  if @result.buffer is some(buffer) {
+    at = machine.stack_pointer + buffer.offset
+    copy_padded(@word_size, machine.memory[at..at + buffer.size], edit value)
+  } else {
+    @result_moves.read(machine, edit value)
+  }
+
+  machine.stack_pointer += @frame_size
 }

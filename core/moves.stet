@@ -27,6 +27,8 @@ pub type Moves {
   stack_words: List<WordMove> = [],
   blocks: List<Block> = [],
   indirects: List<Indirect> = [],
+  // Only its address is moved with the arguments, since the receiver fills its buffer.
+  hidden_result: Indirect? = none,
   // How many registers of each bank a machine has to have.
   integer_count: Int = 0,
   float_count: Int = 0,
@@ -39,10 +41,8 @@ pub fn Moves.new(word_size: WordSize) -> Moves { Moves { word_size } }
 pub fn Moves.add(edit self, layout: Layout, placement: Placement) -> Size {
   start = @values_size
   @values_size += layout.size.round_up(@word_size)
-  if placement.buffer is some(buffer) {
-    block = Block { value_at: start, stack_at: buffer.offset, size: buffer.size }
-    carrier = @add_carrier(placement)
-    @indirects.push(Indirect { block, carrier })
+  if @indirect(start, placement) is some(indirect) {
+    @indirects.push(indirect)
   } else {
     @add_pieces(start, layout, placement)
   }
@@ -50,10 +50,19 @@ pub fn Moves.add(edit self, layout: Layout, placement: Placement) -> Size {
   start
 }
 
-fn Moves.add_carrier(edit self, placement: Placement) -> Carrier {
-  register = placement.registers.first() else return :stack(placement.stack.offset)
+pub fn Moves.add_hidden_result(edit self, placement: Placement) {
+  @hidden_result = @indirect(0, placement)
+}
+
+// Returns none if the value isn't passed by address.
+fn Moves.indirect(edit self, value_at: Size, placement: Placement) -> Indirect? {
+  buffer = try placement.buffer
+  block = Block { value_at, stack_at: buffer.offset, size: buffer.size }
+  register = placement.registers.first()
+    else return Indirect { block, carrier: :stack(placement.stack.offset) }
+
   @integer_count = max(@integer_count, register.number + 1)
-  :register(register.number)
+  Indirect { block, carrier: :register(register.number) }
 }
 
 fn Moves.add_pieces(edit self, start: Size, layout: Layout, placement: Placement) {
@@ -132,11 +141,25 @@ inline fn Moves.write_words(self, word_size: WordSize, values: [u8], edit machin
   for block in @blocks { block.write(values, edit stack) }
   for indirect in @indirects {
     indirect.block.write(values, edit stack)
-    address = u64(frame + indirect.block.stack_at)
-    match indirect.carrier {
-      :register(number) => integers[number] = address
-      :stack(at) => store(word_size, edit stack, at, address)
-    }
+    indirect.write_address(word_size, frame, edit integers, edit stack)
+  }
+
+  if @hidden_result is some(hidden) {
+    hidden.write_address(word_size, frame, edit integers, edit stack)
+  }
+}
+
+inline fn Indirect.write_address(
+  self,
+  word_size: WordSize,
+  frame: Size,
+  edit integers: [u64],
+  edit stack: [u8],
+) {
+  address = u64(frame + @block.stack_at)
+  match @carrier {
+    :register(number) => integers[number] = address
+    :stack(at) => store(word_size, edit stack, at, address)
   }
 }
 
@@ -165,13 +188,21 @@ inline fn Moves.read_words(self, word_size: WordSize, machine: Machine, edit val
     move.keep(word_size, load(word_size, stack, move.machine_at), edit values)
   }
 
-  for block in @blocks { block.read(stack[block.stack_at..], edit values) }
+  for block in @blocks { block.read(stack, edit values) }
   for indirect in @indirects {
-    block = indirect.block
-    last_word = (block.size - 1) & ~(word_size - 1)
-    store(word_size, edit values, block.value_at + last_word, 0)
-    block.read(machine.memory[Int(indirect.carrier.address(word_size, machine))..], edit values)
+    source = machine.memory[Int(indirect.carrier.address(word_size, machine))..]
+    copy_padded(word_size, source[..indirect.block.size], edit values[indirect.block.value_at..])
   }
+}
+
+pub inline fn Moves.read_result_address(self, machine: Machine) -> u64? {
+  (try @hidden_result).carrier.address(@word_size, machine)
+}
+
+// Copies a buffer, which is never empty, and zeroes the rest of its last word.
+pub inline fn copy_padded(word_size: WordSize, buffer: [u8], edit value: [u8]) {
+  store(word_size, edit value, (buffer.size - 1) & ~(word_size - 1), 0)
+  value[..buffer.size].copy_from(buffer)
 }
 
 inline fn Carrier.address(self, word_size: WordSize, machine: Machine) -> u64 {
@@ -194,8 +225,8 @@ inline fn low_word(word_size: WordSize, bits: u64) -> u64 {
   if word_size == 8 { bits } else { bits & 0xffff_ffff }
 }
 
-inline fn Block.read(self, source: [u8], edit values: [u8]) {
-  values[@value_at..@value_at + @size].copy_from(source[..@size])
+inline fn Block.read(self, stack: [u8], edit values: [u8]) {
+  values[@value_at..@value_at + @size].copy_from(stack[@stack_at..@stack_at + @size])
 }
 
 inline fn Block.write(self, values: [u8], edit stack: [u8]) {

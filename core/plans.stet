@@ -5,15 +5,12 @@ part calls
 import ./conventions { BadConvention, Convention, Trailing }
 import ./layouts { Layout, TooLarge, Type, WordSize, address_space, addressable, layout_of }
 import ./machines { CallError, Machine }
-import ./moves { Moves }
-import ./placing { Bank, Demand, Placement, Register, Registers, Rules, place_all }
+import ./moves { Moves, copy_padded }
+import ./placing { Bank, Demand, Placement, Registers, Rules, place_all }
 
 // For a variadic function, `trailing` has the types of the optional arguments of one call.
 // A function that returns nothing has an empty record as its result.
 pub data Signature { parameters: List<Type>, trailing: List<Type> = [], result: Type = :record([]) }
-
-// For a result that goes by address, the placement is that of the hidden address.
-pub type ResultPlacement = in_registers(List<Register>) | by_address(Placement)
 
 // A convention that has been checked.
 pub type Planner { convention: Convention }
@@ -22,7 +19,9 @@ pub type Planner { convention: Convention }
 pub type Plan {
   // One for each parameter, and then one for each trailing argument.
   pub readonly arguments: List<Placement>,
-  pub readonly result: ResultPlacement,
+  // If this has a buffer, it says where the hidden address travels, among the arguments. If not, it
+  // lists result registers.
+  pub readonly result: Placement,
   // How many bytes of stack a call takes, including its buffers.
   pub readonly frame_size: Size,
   // Where each argument begins in the bytes that are sent and received.
@@ -31,6 +30,7 @@ pub type Plan {
   stack_alignment: Size,
   stack_size: Size,
   argument_moves: Moves,
+  result_moves: Moves,
 }
 
 pub fn Planner.new(take convention: Convention) -> Planner fails BadConvention {
@@ -44,7 +44,7 @@ pub fn Planner.plan(self, signature: Signature) -> Plan fails TooLarge {
   layouts = (signature.parameters + signature.trailing).map(type => layout_of(type, word_size))
   result_layout = layout_of(signature.result, word_size)
 
-  returned = result_registers(result_layout, convention)
+  returned = returned_in_registers(result_layout, convention)
   pool = if returned is none {
     convention.registers_with_result_address()
   } else {
@@ -73,27 +73,30 @@ pub fn Planner.plan(self, signature: Signature) -> Plan fails TooLarge {
     argument_offsets.push(argument_moves.add(layout, arguments[index]))
   }
 
+  result = returned else frame.placements[0]
+  var result_moves = Moves(word_size)
+  _ = result_moves.add(result_layout, result)
+  argument_moves.add_hidden_result(result)
+
   Plan {
     arguments,
-    result: match returned {
-      some(registers) => :in_registers(registers)
-      none => :by_address(frame.placements[0])
-    },
+    result,
     frame_size: addressable(frame.size.round_up(convention.stack_alignment), word_size),
     argument_offsets,
     word_size,
     stack_alignment: convention.stack_alignment,
     stack_size: frame.stack_size,
     argument_moves,
+    result_moves,
   }
 }
 
 // Returns none if the result has to go by address. A result is never split.
-fn result_registers(layout: Layout, convention: Convention) -> List<Register>? fails TooLarge {
+fn returned_in_registers(layout: Layout, convention: Convention) -> Placement? fails TooLarge {
   if is_large(layout, convention) { return none }
   rules = Rules { word_size: convention.word_size, registers: convention.result_registers }
   placement = place_all([classify(layout, convention, rules.registers)], rules).placements[0]
-  if placement.stack.size == 0 { placement.registers } else { none }
+  if placement.stack.size == 0 { placement } else { none }
 }
 
 fn demand_of(layout: Layout, convention: Convention, pool: Registers) -> Demand {

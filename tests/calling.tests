@@ -43,6 +43,15 @@ test "sending changes just what the plain version does" (sample: Sample) {
     model.put(type, value, plan.arguments[index], word_size, edit expected)
   }
 
+  if plan.result.buffer is not none { model.put_address(plan.result, word_size, edit expected) }
+  expect machine == expected
+
+  var received = plan.new_arguments()
+  reply = plan.receive_arguments(machine, edit received)
+  returned = noise(plan.new_result().size, Int(sample.seed) + 4)
+  plan.send_result(returned, reply, edit machine)
+  value = returned[..model.bytes_of(signature.result, word_size).size]
+  model.put(signature.result, value, plan.result, word_size, edit expected)
   expect machine == expected
 }
 
@@ -68,7 +77,7 @@ test "the receiver gets exactly the arguments that were sent" (sample: Sample) {
   sent = values_of(signature.parameters + signature.trailing, sample)
   var machine = sample.machine(plan.frame_size), received = noise(sent.size, 5)
   plan.send_arguments(sent, edit machine)
-  plan.receive_arguments(machine, edit received)
+  _ = plan.receive_arguments(machine, edit received)
   expect received == sent
 }
 
@@ -83,7 +92,7 @@ test "a receiver that knows only the first few arguments gets those" (sample: Sa
   for known in 0..=signature.trailing.size {
     shorter = planner.plan(Signature { ..signature, trailing: signature.trailing[..known] })
     var received = shorter.new_arguments()
-    shorter.receive_arguments(machine, edit received)
+    _ = shorter.receive_arguments(machine, edit received)
     expect received == sent[..received.size]
   }
 }
@@ -91,7 +100,7 @@ test "a receiver that knows only the first few arguments gets those" (sample: Sa
 test "the receiver ignores the spare bits of a register" {
   var machine = Machine(3, 0), received = noise(8, 1)
   machine.integers[2] = 0xdead_beef_cafe_1234
-  plan_for([:i16]).receive_arguments(machine, edit received)
+  _ = plan_for([:i16]).receive_arguments(machine, edit received)
   expect received.le64(0) == 0x1234
 }
 
@@ -103,7 +112,7 @@ test "the receiver follows an address to wherever it points, but not out of memo
   expect received == noise(32, 2)
 
   machine.integers[1] = 83
-  plan.receive_arguments(machine, edit received)
+  _ = plan.receive_arguments(machine, edit received)
   expect received[8..25] == machine.memory[83..]
 }
 
@@ -113,4 +122,35 @@ test "the receiver doesn't read past the end of the stack" {
     .receive_arguments(Machine(3, 64), edit received) fails :bad_stack_pointer(64)
 
   expect received == noise(16, 1)
+}
+
+test "the caller gets exactly the result, even if the receiver overwrote its arguments" (
+  sample: Sample,
+) {
+  signature = sample.signature()
+  plan = Planner(sample.convention()).plan(signature)
+  var machine = sample.machine(plan.frame_size), arguments = plan.new_arguments()
+  top = machine.stack_pointer
+  plan.send_arguments(arguments, edit machine)
+  reply = plan.receive_arguments(machine, edit arguments)
+
+  machine.integers.fill(u64.max_value())
+  machine.memory.fill(0xff)
+  sent = values_of([signature.result], sample)
+  plan.send_result(sent, reply, edit machine)
+  var received = noise(sent.size, 6)
+  plan.receive_result(edit machine, edit received)
+  expect received == sent and machine.stack_pointer == top
+}
+
+test "a result that can't be sent or received changes nothing" {
+  plan = Planner(small).plan(Signature { parameters: [], result: :array(:u8, 20) })
+  var machine = Machine(3, 64), arguments = plan.new_arguments(), value = noise(24, 1)
+  machine.integers[2] = 45
+  before = machine
+  reply = plan.receive_arguments(machine, edit arguments)
+  expect plan.send_result(value, reply, edit machine) fails :bad_address(45)
+  expect plan.send_result(value[1..], reply, edit machine) fails :too_few_bytes(24)
+  expect plan.receive_result(edit machine, edit value) fails :bad_stack_pointer(64)
+  expect machine == before and value == noise(24, 1)
 }

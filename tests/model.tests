@@ -1,8 +1,6 @@
 // A slow and plain version of the rules, which works a byte at a time and calls none of the
 // package's code.
-import argplan {
-  Bank, Convention, Machine, Placement, Register, ResultPlacement, Signature, Span, Type,
-}
+import argplan { Bank, Convention, Machine, Placement, Register, Signature, Span, Type }
 
 pub type Byte = padding | integer | float
 
@@ -63,16 +61,17 @@ fn leading_registers(pieces: [Bank], free: [Register]) -> List<Register> {
   taken
 }
 
-pub fn plan(convention: Convention, signature: Signature) -> (List<Placement>, ResultPlacement) {
+pub fn plan(convention: Convention, signature: Signature) -> (List<Placement>, Placement) {
   pieces = pieces_of(signature.result, convention)
   pool = convention.result_registers
   registers = leading_registers(pieces, both_banks(pool.integers, pool.floats))
   if registers.size == pieces.size and not is_large(signature.result, convention) {
-    return (placements(convention, signature, is_hidden: false), :in_registers(registers))
+    returned = Placement { registers, stack: Span { offset: 0, size: 0 } }
+    return (placements(convention, signature, is_hidden: false), returned)
   }
 
   all = placements(convention, signature, is_hidden: true)
-  (copy all[1..], :by_address(all[0]))
+  (copy all[1..], all[0])
 }
 
 // If the result's address is hidden among the arguments, its placement comes first.

@@ -65,21 +65,22 @@ fn integer(number: Size) -> Register { Register { bank: :integer, number } }
 
 test "a small result comes back in registers" {
   plan = Planner(roomy).plan(Signature { parameters: [:i32], result: :record([:f64, :u8]) })
-  expect plan.result == :in_registers([Register { bank: :float, number: 0 }, integer(0)])
+  expect plan.result.buffer is none
+  expect plan.result.registers == [Register { bank: :float, number: 0 }, integer(0)]
   expect plan.arguments[0].registers == [integer(0)]
 }
 
 test "a result that's large or doesn't fit takes the first argument register for its address" {
   result: Type = each(Type.array(:i64, 3), Type.array(:f64, 2))
   plan = Planner(roomy).plan(Signature { parameters: [:i32], result })
-  expect plan.result is :by_address(address) and address.registers == [integer(0)]
+  expect plan.result.buffer is not none and plan.result.registers == [integer(0)]
   expect plan.arguments[0].registers == [integer(1)]
 }
 
 test "a register that's set aside for the result's address carries nothing else" {
   planner = Planner(Convention { ..roomy, result_address_register: 8 })
   plan = planner.plan(Signature { parameters: [:i32], result: :array(:i64, 3) })
-  expect plan.result is :by_address(address) and address.registers == [integer(8)]
+  expect plan.result.buffer is not none and plan.result.registers == [integer(8)]
   expect plan.arguments[0].registers == [integer(0)]
   expect planner.plan(Signature { parameters: [:i32] }).arguments[0].registers == [integer(0)]
 }
@@ -125,7 +126,7 @@ test "the frame is aligned, and holds everything that's on the stack" (sample: S
   plan = Planner(convention).plan(sample.signature())
   expect plan.frame_size % convention.stack_alignment == 0
   expect plan.frame_size >= convention.reserved_stack_bytes
-  for placement in plan.arguments {
+  for placement in plan.arguments + [plan.result] {
     span = placement.buffer else placement.stack
     expect span.offset + span.size <= plan.frame_size
   }
