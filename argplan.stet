@@ -3,6 +3,7 @@
 pub module
 
 import ./core/conventions
+import ./core/fields
 import ./core/layouts
 import ./core/machines
 import ./core/placing
@@ -27,8 +28,11 @@ pub type Span = placing.Span
 // What a plan fills and reads.
 pub type Machine = machines.Machine
 pub type Reply = plans.Reply
+pub type Field = fields.Field
+pub type ScalarKind = layouts.ScalarKind
 
 // What it refuses.
 pub type BadConvention = conventions.BadConvention
 pub type TooLarge = layouts.TooLarge
 pub type CallError = machines.CallError
+pub type FieldError = fields.FieldError

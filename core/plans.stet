@@ -3,6 +3,7 @@
 part calls
 
 import ./conventions { BadConvention, Convention, Trailing }
+import ./fields { Field, FieldError }
 import ./layouts { Layout, TooLarge, Type, WordSize, address_space, addressable, layout_of }
 import ./machines { CallError, Machine }
 import ./moves { Moves, copy_padded }
@@ -26,6 +27,8 @@ pub type Plan {
   pub readonly frame_size: Size,
   // Where each argument begins in the bytes that are sent and received.
   pub readonly argument_offsets: List<Size>,
+  argument_layouts: List<Layout>,
+  result_layout: Layout,
   word_size: WordSize,
   stack_alignment: Size,
   stack_size: Size,
@@ -83,12 +86,24 @@ pub fn Planner.plan(self, signature: Signature) -> Plan fails TooLarge {
     result,
     frame_size: addressable(frame.size.round_up(convention.stack_alignment), word_size),
     argument_offsets,
+    argument_layouts: layouts,
+    result_layout,
     word_size,
     stack_alignment: convention.stack_alignment,
     stack_size: frame.stack_size,
     argument_moves,
     result_moves,
   }
+}
+
+// Finds a scalar in an argument. Each step of the path picks a record's field or an array's item.
+pub fn Plan.argument_field(self, index: Int, path: [Int] = []) -> Field fails FieldError {
+  layout = @argument_layouts.get(index) else fail :no_such_scalar
+  fields.find(layout, @argument_offsets[index], path)
+}
+
+pub fn Plan.result_field(self, path: [Int] = []) -> Field fails FieldError {
+  fields.find(@result_layout, 0, path)
 }
 
 // Returns none if the result has to go by address. A result is never split.
