@@ -33,8 +33,7 @@ pub type BadConvention = repeated_register(Register) | stack_alignment(Size)
 BadConvention is Shown {
   fn text(self) -> Text {
     match self {
-      :repeated_register(register) =>
-        "{register.bank.name} register {register.number} is listed twice"
+      :repeated_register(register) => "register {register} is listed twice"
       :stack_alignment(bytes) => "a stack alignment of {bytes} isn't a power of two"
     }
   }

@@ -16,6 +16,28 @@ pub data Span { offset: Size, size: Size }
 // travels is the buffer's address.
 pub data Placement { registers: List<Register>, stack: Span, buffer: Span? = none }
 
+Register is Shown {
+  fn text(self) -> Text {
+    match @bank {
+      :integer => "r{@number}"
+      :float => "f{@number}"
+    }
+  }
+}
+
+Span is Shown {
+  fn text(self) -> Text { "stack[{@offset}..{@offset + @size}]" }
+}
+
+Placement is Shown {
+  fn text(self) -> Text {
+    var parts = @registers.map(register => "{register}")
+    if @stack.size > 0 { parts.push("{@stack}") }
+    places: Text = if parts.is_empty() { "nowhere" } else { parts.join(", ") }
+    if @buffer is some(buffer) { "{buffer}, by its address in {places}" } else { places }
+  }
+}
+
 // What one value needs. `banks` has the bank of each leading piece that may go in a register.
 // For an address, `buffer_size` is the size of the value that it points to.
 pub data Demand { size: Size, banks: List<Bank>, buffer_size: Size? = none }
