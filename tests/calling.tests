@@ -154,3 +154,16 @@ test "a result that can't be sent or received changes nothing" {
   expect plan.receive_result(edit machine, edit value) fails :bad_stack_pointer(64)
   expect machine == before and value == noise(24, 1)
 }
+
+test "a call with thousands of arguments and a record of a megabyte arrives whole" {
+  mixed: List<Type> = [:i64, :record([:f64, :i64]), :array(:f32, 6), :array(:i64, 7)]
+  signature = Signature { parameters: [:array(:u8, 1 << 20)], trailing: mixed.repeat(2000) }
+  plan = Planner(Convention { ..small, largest_direct_record: each(16, 1 << 20), splits: true })
+    .plan(signature)
+
+  sent = noise(plan.new_arguments().size, 1)
+  var machine = Machine(3, plan.frame_size), received = plan.new_arguments()
+  plan.send_arguments(sent, edit machine)
+  _ = plan.receive_arguments(machine, edit received)
+  expect received == sent
+}
