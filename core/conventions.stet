@@ -1,7 +1,7 @@
 // The rules of a calling convention, as its inventor describes them.
 
 import ./layouts { WordSize }
-import ./placing { Bank, Register, Registers }
+import ./placing { Bank, Register, Registers, has_no_repeats }
 
 // How the optional arguments of a variadic call travel.
 pub type Trailing = like_fixed | as_integers | on_stack
@@ -41,15 +41,30 @@ BadConvention is Shown {
 
 // The registers for a call whose result goes by address. That address is always placed first, so
 // giving it a register of its own just means putting that one at the front.
-pub fn Convention.registers_with_result_address(self) -> Registers {
+internal fn Convention.registers_with_result_address(self) -> Registers {
+  claim if @is_valid() { result.are_distinct() }
+
   number = @result_address_register else return @argument_registers
   Registers { ..@argument_registers, integers: [number] + @argument_registers.integers }
 }
 
+internal spec fn Convention.is_valid(self) -> Bool {
+  @argument_registers.are_distinct()
+    and @result_registers.are_distinct()
+    and @stack_alignment.is_power_of_two()
+    and if @result_address_register is some(number) { not @argument_registers.integers.has(number) }
+}
+
 pub fn check(convention: Convention) fails BadConvention {
-  for pool in [convention.registers_with_result_address(), convention.result_registers] {
-    refuse_repeats(pool.integers, :integer)
-    refuse_repeats(pool.floats, :float)
+  claim succeeds == convention.is_valid()
+
+  refuse_repeats(convention.argument_registers.integers, :integer)
+  refuse_repeats(convention.argument_registers.floats, :float)
+  refuse_repeats(convention.result_registers.integers, :integer)
+  refuse_repeats(convention.result_registers.floats, :float)
+  if convention.result_address_register is some(number)
+      and convention.argument_registers.integers.has(number) {
+    fail :repeated_register(Register { bank: :integer, number })
   }
 
   alignment = convention.stack_alignment
@@ -58,8 +73,13 @@ pub fn check(convention: Convention) fails BadConvention {
 
 // A register that was listed twice would be given to two values.
 fn refuse_repeats(numbers: [Size], bank: Bank) fails BadConvention {
+  claim succeeds == has_no_repeats(numbers)
+
   var seen = Set<Size>()
-  for number in numbers {
+  for at, number in numbers {
+    invariant has_no_repeats(numbers[..at])
+    invariant every other: Size { seen.has(other) == numbers[..at].has(other) }
+
     if seen.has(number) { fail :repeated_register(Register { bank, number }) }
     seen.add(number)
   }

@@ -57,12 +57,57 @@ data Used { integers: Size, floats: Size, stack: Size }
 pub data Frame { placements: List<Placement>, stack_size: Size, size: Size }
 
 pub fn place_all(demands: [Demand], rules: Rules) -> Frame fails TooLarge {
+  proved require rules.registers.are_distinct()
+  proved require every demand in demands { demand.is_sound(rules.word_size) }
+
+  claim if succeeds {
+    result.placements.size == demands.size and are_apart(result.placements)
+  }
+
+  claim if succeeds {
+    every index, placement in result.placements {
+      placement.meets(demands[index], rules)
+        and placement.lies_within(rules.reserved_stack_bytes, result.size)
+        and placement.buffer?.size == demands[index].buffer_size
+    }
+  }
+
   start = addressable(rules.reserved_stack_bytes.round_up(rules.word_size), rules.word_size)
   var used = Used { integers: 0, floats: 0, stack: start }, placements = List<Placement>()
-  for demand in demands { placements.push(place(demand, rules, edit used)) }
+  for done, demand in demands {
+    invariant placements.size == done and start <= used.stack and used.is_within(rules.registers)
+    invariant are_apart(placements)
+    invariant every index, placement in placements {
+      placement.meets(demands[index], rules)
+        and placement.buffer is none
+        and placement.lies_within(start, used.stack)
+        and every register in placement.registers { used.has(register, rules.registers) }
+    }
 
+    placements.push(place(demand, rules, edit used))
+  }
+
+  spec direct = placements
   var end = used.stack
   for index, demand in demands {
+    invariant placements.size == direct.size and used.stack <= end
+    invariant every at, placement in placements {
+      placement.registers == direct[at].registers
+        and placement.stack == direct[at].stack
+        and placement.buffer?.size == (if at < index { demands[at].buffer_size } else { none })
+        and if placement.buffer is some(buffer) {
+          used.stack <= buffer.offset and buffer.end() <= end
+        }
+    }
+
+    invariant every at in 0..placements.size {
+      every earlier in 0..at {
+        if placements[at].buffer is some(a) and placements[earlier].buffer is some(b) {
+          b.end() <= a.offset
+        }
+      }
+    }
+
     size = demand.buffer_size else continue
     placements[index].buffer = Span { offset: end, size }
     end = addressable(end + size.round_up(rules.word_size), rules.word_size)
@@ -72,9 +117,35 @@ pub fn place_all(demands: [Demand], rules: Rules) -> Frame fails TooLarge {
 }
 
 fn place(demand: Demand, rules: Rules, edit used: Used) -> Placement fails TooLarge {
+  proved require rules.registers.are_distinct() and used.is_within(rules.registers)
+  proved require demand.is_sound(rules.word_size)
+
+  claim if succeeds { result.meets(demand, rules) and result.buffer is none }
+  claim if succeeds {
+    result.stack.offset == old used.stack and used.stack == result.stack.end()
+  }
+
+  claim used.is_within(rules.registers)
+  claim used.integers >= old used.integers and used.floats >= old used.floats
+  claim if succeeds { has_no_repeats(result.registers) }
+  claim if succeeds {
+    every register in result.registers {
+      used.has(register, rules.registers) and not (old used).has(register, rules.registers)
+    }
+  }
+
   pool = rules.registers
   var registers = List<Register>(), trial = used
-  for bank in demand.banks { registers.push(trial.take_register(bank, pool) else break) }
+  for piece, bank in demand.banks {
+    invariant registers.size == piece and has_no_repeats(registers)
+    invariant trial.is_within(pool) and trial.stack == used.stack
+    invariant trial.integers >= used.integers and trial.floats >= used.floats
+    invariant every register in registers {
+      trial.has(register, pool) and not used.has(register, pool)
+    }
+
+    registers.push(trial.take_register(bank, pool) else break)
+  }
 
   size = demand.size.round_up(rules.word_size)
   exhausted = demand.banks.get(registers.size)
@@ -110,5 +181,93 @@ fn Used.close(edit self, bank: Bank, pool: Registers) {
   match bank {
     :integer => @integers = pool.integers.size
     :float => @floats = pool.floats.size
+  }
+}
+
+// The claims above are written in terms of these definitions.
+
+// No register and no byte of the stack is used twice.
+internal spec fn are_apart(placements: [Placement]) -> Bool {
+  (every placement in placements { placement.is_apart_from_itself() })
+    and every at in 0..placements.size {
+      every earlier in 0..at { placements[at].is_apart_from(placements[earlier]) }
+    }
+}
+
+internal spec fn Placement.is_apart_from(self, other: Placement) -> Bool {
+  (every register in @registers { not other.registers.has(register) })
+    and @stack.misses(other.stack)
+    and @stack.misses(other.buffer)
+    and if @buffer is some(buffer) { buffer.misses(other.stack) and buffer.misses(other.buffer) }
+}
+
+internal spec fn Placement.is_apart_from_itself(self) -> Bool {
+  has_no_repeats(@registers) and @stack.misses(@buffer)
+}
+
+spec fn Span.misses(self, other: Span?) -> Bool {
+  if other is some(span) { @end() <= span.offset or span.end() <= @offset }
+}
+
+spec fn Span.end(self) -> Int { @offset + @size }
+
+internal spec fn Placement.lies_within(self, low: Int, high: Int) -> Bool {
+  low <= @stack.offset
+    and @stack.end() <= high
+    and if @buffer is some(buffer) { low <= buffer.offset and buffer.end() <= high }
+}
+
+internal spec fn Placement.is_split(self) -> Bool { @registers.size > 0 and @stack.size > 0 }
+
+// Its registers and stack bytes hold that many bytes, with less than a word to spare.
+internal spec fn Placement.carries(self, size: Int, word_size: Int) -> Bool {
+  size <= @registers.size * word_size + @stack.size < size + word_size
+}
+
+// It has room for a value of that size, or for its address and a copy of it.
+internal spec fn Placement.holds(self, size: Int, word_size: Int) -> Bool {
+  match @buffer {
+    some(buffer) => buffer.size == size and @carries(word_size, word_size)
+    none => @carries(size, word_size)
+  }
+}
+
+internal spec fn Placement.meets(self, demand: Demand, rules: Rules) -> Bool {
+  @carries(demand.size, rules.word_size) and (rules.splits or not @is_split())
+}
+
+// It has no more banks than pieces.
+internal spec fn Demand.is_sound(self, word_size: Int) -> Bool {
+  @banks.size * word_size < @size + word_size
+}
+
+// It asks for room for a value of that size, or for its address and a copy of it.
+internal spec fn Demand.is_for(self, size: Int, word_size: Int) -> Bool {
+  @is_sound(word_size) and match @buffer_size {
+    some(buffer_size) => buffer_size == size and @size == word_size
+    none => @size == size
+  }
+}
+
+internal spec fn Registers.are_distinct(self) -> Bool {
+  has_no_repeats(@integers) and has_no_repeats(@floats)
+}
+
+internal spec fn has_no_repeats<T: Exact + Equal>(items: [T]) -> Bool {
+  every at in 0..items.size {
+    every earlier in 0..at { items[earlier] != items[at] }
+  }
+}
+
+spec fn Used.is_within(self, pool: Registers) -> Bool {
+  @integers <= pool.integers.size and @floats <= pool.floats.size
+}
+
+spec fn Used.has(self, register: Register, pool: Registers) -> Bool {
+  match register.bank {
+    :integer => any at in 0..min(@integers, pool.integers.size) {
+      pool.integers[at] == register.number
+    }
+    :float => any at in 0..min(@floats, pool.floats.size) { pool.floats[at] == register.number }
   }
 }

@@ -7,7 +7,7 @@ import ./fields { Field, FieldError }
 import ./layouts { Layout, TooLarge, Type, WordSize, address_space, addressable, layout_of }
 import ./machines { CallError, Machine }
 import ./moves { Moves, copy_padded }
-import ./placing { Bank, Demand, Placement, Registers, Rules, place_all }
+import ./placing { Bank, Demand, Placement, Registers, Rules, are_apart, place_all }
 
 // For a variadic function, `trailing` has the types of the optional arguments of one call.
 // A function that returns nothing has an empty record as its result.
@@ -15,6 +15,7 @@ pub data Signature { parameters: List<Type>, trailing: List<Type> = [], result: 
 
 // A convention that has been checked.
 pub type Planner { convention: Convention }
+  claim @convention.is_valid()
 
 // Where a call's values go. It can be used for any number of calls with the same signature.
 pub type Plan {
@@ -42,6 +43,34 @@ pub fn Planner.new(take convention: Convention) -> Planner fails BadConvention {
 }
 
 pub fn Planner.plan(self, signature: Signature) -> Plan fails TooLarge {
+  claim if succeeds {
+    result.arguments.size == signature.parameters.size + signature.trailing.size
+  }
+
+  // No two arguments share a register or a byte, with each other or with a hidden result.
+  claim if succeeds { are_apart(result.arguments) }
+  claim if succeeds and result.result.buffer is not none {
+    every argument in result.arguments { argument.is_apart_from(result.result) }
+  }
+
+  // Nothing lands on the reserved bytes, or on the caller's own part of the stack.
+  claim if succeeds {
+    every argument in result.arguments {
+      argument.lies_within(@convention.reserved_stack_bytes, result.frame_size)
+    }
+  }
+
+  // Each argument has room for all of its bytes, and it's only split if the convention allows that.
+  claim if succeeds {
+    every index, argument in result.arguments {
+      argument.holds(result.argument_layouts[index].size, @convention.word_size)
+    }
+  }
+
+  claim if succeeds and not @convention.splits {
+    every argument in result.arguments { not argument.is_split() }
+  }
+
   convention = @convention
   word_size = convention.word_size
   layouts = (signature.parameters + signature.trailing).map(type => layout_of(type, word_size))
@@ -54,14 +83,8 @@ pub fn Planner.plan(self, signature: Signature) -> Plan fails TooLarge {
     convention.argument_registers
   }
 
-  var demands = List<Demand>()
-  if returned is none { demands.push(address_of(result_layout, convention)) }
-  for index, layout in layouts {
-    demand = demand_of(layout, convention, pool)
-    is_fixed = index < signature.parameters.size
-    demands.push(if is_fixed { demand } else { as_trailing(demand, convention.trailing) })
-  }
-
+  var demands = argument_demands(layouts, signature.parameters.size, convention, pool)
+  if returned is none { demands.insert(0, address_of(result_layout, convention)) }
   frame = place_all(demands, Rules {
     word_size,
     registers: pool,
@@ -108,18 +131,33 @@ pub fn Plan.result_field(self, path: [Int] = []) -> Field fails FieldError {
 
 // Returns none if the result has to go by address. A result is never split.
 fn returned_in_registers(layout: Layout, convention: Convention) -> Placement? fails TooLarge {
+  proved require convention.is_valid()
+
   if is_large(layout, convention) { return none }
   rules = Rules { word_size: convention.word_size, registers: convention.result_registers }
   placement = place_all([classify(layout, convention, rules.registers)], rules).placements[0]
   if placement.stack.size == 0 { placement } else { none }
 }
 
-fn demand_of(layout: Layout, convention: Convention, pool: Registers) -> Demand {
-  if is_large(layout, convention) {
-    address_of(layout, convention)
-  } else {
-    classify(layout, convention, pool)
-  }
+fn argument_demands(
+  layouts: [Layout],
+  fixed_count: Size,
+  convention: Convention,
+  pool: Registers,
+) -> List<Demand> {
+  claim result.size == layouts.size
+  claim every index, demand in result { demand.is_for(layouts[index].size, convention.word_size) }
+
+  List.filled_by(layouts.size, index => {
+    layout = layouts[index]
+    demand = if is_large(layout, convention) {
+      address_of(layout, convention)
+    } else {
+      classify(layout, convention, pool)
+    }
+
+    if index < fixed_count { demand } else { as_trailing(demand, convention.trailing) }
+  })
 }
 
 fn as_trailing(take demand: Demand, rule: Trailing) -> Demand {
