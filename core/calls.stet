@@ -14,6 +14,7 @@ pub fn Plan.new_result(self) -> List<u8> { List.filled(@result_moves.values_size
 // The caller's first step. It pushes the call's frame, and puts each argument in its place.
 pub fn Plan.send_arguments(self, arguments: [u8], edit machine: Machine) fails CallError {
   claim never allocates
+  claim if fails { machine == old machine }
 
   @argument_moves.check_room(arguments, machine)
   top = machine.stack_pointer
@@ -35,6 +36,7 @@ pub fn Plan.send_arguments(self, arguments: [u8], edit machine: Machine) fails C
 pub fn Plan.receive_arguments(self, machine: Machine, edit arguments: [u8]) -> Reply
     fails CallError {
   claim never allocates
+  claim if fails { arguments == old arguments }
 
   @argument_moves.check_room(arguments, machine)
   machine.check_stack(@stack_size)
@@ -45,6 +47,7 @@ pub fn Plan.receive_arguments(self, machine: Machine, edit arguments: [u8]) -> R
 // The receiver's last step. `reply` has to be from this call's `receive_arguments`.
 pub fn Plan.send_result(self, value: [u8], reply: Reply, edit machine: Machine) fails CallError {
   claim never allocates
+  claim if fails { machine == old machine }
 
   @result_moves.check_room(value, machine)
   if @result.buffer is some(buffer) {
@@ -61,6 +64,7 @@ pub fn Plan.send_result(self, value: [u8], reply: Reply, edit machine: Machine) 
 // The stack pointer has to be where `send_arguments` left it.
 pub fn Plan.receive_result(self, edit machine: Machine, edit value: [u8]) fails CallError {
   claim never allocates
+  claim if fails { machine == old machine and value == old value }
 
   @result_moves.check_room(value, machine)
   machine.check_stack(@frame_size)

@@ -128,6 +128,19 @@ fn place(demand: Demand, rules: Rules, edit used: Used) -> Placement fails TooLa
   claim used.is_within(rules.registers)
   claim used.integers >= old used.integers and used.floats >= old used.floats
   claim if succeeds { has_no_repeats(result.registers) }
+
+  // A value goes entirely in registers if enough are left. If not, and it can't be split, it goes
+  // entirely on the stack.
+  spec fits = demand.banks.size * rules.word_size >= demand.size
+    and demand.banks.count(bank => bank == :integer)
+      <= rules.registers.integers.size - old used.integers
+    and demand.banks.count(bank => bank == :float) <= rules.registers.floats.size - old used.floats
+
+  claim if succeeds { (result.stack.size == 0) == fits }
+  claim if succeeds and not fits and not rules.splits {
+    result.registers.is_empty() and result.stack.size >= demand.size
+  }
+
   claim if succeeds {
     every register in result.registers {
       used.has(register, rules.registers) and not (old used).has(register, rules.registers)
@@ -139,7 +152,9 @@ fn place(demand: Demand, rules: Rules, edit used: Used) -> Placement fails TooLa
   for piece, bank in demand.banks {
     invariant registers.size == piece and has_no_repeats(registers)
     invariant trial.is_within(pool) and trial.stack == used.stack
-    invariant trial.integers >= used.integers and trial.floats >= used.floats
+    invariant trial.integers
+      == used.integers + demand.banks[..piece].count(each => each == :integer)
+    invariant trial.floats == used.floats + demand.banks[..piece].count(each => each == :float)
     invariant every register in registers {
       trial.has(register, pool) and not used.has(register, pool)
     }
