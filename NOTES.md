@@ -12,3 +12,15 @@
 4. Each argument is where my convention says, so that compiled code finds it, and adding trailing arguments doesn't move the earlier ones.
 5. Filling and reading the registers never allocates.
 6. A call changes only the registers and memory that its plan names, and one that's refused changes nothing.
+
+## Other rules that a user would notice
+- A lone integer that's narrower than a word fills its register or stack slot with its sign, or with zeros if it's unsigned. Anything else is filled with zeros. The receiver ignores those spare bits.
+- A record's padding travels with it. In the bytes that are sent and received, each value is padded to whole words, and receiving zeroes that gap.
+- A scalar is never passed by address. With 4-byte words, an 8-byte scalar is two pieces, and is split or spilled as a record is.
+- An empty record or array takes no register and no stack.
+- A result is never split, and a scalar result that has no register goes by address too.
+- The frame holds the reserved bytes, the stack arguments, the result's buffer and the arguments' buffers, in that order from the stack pointer up. Each begins on a word.
+- The receiver follows the addresses that it's given, wherever in memory they point. It fails on one that reaches outside memory, and for the result's address that happens when the result is sent.
+- The receiver doesn't hand the result's address back in a register.
+- A trailing argument that's sent `:on_stack` closes no bank of registers, and a large one still goes by address.
+- A value or a frame can't be larger than 2^32 bytes with 4-byte words, or 2^48 with 8-byte ones.
