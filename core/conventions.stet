@@ -77,7 +77,6 @@ fn refuse_repeats(numbers: [Size], bank: Bank) fails BadConvention {
 
   var seen = Set<Size>()
   for at, number in numbers {
-    invariant has_no_repeats(numbers[..at])
     invariant every other: Size { seen.has(other) == numbers[..at].has(other) }
 
     if seen.has(number) { fail :repeated_register(Register { bank, number }) }

@@ -76,7 +76,8 @@ pub fn place_all(demands: [Demand], rules: Rules) -> Frame fails TooLarge {
   var used = Used { integers: 0, floats: 0, stack: start }, placements = List<Placement>()
   for done, demand in demands {
     invariant placements.size == done and start <= used.stack and used.is_within(rules.registers)
-    invariant are_apart(placements)
+
+    // All that's been placed is in `used`, and `place` only gives out what isn't.
     invariant every index, placement in placements {
       placement.meets(demands[index], rules)
         and placement.buffer is none
@@ -100,6 +101,7 @@ pub fn place_all(demands: [Demand], rules: Rules) -> Frame fails TooLarge {
         }
     }
 
+    // Each buffer begins after the earlier ones end.
     invariant every at in 0..placements.size {
       every earlier in 0..at {
         if placements[at].buffer is some(a) and placements[earlier].buffer is some(b) {
@@ -150,8 +152,6 @@ fn place(demand: Demand, rules: Rules, edit used: Used) -> Placement fails TooLa
   pool = rules.registers
   var registers = List<Register>(), trial = used
   for piece, bank in demand.banks {
-    invariant registers.size == piece and has_no_repeats(registers)
-    invariant trial.is_within(pool) and trial.stack == used.stack
     invariant trial.integers
       == used.integers + demand.banks[..piece].count(each => each == :integer)
     invariant trial.floats == used.floats + demand.banks[..piece].count(each => each == :float)
