@@ -69,8 +69,8 @@ A type is `:i8` to `:i64`, `:u8` to `:u64`, `:f32`, `:f64`, `:pointer`, `:record
 - No two arguments are given the same register or stack byte, and none is given one that holds the result's address or its buffer.
 - Each argument is given room for all of its bytes, inside the call's frame and clear of the reserved bytes.
 - If the convention forbids splitting, no argument is partly in registers and partly on the stack.
-- Given the banks of a value's pieces, it goes entirely in registers exactly when enough are left. Otherwise, unless it may be split, it goes entirely on the stack.
-- A convention is refused exactly when it repeats a register, or its alignment isn't a power of two.
+- Given the banks of a value's pieces and the registers that are left, it goes entirely in registers exactly when there are enough. Otherwise, unless it may be split, it goes entirely on the stack.
+- A convention is refused exactly when one of its lists repeats a register, its `result_address_register` is also an argument register, or its alignment isn't a power of two.
 - The four steps of a call never allocate, and nor does reading or writing a Field. A step that fails changes nothing.
 
 ## What's only tested

@@ -38,6 +38,8 @@ pub type Plan {
 }
 
 pub fn Planner.new(take convention: Convention) -> Planner fails BadConvention {
+  claim succeeds == (old convention).is_valid()
+
   conventions.check(convention)
   Planner { convention }
 }

@@ -52,10 +52,11 @@ fn main() {
     )
   }
 
+  planner = Planner(system_v)
   var rng = random.new(1), calls = List<Call>(), source = "", images = List<u8>()
   for number in 0..call_count {
     signature = random_signature(edit rng)
-    plan = Planner(system_v).plan(signature)
+    plan = planner.plan(signature)
     source.add(function(number, signature, plan))
     calls.push(Call { signature, plan, hash: send(signature, plan, edit rng, edit images) })
   }
