@@ -34,8 +34,12 @@ pub fn find(layout: Layout, offset: Size, path: [Int]) -> Field fails FieldError
   }
 }
 
+// Whether the bytes are long enough to have this scalar, as its own plan's always are.
+pub fn Field.is_inside(self, values: [u8]) -> Bool { @offset + @size <= values.size }
+
 // Returns the exact bits of any kind of scalar, with zeros above them.
 pub fn Field.bits(self, values: [u8]) -> u64 {
+  require @is_inside(values)
   claim never allocates
 
   match @size {
@@ -47,6 +51,7 @@ pub fn Field.bits(self, values: [u8]) -> u64 {
 }
 
 pub fn Field.set_bits(self, edit values: [u8], bits: u64) fails FieldError {
+  require @is_inside(values)
   claim never allocates
 
   if bits.bit_width() > 8 * @size { fail :out_of_range }
@@ -55,7 +60,7 @@ pub fn Field.set_bits(self, edit values: [u8], bits: u64) fails FieldError {
 
 // Fails only for a u64 that's too large for an Int, which `bits` can read.
 pub fn Field.int(self, values: [u8]) -> Int fails FieldError {
-  require @kind != :float
+  require @kind != :float, @is_inside(values)
   claim never allocates
 
   bits = @bits(values)
@@ -65,7 +70,7 @@ pub fn Field.int(self, values: [u8]) -> Int fails FieldError {
 }
 
 pub fn Field.set_int(self, edit values: [u8], number: Int) fails FieldError {
-  require @kind != :float
+  require @kind != :float, @is_inside(values)
   claim never allocates
 
   if @kind == :unsigned {
@@ -77,7 +82,7 @@ pub fn Field.set_int(self, edit values: [u8], number: Int) fails FieldError {
 }
 
 pub fn Field.float(self, values: [u8]) -> F64 {
-  require @kind == :float
+  require @kind == :float, @is_inside(values)
   claim never allocates
 
   bits = @bits(values)
@@ -86,7 +91,7 @@ pub fn Field.float(self, values: [u8]) -> F64 {
 
 // An f32 gets the nearest value that it can hold.
 pub fn Field.set_float(self, edit values: [u8], number: F64) {
-  require @kind == :float
+  require @kind == :float, @is_inside(values)
   claim never allocates
 
   @store(edit values, if @size == 4 { F32(number).bits() } else { number.bits() })

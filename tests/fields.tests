@@ -61,3 +61,9 @@ test "floats are stored at their own width" {
   lone(:f64).set_float(edit values, 0.1)
   expect lone(:f64).float(values) == 0.1
 }
+
+test "a field knows when the bytes are too few for it" {
+  field = plan_for([:i8, :f32]).argument_field(1)
+  expect field.is_inside(List.filled(12, u8(0)))
+  expect not field.is_inside(List.filled(11, u8(0))) and not field.is_inside("")
+}
