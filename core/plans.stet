@@ -75,7 +75,8 @@ pub fn Planner.plan(self, signature: Signature) -> Plan fails TooLarge {
 
   convention = @convention
   word_size = convention.word_size
-  layouts = (signature.parameters + signature.trailing).map(type => layout_of(type, word_size))
+  var layouts = signature.parameters.map(type => layout_of(type, word_size))
+  layouts.append(signature.trailing.map(type => layout_of(type, word_size)))
   result_layout = layout_of(signature.result, word_size)
 
   returned = returned_in_registers(result_layout, convention)
