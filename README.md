@@ -80,4 +80,4 @@ A type is `:i8` to `:i64`, `:u8` to `:u64`, `:f32`, `:f64`, `:pointer`, `:record
 Indexes and sums are checked at run time. Using a Field as the wrong kind of number, or on too few bytes, panics. So may a Reply from another call, or a type that's nested many thousands deep.
 
 ## Speed
-bench/main.stet times all four steps of a call together. On one x86-64 machine they took 17 ns for three scalars, 34 ns for eight small records and 0.7 ms for 100,000. Making those plans took 0.3 µs, 1.1 µs and 26 ms.
+bench/main.stet times all four steps of a call together. On one x86-64 machine they took 18 ns for three scalars, 34 ns for eight small records and 0.7 ms for 100,000. Making those plans took 0.3 µs, 0.9 µs and 18 ms.
