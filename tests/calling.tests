@@ -1,4 +1,4 @@
-import argplan { Convention, Machine, Plan, Planner, Registers, Signature, Type }
+import argplan { Bank, Convention, Machine, Placement, Plan, Planner, Registers, Signature, Type }
 import ./model
 import ./samples { Sample, noise }
 
@@ -71,6 +71,64 @@ test "arguments that can't be sent leave the machine as it was" {
   expect narrow == Machine(2, 64)
 }
 
+// A copy of the machine whose bank has just the registers that the placements name, less `missing`.
+// It's none if they name none of that bank.
+fn narrowed(take machine: Machine, placements: [Placement], bank: Bank, missing: Size) -> Machine? {
+  named = placements.flat_map(placement => placement.registers).filter(each => each.bank == bank)
+  count = (try named.map(register => register.number).max()) + 1 - missing
+  match bank {
+    :integer => machine.integers.truncate(count)
+    :float => machine.floats.truncate(count)
+  }
+
+  machine
+}
+
+test "the arguments need each register that the plan names, and no other" (sample: Sample) {
+  plan = Planner(sample.convention()).plan(sample.signature())
+  placements = plan.arguments + [plan.result].filter(result => result.buffer is not none)
+  var arguments = plan.new_arguments()
+  for bank in Bank.all {
+    var exact = narrowed(sample.machine(plan.frame_size), placements, bank, 0) else continue
+    var short = narrowed(exact, placements, bank, 1) else continue
+    expect plan.send_arguments(arguments, edit short) fails :too_few_registers
+    expect plan.receive_arguments(short, edit arguments) fails :too_few_registers
+    plan.send_arguments(arguments, edit exact)
+    _ = plan.receive_arguments(exact, edit arguments)
+  }
+}
+
+test "the result needs each register that the plan names, and no other" (sample: Sample) {
+  plan = Planner(sample.convention()).plan(sample.signature())
+  var machine = sample.machine(plan.frame_size), arguments = plan.new_arguments()
+  plan.send_arguments(arguments, edit machine)
+  reply = plan.receive_arguments(machine, edit arguments)
+  var value = plan.new_result()
+  for bank in Bank.all {
+    var exact = narrowed(machine, [plan.result], bank, 0) else continue
+    var short = narrowed(machine, [plan.result], bank, 1) else continue
+    expect plan.send_result(value, reply, edit short) fails :too_few_registers
+    expect plan.receive_result(edit short, edit value) fails :too_few_registers
+    plan.send_result(value, reply, edit exact)
+    plan.receive_result(edit exact, edit value)
+  }
+}
+
+test "nothing is received into too few bytes" {
+  result: Type = each(Type.i8, Type.array(:u8, 20))
+  plan = Planner(small).plan(Signature { parameters: [:i64, :u8], result })
+  var machine = Machine(3, 64), arguments = noise(15, 1)
+  plan.send_arguments(plan.new_arguments(), edit machine)
+  expect plan.receive_arguments(machine, edit arguments) fails :too_few_bytes(16)
+  expect arguments == noise(15, 1)
+
+  before = machine
+  size = plan.new_result().size
+  var value = noise(size - 1, 2)
+  expect plan.receive_result(edit machine, edit value) fails :too_few_bytes(_)
+  expect machine == before and value == noise(size - 1, 2)
+}
+
 test "the receiver gets exactly the arguments that were sent" (sample: Sample) {
   signature = sample.signature()
   plan = Planner(sample.convention()).plan(signature)
@@ -102,6 +160,21 @@ test "the receiver ignores the spare bits of a register" {
   machine.integers[2] = 0xdead_beef_cafe_1234
   _ = plan_for([:i16]).receive_arguments(machine, edit received)
   expect received.le64(0) == 0x1234
+}
+
+test "with 4-byte words, the receiver ignores the upper half of a register with an address" {
+  large: Type = :array(:u8, 20)
+  plan = Planner(Convention { ..small, word_size: 4 })
+    .plan(Signature { parameters: [large], result: large })
+
+  var machine = Machine { ..Machine(3, 0), memory: noise(100, 1) }, received = noise(20, 2)
+  machine.integers[2] = 0xdead_beef_0000_0040
+  machine.integers[1] = 0xffff_ffff_0000_0007
+  reply = plan.receive_arguments(machine, edit received)
+  expect received == machine.memory[7..27]
+
+  plan.send_result(noise(20, 3), reply, edit machine)
+  expect machine.memory[64..84] == noise(20, 3)
 }
 
 test "the receiver follows an address to wherever it points, but not out of memory" {
@@ -141,6 +214,16 @@ test "the caller gets exactly the result, even if the receiver overwrote its arg
   var received = noise(sent.size, 6)
   plan.receive_result(edit machine, edit received)
   expect received == sent and machine.stack_pointer == top
+}
+
+test "receiving the result changes nothing but the stack pointer and the value" (sample: Sample) {
+  plan = Planner(sample.convention()).plan(sample.signature())
+  before = sample.machine(plan.frame_size)
+  var machine = Machine { ..before, stack_pointer: before.stack_pointer - plan.frame_size }
+  size = plan.new_result().size
+  var value = noise(size + 9, 1)
+  plan.receive_result(edit machine, edit value)
+  expect machine == before and value[size..] == noise(size + 9, 1)[size..]
 }
 
 test "a result that can't be sent or received changes nothing" {

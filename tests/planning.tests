@@ -36,6 +36,28 @@ test "a huge value is placed without looking at all of its pieces" {
   expect plan.arguments[0].stack == Span { offset: 0, size: (8 << 40) - 32 }
 }
 
+test "a value takes as many registers as the convention has, however many that is" {
+  count = each(5, 11, 40, 300)
+  pool = Registers {
+    integers: List.filled_by(count, at => at),
+    floats: List.filled_by(count, at => at),
+  }
+
+  convention = Convention {
+    argument_registers: pool,
+    result_registers: pool,
+    largest_direct_record: 1 << 20,
+    splits: each(false, true),
+    backfills: each(false, true),
+  }
+
+  // These are just too few pieces to use up the registers, just enough, and too many.
+  pairs: Type = :array(:record([:i64, :f64]), count + each(-1, 0, 1))
+  signature = Signature { parameters: [pairs, :i64, :f64], result: pairs }
+  plan = Planner(convention).plan(signature)
+  expect (plan.arguments, plan.result) == model.plan(convention, signature)
+}
+
 test "a large record is copied above the stack arguments, and its address is passed" {
   large: Type = :array(:u8, 17)
   plan = Planner(Convention { ..roomy, argument_registers: Registers { integers: [5] } })
