@@ -47,6 +47,8 @@ pub fn addressable(bytes: Int, word_size: WordSize) -> Size fails TooLarge {
 
 // Lays a type out as C does, except that nothing is aligned to more than a word.
 pub fn layout_of(type: Type, word_size: WordSize) -> Layout fails TooLarge {
+  claim if succeeds { result.describes(type, word_size) }
+
   match type {
     :i8 => scalar(:signed, 1, word_size)
     :i16 => scalar(:signed, 2, word_size)
@@ -73,8 +75,17 @@ fn scalar(kind: ScalarKind, size: Alignment, word_size: WordSize) -> Layout {
 }
 
 fn record(fields: [Type], word_size: WordSize) -> Layout fails TooLarge {
+  claim if succeeds { result.describes(:record(fields), word_size) }
+
   var members = List<Member>(), end: Size = 0, alignment: Alignment = 1
-  for field in fields {
+  for done, field in fields {
+    invariant members.size == done and end == end_of(fields, done, word_size)
+    invariant alignment == widest_alignment(fields, done, word_size)
+    invariant every at, member in members {
+      member.offset == offset_of(fields, at, word_size)
+        and member.layout.describes(fields[at], word_size)
+    }
+
     layout = layout_of(field, word_size)
     offset = end.round_up(layout.alignment)
     end = addressable(offset + layout.size, word_size)
@@ -111,5 +122,96 @@ pub fn Layout.has_integer(self, from: Int, to: Int) -> Bool {
 
       false
     }
+  }
+}
+
+// The claims are written in terms of these definitions, which follow C's rules.
+
+internal spec fn size_of(type: Type, word_size: WordSize) -> Int {
+  claim result >= 0
+
+  match type {
+    :i8 | :u8 => 1
+    :i16 | :u16 => 2
+    :i32 | :u32 | :f32 => 4
+    :i64 | :u64 | :f64 => 8
+    :pointer => word_size
+    :record(fields) => rounded_up(
+      end_of(fields, fields.size, word_size),
+      widest_alignment(fields, fields.size, word_size),
+    )
+    :array(item, count) => size_of(item, word_size) * count
+  }
+}
+
+spec fn alignment_of(type: Type, word_size: WordSize) -> Int {
+  claim 1 <= result <= word_size
+
+  match type {
+    :i8 | :u8 => 1
+    :i16 | :u16 => 2
+    :i32 | :u32 | :f32 => 4
+    :i64 | :u64 | :f64 | :pointer => word_size
+    :record(fields) => widest_alignment(fields, fields.size, word_size)
+    :array(item, _) => alignment_of(item, word_size)
+  }
+}
+
+// The largest alignment among a record's first `count` fields.
+spec fn widest_alignment(fields: [Type], count: Int, word_size: WordSize) -> Int {
+  require 0 <= count <= fields.size
+  claim 1 <= result <= word_size
+
+  if count == 0 { return 1 }
+  max(widest_alignment(fields, count - 1, word_size), alignment_of(fields[count - 1], word_size))
+}
+
+// Where the first `count` fields end.
+spec fn end_of(fields: [Type], count: Int, word_size: WordSize) -> Int {
+  require 0 <= count <= fields.size
+  claim result >= 0
+
+  if count == 0 { return 0 }
+  last = fields[count - 1]
+  rounded_up(end_of(fields, count - 1, word_size), alignment_of(last, word_size))
+    + size_of(last, word_size)
+}
+
+internal spec fn offset_of(fields: [Type], index: Int, word_size: WordSize) -> Int {
+  require 0 <= index < fields.size
+
+  rounded_up(end_of(fields, index, word_size), alignment_of(fields[index], word_size))
+}
+
+internal spec fn rounded_up(bytes: Int, step: Int) -> Int {
+  require step > 0
+  claim bytes <= result < bytes + step
+
+  bytes.ceil_div(step) * step
+}
+
+// It's none for a record or an array.
+internal spec fn kind_of(type: Type) -> ScalarKind? {
+  match type {
+    :i8 | :i16 | :i32 | :i64 => :signed
+    :u8 | :u16 | :u32 | :u64 | :pointer => :unsigned
+    :f32 | :f64 => :float
+    :record(_) | :array(_, _) => none
+  }
+}
+
+// It has the type's size and alignment, and so does each of its parts.
+internal spec fn Layout.describes(self, type: Type, word_size: WordSize) -> Bool {
+  @size == size_of(type, word_size) and @alignment == alignment_of(type, word_size) and match type {
+    :record(fields) => @shape is :record(members)
+      and members.size == fields.size
+      and every at, field in fields {
+        members[at].offset == offset_of(fields, at, word_size)
+          and members[at].layout.describes(field, word_size)
+      }
+    :array(item_type, count) => @shape is :array(item, item_count)
+      and item_count == count
+      and item.describes(item_type, word_size)
+    else => @shape is :scalar(kind) and kind_of(type) == kind
   }
 }

@@ -4,7 +4,9 @@ part calls
 
 import ./conventions { BadConvention, Convention, Trailing }
 import ./fields { Field, FieldError }
-import ./layouts { Layout, TooLarge, Type, WordSize, address_space, addressable, layout_of }
+import ./layouts {
+  Layout, TooLarge, Type, WordSize, address_space, addressable, layout_of, size_of,
+}
 import ./machines { CallError, Machine }
 import ./moves { Moves, copy_padded }
 import ./placing { Bank, Demand, Placement, Registers, Rules, are_apart, place_all }
@@ -45,8 +47,18 @@ pub fn Planner.new(take convention: Convention) -> Planner fails BadConvention {
 }
 
 pub fn Planner.plan(self, signature: Signature) -> Plan fails TooLarge {
+  spec types = signature.parameters + signature.trailing
+
+  claim if succeeds { result.arguments.size == types.size }
+
+  // The layouts that the plan keeps are those of the signature's types.
   claim if succeeds {
-    result.arguments.size == signature.parameters.size + signature.trailing.size
+    result.word_size == @convention.word_size
+      and result.result_layout.describes(signature.result, result.word_size)
+      and result.argument_layouts.size == types.size
+      and every index, layout in result.argument_layouts {
+        layout.describes(types[index], result.word_size)
+      }
   }
 
   // No two arguments share a register or a byte, with each other or with a hidden result.
@@ -65,12 +77,30 @@ pub fn Planner.plan(self, signature: Signature) -> Plan fails TooLarge {
   // Each argument has room for all of its bytes, and it's only split if the convention allows that.
   claim if succeeds {
     every index, argument in result.arguments {
-      argument.holds(result.argument_layouts[index].size, @convention.word_size)
+      argument.holds(size_of(types[index], @convention.word_size), @convention.word_size)
     }
   }
 
   claim if succeeds and not @convention.splits {
     every argument in result.arguments { not argument.is_split() }
+  }
+
+  // The result has room too, either all in registers or in a buffer inside the frame.
+  claim if succeeds {
+    result.result.holds(size_of(signature.result, @convention.word_size), @convention.word_size)
+      and result.result.is_apart_from_itself()
+      and if result.result.buffer is none {
+        result.result.stack.size == 0
+      } else {
+        result.result.lies_within(@convention.reserved_stack_bytes, result.frame_size)
+      }
+  }
+
+  // Pushing the frame keeps the stack pointer aligned.
+  claim if succeeds {
+    result.stack_alignment == @convention.stack_alignment
+      and result.frame_size % @convention.stack_alignment == 0
+      and result.frame_size >= @convention.reserved_stack_bytes
   }
 
   convention = @convention
