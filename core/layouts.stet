@@ -1,5 +1,7 @@
 // The types that a signature can use, and how their values are laid out in bytes.
 
+part proofs/layouts
+
 // The size in bytes of a register, an address and a stack slot.
 pub type WordSize = Int where it == 4 or it == 8
 
@@ -48,6 +50,7 @@ pub fn addressable(bytes: Int, word_size: WordSize) -> Size fails TooLarge {
 // Lays a type out as C does, except that nothing is aligned to more than a word.
 pub fn layout_of(type: Type, word_size: WordSize) -> Layout fails TooLarge {
   claim if succeeds { result.describes(type, word_size) }
+  claim if succeeds { result.is_in_order() } by { layout_is_in_order(result, type, word_size) }
 
   match type {
     :i8 => scalar(:signed, 1, word_size)
@@ -99,15 +102,34 @@ fn record(fields: [Type], word_size: WordSize) -> Layout fails TooLarge {
 // Whether an integer or a pointer has any of the bytes in from..to, which may reach outside the
 // value. It visits only the members in that range, so a long array costs no more than a short one.
 pub fn Layout.has_integer(self, from: Int, to: Int) -> Bool {
+  proved require @is_in_order()
+  claim result == @meets_integer(from, to)
+  claim every type: Type {
+    every word_size: WordSize {
+      if @describes(type, word_size) { result == has_integer_in(type, from, to, word_size) }
+    }
+  } by {
+    layout_has_its_integers(self, type, from, to, word_size)
+  }
+
   start = max(from, 0)
   end = min(to, @size)
+  proof only_own_bytes_count(self, from, to)
   if start >= end { return false }
 
   match @shape {
     :scalar(kind) => kind != :float
     :record(members) => {
       first = members.partition_point(member => member.offset + member.layout.size <= start)
-      for member in members[first..] {
+      prove every at in 0..first {
+        not members[at].layout.meets_integer(start - members[at].offset, end - members[at].offset)
+      }
+
+      for done, member in members[first..] {
+        invariant every at in 0..first + done {
+          not members[at].layout.meets_integer(start - members[at].offset, end - members[at].offset)
+        }
+
         if member.offset >= end { break }
         if member.layout.has_integer(start - member.offset, end - member.offset) { return true }
       }
@@ -116,6 +138,10 @@ pub fn Layout.has_integer(self, from: Int, to: Int) -> Bool {
     }
     :array(item, _) => {
       for index in start / item.size..end.ceil_div(item.size) {
+        invariant every at in 0..index {
+          not item.meets_integer(start - at * item.size, end - at * item.size)
+        }
+
         offset = index * item.size
         if item.has_integer(start - offset, end - offset) { return true }
       }
@@ -213,5 +239,28 @@ internal spec fn Layout.describes(self, type: Type, word_size: WordSize) -> Bool
       and item_count == count
       and item.describes(item_type, word_size)
     else => @shape is :scalar(kind) and kind_of(type) == kind
+  }
+}
+
+// Whether an integer or a pointer in a value of this type has any of the bytes in from..to.
+internal spec fn has_integer_in(type: Type, from: Int, to: Int, word_size: WordSize) -> Bool {
+  match type {
+    :record(fields) => any at, field in fields {
+      has_integer_in(
+        field,
+        from - offset_of(fields, at, word_size),
+        to - offset_of(fields, at, word_size),
+        word_size,
+      )
+    }
+    :array(item, count) => any at in 0..count {
+      has_integer_in(
+        item,
+        from - at * size_of(item, word_size),
+        to - at * size_of(item, word_size),
+        word_size,
+      )
+    }
+    else => kind_of(type) != :float and max(from, 0) < min(to, size_of(type, word_size))
   }
 }

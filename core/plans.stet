@@ -10,6 +10,7 @@ import ./layouts {
 import ./machines { CallError, Machine }
 import ./moves { Moves, copy_padded }
 import ./placing { Bank, Demand, Placement, Registers, Rules, are_apart, place_all }
+import ./placing_rules { bank_of }
 
 // For a variadic function, `trailing` has the types of the optional arguments of one call.
 // A function that returns nothing has an empty record as its result.
@@ -164,7 +165,7 @@ pub fn Plan.result_field(self, path: [Int] = []) -> Field fails FieldError {
 
 // Returns none if the result has to go by address. A result is never split.
 fn returned_in_registers(layout: Layout, convention: Convention) -> Placement? fails TooLarge {
-  proved require convention.is_valid()
+  proved require convention.is_valid() and layout.is_in_order()
 
   if is_large(layout, convention) { return none }
   rules = Rules { word_size: convention.word_size, registers: convention.result_registers }
@@ -178,6 +179,7 @@ fn argument_demands(
   convention: Convention,
   pool: Registers,
 ) -> List<Demand> {
+  proved require every layout in layouts { layout.is_in_order() }
   claim result.size == layouts.size
   claim every index, demand in result { demand.is_for(layouts[index].size, convention.word_size) }
 
@@ -213,6 +215,16 @@ fn address_of(layout: Layout, convention: Convention) -> Demand {
 
 // Cuts a value into word-sized pieces. A piece that holds only floats goes in a float register.
 fn classify(layout: Layout, convention: Convention, pool: Registers) -> Demand {
+  proved require layout.is_in_order()
+  claim result.size == layout.size
+    and result.buffer_size is none
+    and result.is_sound(convention.word_size)
+  claim every type: Type {
+    if layout.describes(type, convention.word_size) {
+      every piece, bank in result.banks { bank == bank_of(type, piece, convention) }
+    }
+  }
+
   word_size = convention.word_size
 
   // One piece more than there are registers is enough to find which bank runs out.
