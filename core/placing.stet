@@ -1,6 +1,9 @@
 // Hands out registers and stack bytes. It knows nothing of types, only of word-sized pieces.
 
-import ./layouts { TooLarge, WordSize, addressable }
+part proofs/placing
+
+import ./layouts { TooLarge, WordSize, addressable, rounded_up }
+import ./placing_rules { Need, Taken, are_placed_at, taken_before }
 
 pub type Bank = integer | float
 pub data Register { bank: Bank, number: Size }
@@ -72,6 +75,11 @@ pub fn place_all(demands: [Demand], rules: Rules) -> Frame fails TooLarge {
     }
   }
 
+  // Each value gets just the registers and stack bytes that the rules say.
+  spec needs = demands.map(demand => demand.need())
+
+  claim if succeeds { are_placed_at(needs, result.placements, rules) }
+
   start = addressable(rules.reserved_stack_bytes.round_up(rules.word_size), rules.word_size)
   var used = Used { integers: 0, floats: 0, stack: start }, placements = List<Placement>()
   for done, demand in demands {
@@ -83,6 +91,11 @@ pub fn place_all(demands: [Demand], rules: Rules) -> Frame fails TooLarge {
         and placement.buffer is none
         and placement.lies_within(start, used.stack)
         and every register in placement.registers { used.has(register, rules.registers) }
+    }
+
+    invariant used.taken() == taken_before(needs, done, rules)
+    invariant every index, placement in placements {
+      needs[index].is_placed_at(placement, taken_before(needs, index, rules), rules)
     }
 
     placements.push(place(demand, rules, edit used))
@@ -130,6 +143,10 @@ fn place(demand: Demand, rules: Rules, edit used: Used) -> Placement fails TooLa
   claim used.is_within(rules.registers)
   claim used.integers >= old used.integers and used.floats >= old used.floats
   claim if succeeds { has_no_repeats(result.registers) }
+  claim if succeeds {
+    demand.need().is_placed_at(result, (old used).taken(), rules)
+      and used.taken() == (old used).taken().after(demand.need(), rules)
+  }
 
   // A value goes entirely in registers if enough are left. If not, and it can't be split, it goes
   // entirely on the stack.
@@ -159,10 +176,20 @@ fn place(demand: Demand, rules: Rules, edit used: Used) -> Placement fails TooLa
       trial.has(register, pool) and not used.has(register, pool)
     }
 
+    invariant registers.size == piece and trial.is_within(pool) and trial.stack == used.stack
+    invariant every at, register in registers {
+      register.bank == demand.banks[at]
+        and used.taken().plus(demand.banks[..at]).has_next(register, pool)
+    }
+
     registers.push(trial.take_register(bank, pool) else break)
   }
 
+  prove trial.taken() == used.taken().plus(demand.banks[..registers.size])
+  proof run_ends_at(used.taken(), demand.banks, registers.size, pool)
   size = demand.size.round_up(rules.word_size)
+  prove size == rounded_up(demand.size, rules.word_size)
+  prove (registers.size * rules.word_size == size) == demand.need().fits(used.taken(), rules)
   exhausted = demand.banks.get(registers.size)
   if rules.splits or registers.size * rules.word_size == size {
     used = trial
@@ -249,6 +276,12 @@ internal spec fn Placement.holds(self, size: Int, word_size: Int) -> Bool {
 
 internal spec fn Placement.meets(self, demand: Demand, rules: Rules) -> Bool {
   @carries(demand.size, rules.word_size) and (rules.splits or not @is_split())
+}
+
+internal spec fn Demand.need(self) -> Need { Need { size: @size, banks: @banks } }
+
+spec fn Used.taken(self) -> Taken {
+  Taken { integers: @integers, floats: @floats, stack: @stack }
 }
 
 // It has no more banks than pieces.
