@@ -68,6 +68,10 @@ pub fn place_all(demands: [Demand], rules: Rules) -> Frame fails TooLarge {
   }
 
   claim if succeeds {
+    rules.reserved_stack_bytes <= result.stack_size <= result.size
+  }
+
+  claim if succeeds {
     every index, placement in result.placements {
       placement.meets(demands[index], rules)
         and placement.lies_within(rules.reserved_stack_bytes, result.size)
@@ -279,6 +283,14 @@ internal spec fn Placement.meets(self, demand: Demand, rules: Rules) -> Bool {
 }
 
 internal spec fn Demand.need(self) -> Need { Need { size: @size, banks: @banks } }
+
+// It's the need, but may leave out the banks of pieces that are beyond the last register.
+internal spec fn Demand.stands_for(self, need: Need, pool: Registers) -> Bool {
+  @size == need.size
+    and @banks.size <= need.banks.size
+    and (every piece, bank in @banks { bank == need.banks[piece] })
+    and (@banks.size == need.banks.size or @banks.size > pool.integers.size + pool.floats.size)
+}
 
 spec fn Used.taken(self) -> Taken {
   Taken { integers: @integers, floats: @floats, stack: @stack }

@@ -1,8 +1,9 @@
 // Where a convention says that each value goes, stated plainly for the claims. None of it is built.
 
-import ./conventions { Convention }
+import ./conventions { Convention, Trailing }
 import ./layouts { Type, has_integer_in, kind_of, rounded_up, size_of }
 import ./placing { Bank, Placement, Register, Registers, Rules }
+import ./plans { Signature }
 
 // What travels for one value: its size, and the bank of each piece that may go in a register.
 internal spec data Need { size: Int, banks: List<Bank> }
@@ -10,8 +11,93 @@ internal spec data Need { size: Int, banks: List<Bank> }
 // How many registers of each bank are taken or closed, and where the stack arguments end.
 internal spec data Taken { integers: Int, floats: Int, stack: Int }
 
+// Each argument and the result is where the convention says. A result's address is placed first.
+internal spec fn follows_convention(
+  arguments: [Placement],
+  returned: Placement,
+  signature: Signature,
+  convention: Convention,
+) -> Bool {
+  types = signature.parameters + signature.trailing
+  needs = argument_needs(signature, convention)
+  arguments.size == types.size
+    and (every index, argument in arguments {
+      (argument.buffer is not none) == is_large_type(types[index], convention)
+    })
+    and if returns_in_registers(signature.result, convention) {
+      returned.buffer is none
+        and are_placed_at(
+          [value_need(signature.result, convention)],
+          [returned],
+          result_rules(convention),
+        )
+        and are_placed_at(
+          needs,
+          arguments,
+          argument_rules(convention, convention.argument_registers),
+        )
+    } else {
+      rules = argument_rules(convention, convention.registers_with_result_address())
+      returned.buffer is not none
+        and are_placed_at([address_need(convention)] + needs, [returned] + arguments, rules)
+    }
+}
+
+internal spec fn argument_rules(convention: Convention, pool: Registers) -> Rules {
+  Rules {
+    word_size: convention.word_size,
+    registers: pool,
+    splits: convention.splits,
+    backfills: convention.backfills,
+    reserved_stack_bytes: convention.reserved_stack_bytes,
+  }
+}
+
+internal spec fn result_rules(convention: Convention) -> Rules {
+  Rules { word_size: convention.word_size, registers: convention.result_registers }
+}
+
+internal spec fn returns_in_registers(type: Type, convention: Convention) -> Bool {
+  nothing = Taken { integers: 0, floats: 0, stack: 0 }
+  not is_large_type(type, convention)
+    and value_need(type, convention).fits(nothing, result_rules(convention))
+}
+
+internal spec fn is_large_type(type: Type, convention: Convention) -> Bool {
+  kind_of(type) is none and size_of(type, convention.word_size) > convention.largest_direct_record
+}
+
+internal spec fn argument_needs(signature: Signature, convention: Convention) -> List<Need> {
+  signature.parameters.map(type => argument_need(type, :like_fixed, convention))
+    + signature.trailing.map(type => argument_need(type, convention.trailing, convention))
+}
+
+internal spec fn argument_need(type: Type, rule: Trailing, convention: Convention) -> Need {
+  need = if is_large_type(type, convention) {
+    address_need(convention)
+  } else {
+    value_need(type, convention)
+  }
+
+  match rule {
+    :like_fixed => need
+    :as_integers => Need { size: need.size, banks: need.banks.map(_ => Bank.integer) }
+    :on_stack => Need { size: need.size, banks: [] }
+  }
+}
+
+internal spec fn address_need(convention: Convention) -> Need {
+  Need { size: convention.word_size, banks: [:integer] }
+}
+
+internal spec fn value_need(type: Type, convention: Convention) -> Need {
+  size = size_of(type, convention.word_size)
+  pieces = range_list(0, size.ceil_div(convention.word_size))
+  Need { size, banks: pieces.map(piece => bank_of(type, piece, convention)) }
+}
+
 // The bank of one word-sized piece of a value.
-internal spec fn bank_of(type: Type, piece: Int, convention: Convention) -> Bank {
+spec fn bank_of(type: Type, piece: Int, convention: Convention) -> Bank {
   word_size = convention.word_size
   is_integer = has_integer_in(type, piece * word_size, (piece + 1) * word_size, word_size)
   if is_integer or convention.floats_as_integers { :integer } else { :float }

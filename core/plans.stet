@@ -10,7 +10,10 @@ import ./layouts {
 import ./machines { CallError, Machine }
 import ./moves { Moves, copy_padded }
 import ./placing { Bank, Demand, Placement, Registers, Rules, are_apart, place_all }
-import ./placing_rules { bank_of }
+import ./placing_rules {
+  address_need, argument_needs, argument_rules, are_placed_at, follows_convention, is_large_type,
+  result_rules, returns_in_registers, value_need, argument_need,
+}
 
 // For a variadic function, `trailing` has the types of the optional arguments of one call.
 // A function that returns nothing has an empty record as its result.
@@ -56,10 +59,13 @@ pub fn Planner.plan(self, signature: Signature) -> Plan fails TooLarge {
   claim if succeeds {
     result.word_size == @convention.word_size
       and result.result_layout.describes(signature.result, result.word_size)
-      and result.argument_layouts.size == types.size
-      and every index, layout in result.argument_layouts {
-        layout.describes(types[index], result.word_size)
-      }
+      and describe_arguments(result.argument_layouts, signature, result.word_size)
+  }
+
+  // Each value has the registers and the stack bytes that the convention gives it. So it's entirely
+  // in registers exactly when enough are left, and it goes by address exactly when it's large.
+  claim if succeeds {
+    follows_convention(result.arguments, result.result, signature, @convention)
   }
 
   // No two arguments share a register or a byte, with each other or with a hidden result.
@@ -110,30 +116,13 @@ pub fn Planner.plan(self, signature: Signature) -> Plan fails TooLarge {
   layouts.append(signature.trailing.map(type => layout_of(type, word_size)))
   result_layout = layout_of(signature.result, word_size)
 
-  returned = returned_in_registers(result_layout, convention)
-  pool = if returned is none {
-    convention.registers_with_result_address()
-  } else {
-    convention.argument_registers
-  }
-
-  var demands = argument_demands(layouts, signature.parameters.size, convention, pool)
-  if returned is none { demands.insert(0, address_of(result_layout, convention)) }
-  frame = place_all(demands, Rules {
-    word_size,
-    registers: pool,
-    splits: convention.splits,
-    backfills: convention.backfills,
-    reserved_stack_bytes: convention.reserved_stack_bytes,
-  })
-
-  arguments = frame.placements.last_items(layouts.size)
+  Call { arguments, result, stack_size, size } =
+    place_call(layouts, result_layout, signature, convention)
   var argument_moves = Moves(word_size), argument_offsets = List<Size>()
   for index, layout in layouts {
     argument_offsets.push(argument_moves.add(layout, arguments[index]))
   }
 
-  result = returned else frame.placements[0]
   var result_moves = Moves(word_size)
   _ = result_moves.add(result_layout, result)
   argument_moves.add_hidden_result(result)
@@ -141,13 +130,13 @@ pub fn Planner.plan(self, signature: Signature) -> Plan fails TooLarge {
   Plan {
     arguments,
     result,
-    frame_size: addressable(frame.size.round_up(convention.stack_alignment), word_size),
+    frame_size: addressable(size.round_up(convention.stack_alignment), word_size),
     argument_offsets,
     argument_layouts: layouts,
     result_layout,
     word_size,
     stack_alignment: convention.stack_alignment,
-    stack_size: frame.stack_size,
+    stack_size,
     argument_moves,
     result_moves,
   }
@@ -163,39 +152,158 @@ pub fn Plan.result_field(self, path: [Int] = []) -> Field fails FieldError {
   fields.find(@result_layout, 0, path)
 }
 
+// The placements of one call. The sizes are those of its Frame.
+data Call { arguments: List<Placement>, result: Placement, stack_size: Size, size: Size }
+
+fn place_call(
+  layouts: [Layout],
+  result_layout: Layout,
+  signature: Signature,
+  convention: Convention,
+) -> Call fails TooLarge {
+  spec word_size = convention.word_size
+  spec reserved = convention.reserved_stack_bytes
+
+  proved require convention.is_valid() and describe_arguments(layouts, signature, word_size)
+  proved require result_layout.describes(signature.result, word_size)
+    and result_layout.is_in_order()
+
+  claim if succeeds {
+    follows_convention(result.arguments, result.result, signature, convention)
+  }
+
+  claim if succeeds {
+    result.arguments.size == layouts.size
+      and are_apart(result.arguments)
+      and reserved <= result.stack_size <= result.size
+  }
+
+  claim if succeeds {
+    every index, argument in result.arguments {
+      argument.holds(layouts[index].size, word_size)
+        and argument.lies_within(reserved, result.size)
+        and (convention.splits or not argument.is_split())
+        and (result.result.buffer is none or argument.is_apart_from(result.result))
+    }
+  }
+
+  claim if succeeds {
+    result.result.holds(result_layout.size, word_size)
+      and result.result.is_apart_from_itself()
+      and if result.result.buffer is none {
+        result.result.stack.size == 0
+      } else {
+        result.result.lies_within(reserved, result.size)
+      }
+  }
+
+  returned = returned_in_registers(result_layout, signature, convention)
+  pool = if returned is none {
+    convention.registers_with_result_address()
+  } else {
+    convention.argument_registers
+  }
+
+  var demands = argument_demands(layouts, signature, convention, pool)
+  if returned is none { demands.insert(0, address_of(result_layout, convention)) }
+  rules = Rules {
+    word_size: convention.word_size,
+    registers: pool,
+    splits: convention.splits,
+    backfills: convention.backfills,
+    reserved_stack_bytes: convention.reserved_stack_bytes,
+  }
+
+  frame = place_all(demands, rules)
+  arguments = frame.placements.last_items(layouts.size)
+  result = returned else frame.placements[0]
+
+  spec needs = argument_needs(signature, convention)
+  spec all_needs = if returned is none { [address_need(convention)] + needs } else { needs }
+  proof placing.demands_are_placed_as_their_needs(demands, all_needs, frame.placements, rules)
+  prove frame.placements == if returned is none { [result] + arguments } else { arguments }
+  Call { arguments, result, stack_size: frame.stack_size, size: frame.size }
+}
+
 // Returns none if the result has to go by address. A result is never split.
-fn returned_in_registers(layout: Layout, convention: Convention) -> Placement? fails TooLarge {
-  proved require convention.is_valid() and layout.is_in_order()
+fn returned_in_registers(layout: Layout, signature: Signature, convention: Convention) -> Placement?
+    fails TooLarge {
+  spec need = value_need(signature.result, convention)
+
+  proved require convention.is_valid()
+  proved require layout.describes(signature.result, convention.word_size) and layout.is_in_order()
+  claim if succeeds {
+    (result is not none) == returns_in_registers(signature.result, convention)
+  }
+
+  claim if succeeds and result is some(placement) {
+    are_placed_at([need], [placement], result_rules(convention))
+      and placement.buffer is none
+      and placement.stack.size == 0
+      and placement.holds(layout.size, convention.word_size)
+      and placement.is_apart_from_itself()
+  }
 
   if is_large(layout, convention) { return none }
   rules = Rules { word_size: convention.word_size, registers: convention.result_registers }
-  placement = place_all([classify(layout, convention, rules.registers)], rules).placements[0]
-  if placement.stack.size == 0 { placement } else { none }
+  demands = [classify(layout, convention, rules.registers)]
+  placements = place_all(demands, rules).placements
+  proof placing.demands_are_placed_as_their_needs(demands, [need], placements, rules)
+  prove placements == [placements[0]]
+  if placements[0].stack.size == 0 { placements[0] } else { none }
 }
 
 fn argument_demands(
   layouts: [Layout],
-  fixed_count: Size,
+  signature: Signature,
   convention: Convention,
   pool: Registers,
 ) -> List<Demand> {
-  proved require every layout in layouts { layout.is_in_order() }
-  claim result.size == layouts.size
-  claim every index, demand in result { demand.is_for(layouts[index].size, convention.word_size) }
+  spec types = signature.parameters + signature.trailing
+  spec needs = argument_needs(signature, convention)
+
+  proved require describe_arguments(layouts, signature, convention.word_size)
+  claim result.size == layouts.size and needs.size == layouts.size
+  claim every index, demand in result {
+    demand.is_for(layouts[index].size, convention.word_size)
+      and demand.stands_for(needs[index], pool)
+      and (demand.buffer_size is not none) == is_large_type(types[index], convention)
+  }
 
   List.filled_by(layouts.size, index => {
-    layout = layouts[index]
-    demand = if is_large(layout, convention) {
-      address_of(layout, convention)
+    rule: Trailing = if index < signature.parameters.size {
+      :like_fixed
     } else {
-      classify(layout, convention, pool)
+      convention.trailing
     }
 
-    if index < fixed_count { demand } else { as_trailing(demand, convention.trailing) }
+    prove needs[index] == argument_need(types[index], rule, convention)
+    prove layouts[index].describes(types[index], convention.word_size)
+    argument_demand(layouts[index], rule, convention, pool)
   })
 }
 
-fn as_trailing(take demand: Demand, rule: Trailing) -> Demand {
+fn argument_demand(
+  layout: Layout,
+  rule: Trailing,
+  convention: Convention,
+  pool: Registers,
+) -> Demand {
+  proved require layout.is_in_order()
+  claim result.is_for(layout.size, convention.word_size)
+  claim every type: Type {
+    if layout.describes(type, convention.word_size) {
+      result.stands_for(argument_need(type, rule, convention), pool)
+        and (result.buffer_size is not none) == is_large_type(type, convention)
+    }
+  }
+
+  var demand = if is_large(layout, convention) {
+    address_of(layout, convention)
+  } else {
+    classify(layout, convention, pool)
+  }
+
   match rule {
     :like_fixed => {}
     :as_integers => demand.banks.fill(:integer)
@@ -221,7 +329,7 @@ fn classify(layout: Layout, convention: Convention, pool: Registers) -> Demand {
     and result.is_sound(convention.word_size)
   claim every type: Type {
     if layout.describes(type, convention.word_size) {
-      every piece, bank in result.banks { bank == bank_of(type, piece, convention) }
+      result.stands_for(value_need(type, convention), pool)
     }
   }
 
@@ -236,4 +344,11 @@ fn classify(layout: Layout, convention: Convention, pool: Registers) -> Demand {
   })
 
   Demand { size: layout.size, banks }
+}
+
+spec fn describe_arguments(layouts: [Layout], signature: Signature, word_size: WordSize) -> Bool {
+  types = signature.parameters + signature.trailing
+  layouts.size == types.size and every index, layout in layouts {
+    layout.describes(types[index], word_size) and layout.is_in_order()
+  }
 }
