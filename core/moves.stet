@@ -3,9 +3,12 @@
 // The values are in one run of bytes, each padded to whole words, so a piece is always moved by one
 // load and one store. Each kind of move has its own list, so no loop has to ask which kind is next.
 
-import ./layouts { Layout, WordSize }
+part proofs/moves
+
+import ./layouts { Layout, WordSize, rounded_up }
 import ./machines { CallError, Machine }
-import ./placing { Placement }
+import ./placing { Bank, Placement }
+import ./routes { Route, address_route, has_registers, route_of }
 
 // `machine_at` is a register's number or a stack offset. `mask` has the bits that belong to the
 // value, and `sign` has the top one of those if it's to be extended.
@@ -21,7 +24,7 @@ type Carrier = register(Size) | stack(Size)
 const longest_word_run = 4
 
 pub type Moves {
-  word_size: WordSize,
+  pub readonly word_size: WordSize,
   integers: List<WordMove> = [],
   floats: List<WordMove> = [],
   stack_words: List<WordMove> = [],
@@ -33,25 +36,58 @@ pub type Moves {
   integer_count: Int = 0,
   float_count: Int = 0,
   pub readonly values_size: Size = 0,
+  // What the moves carry out.
+  pub readonly routes: ProofOnly<List<Route>> = proof_only([]),
 }
 
-pub fn Moves.new(word_size: WordSize) -> Moves { Moves { word_size } }
+pub fn Moves.new(word_size: WordSize) -> Moves {
+  claim result.is_sound() and result.routes.is_empty() and not result.has_hidden_result()
+
+  Moves { word_size }
+}
 
 // Adds a value after the others, and returns the offset of its bytes.
 pub fn Moves.add(edit self, layout: Layout, placement: Placement) -> Size {
+  spec route = route_of(old @values_size, layout, placement, old @word_size)
+
+  proved require @is_sound() and route_of(@values_size, layout, placement, @word_size).is_sound()
+  proved require placement.buffer is none or layout.size > 0
+  claim @is_sound() and @routes == old @routes + [route]
+  claim result == route.start and @values_size == route.end()
+  claim @has_hidden_result() == (old self).has_hidden_result()
+
+  spec before = self
   start = @values_size
   @values_size += layout.size.round_up(@word_size)
   if @indirect(start, placement) is some(indirect) {
     @indirects.push(indirect)
   } else {
-    @add_pieces(start, layout, placement)
+    @add_to_registers(start, layout, placement)
+    @add_to_stack(start, layout, placement)
   }
 
+  prove @adds_route(before, route)
+  spec added = self
+  @routes = proof_only(@routes + [route])
+  proof adding_keeps_it_sound(before, added, self, route)
   start
 }
 
 pub fn Moves.add_hidden_result(edit self, placement: Placement) {
-  @hidden_result = @indirect(0, placement)
+  spec route = address_route(old @values_size, placement, old @word_size)
+
+  proved require @is_sound() and not @has_hidden_result()
+  proved require placement.buffer is none
+    or address_route(@values_size, placement, @word_size).is_sound()
+  claim @is_sound() and @has_hidden_result() == (placement.buffer is not none)
+  claim @routes == if placement.buffer is none { old @routes } else { old @routes + [route] }
+
+  spec before = self
+  @hidden_result = @indirect(0, placement) else return
+  prove @adds_route(before, route)
+  spec added = self
+  @routes = proof_only(@routes + [route])
+  proof adding_keeps_it_sound(before, added, self, route)
 }
 
 // Returns none if the value isn't passed by address.
@@ -65,23 +101,44 @@ fn Moves.indirect(edit self, value_at: Size, placement: Placement) -> Indirect? 
   Indirect { block, carrier: :register(register.number) }
 }
 
-fn Moves.add_pieces(edit self, start: Size, layout: Layout, placement: Placement) {
+fn Moves.add_to_registers(edit self, start: Size, layout: Layout, placement: Placement) {
+  spec route = route_of(start, layout, placement, old @word_size)
+
+  proved require placement.buffer is none
+    and route_of(start, layout, placement, @word_size).is_sound()
+  claim @adds_registers(old self, route, placement.registers.size)
+
   word_size = @word_size
   for piece, register in placement.registers {
+    invariant @adds_registers(old self, route, piece)
+
+    spec before = self
     move = word_move(layout, start, piece * word_size, register.number, word_size)
+    prove move.is_in_register(register.bank, route)
     match register.bank {
       :integer => {
         @integers.push(move)
         @integer_count = max(@integer_count, register.number + 1)
+        prove @integers[before.integers.size] == move
       }
       :float => {
         @floats.push(move)
         @float_count = max(@float_count, register.number + 1)
+        prove @floats[before.floats.size] == move
       }
     }
   }
+}
+
+fn Moves.add_to_stack(edit self, start: Size, layout: Layout, placement: Placement) {
+  spec route = route_of(start, layout, placement, old @word_size)
+
+  proved require placement.buffer is none
+    and route_of(start, layout, placement, @word_size).is_sound()
+  claim @adds_stack_bytes(old self, route, placement.stack.size)
 
   // A block leaves out the last word, which may need a mask.
+  word_size = @word_size
   stack = placement.stack
   in_registers = placement.registers.size * word_size
   in_block = if stack.size > longest_word_run * word_size { stack.size - word_size } else { 0 }
@@ -89,8 +146,14 @@ fn Moves.add_pieces(edit self, start: Size, layout: Layout, placement: Placement
     @blocks.push(Block { value_at: start + in_registers, stack_at: stack.offset, size: in_block })
   }
 
-  for at in in_block..stack.size by word_size {
-    @stack_words.push(word_move(layout, start, in_registers + at, stack.offset + at, word_size))
+  prove stack.size % word_size == 0 and in_block % word_size == 0
+  for word in in_block / word_size..stack.size / word_size {
+    invariant @adds_stack_bytes(old self, route, word * word_size)
+
+    at = word * word_size
+    move = word_move(layout, start, in_registers + at, stack.offset + at, word_size)
+    prove move.is_on_stack(route)
+    @stack_words.push(move)
   }
 }
 
@@ -102,12 +165,20 @@ fn word_move(
   machine_at: Size,
   word_size: WordSize,
 ) -> WordMove {
+  proved require offset < layout.size
+  claim result.value_at == start + offset and result.machine_at == machine_at
+  claim result.keeps(min(layout.size - offset, word_size), layout.shape is :scalar(:signed))
+
   bits = 8 * min(layout.size - offset, word_size)
   sign = if layout.shape is :scalar(:signed) { u64(1) << (bits - 1) } else { 0 }
   WordMove { value_at: start + offset, machine_at, mask: u64.max_value() >> (64 - bits), sign }
 }
 
 pub inline fn Moves.check_room(self, values: [u8], machine: Machine) fails CallError {
+  claim if @is_sound() {
+    succeeds == (values.size >= @values_size and has_registers(machine, @routes))
+  }
+
   if values.size < @values_size { fail :too_few_bytes(@values_size) }
   if machine.integers.size < @integer_count or machine.floats.size < @float_count {
     fail :too_few_registers

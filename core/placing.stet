@@ -75,6 +75,7 @@ pub fn place_all(demands: [Demand], rules: Rules) -> Frame fails TooLarge {
     every index, placement in result.placements {
       placement.meets(demands[index], rules)
         and placement.lies_within(rules.reserved_stack_bytes, result.size)
+        and placement.stack.end() <= result.stack_size
         and placement.buffer?.size == demands[index].buffer_size
     }
   }
@@ -255,7 +256,7 @@ spec fn Span.misses(self, other: Span?) -> Bool {
   if other is some(span) { @end() <= span.offset or span.end() <= @offset }
 }
 
-spec fn Span.end(self) -> Int { @offset + @size }
+internal spec fn Span.end(self) -> Int { @offset + @size }
 
 internal spec fn Placement.lies_within(self, low: Int, high: Int) -> Bool {
   low <= @stack.offset
@@ -265,21 +266,26 @@ internal spec fn Placement.lies_within(self, low: Int, high: Int) -> Bool {
 
 internal spec fn Placement.is_split(self) -> Bool { @registers.size > 0 and @stack.size > 0 }
 
-// Its registers and stack bytes hold that many bytes, with less than a word to spare.
-internal spec fn Placement.carries(self, size: Int, word_size: Int) -> Bool {
-  size <= @registers.size * word_size + @stack.size < size + word_size
+// Its registers and stack bytes hold that many bytes, rounded up to whole words.
+internal spec fn Placement.carries(self, size: Int, word_size: WordSize) -> Bool {
+  @registers.size * word_size + @stack.size == rounded_up(size, word_size)
 }
 
 // It has room for a value of that size, or for its address and a copy of it.
-internal spec fn Placement.holds(self, size: Int, word_size: Int) -> Bool {
+internal spec fn Placement.holds(self, size: Int, word_size: WordSize) -> Bool {
   match @buffer {
-    some(buffer) => buffer.size == size and @carries(word_size, word_size)
+    some(buffer) => buffer.size == size
+      and size > 0
+      and @carries(word_size, word_size)
+      and every register in @registers { register.bank == :integer }
     none => @carries(size, word_size)
   }
 }
 
 internal spec fn Placement.meets(self, demand: Demand, rules: Rules) -> Bool {
-  @carries(demand.size, rules.word_size) and (rules.splits or not @is_split())
+  @carries(demand.size, rules.word_size)
+    and (rules.splits or not @is_split())
+    and every register in @registers { demand.banks.has(register.bank) }
 }
 
 internal spec fn Demand.need(self) -> Need { Need { size: @size, banks: @banks } }
@@ -304,7 +310,8 @@ internal spec fn Demand.is_sound(self, word_size: Int) -> Bool {
 // It asks for room for a value of that size, or for its address and a copy of it.
 internal spec fn Demand.is_for(self, size: Int, word_size: Int) -> Bool {
   @is_sound(word_size) and match @buffer_size {
-    some(buffer_size) => buffer_size == size and @size == word_size
+    some(buffer_size) =>
+      buffer_size == size and size > 0 and @size == word_size and not @banks.has(:float)
     none => @size == size
   }
 }

@@ -14,6 +14,7 @@ import ./placing_rules {
   address_need, argument_needs, argument_rules, are_placed_at, follows_convention, is_large_type,
   result_rules, returns_in_registers, value_need, argument_need,
 }
+import ./routes { Route, address_route, route_of, routes_are_apart }
 
 // For a variadic function, `trailing` has the types of the optional arguments of one call.
 // A function that returns nothing has an empty record as its result.
@@ -42,6 +43,7 @@ pub type Plan {
   argument_moves: Moves,
   result_moves: Moves,
 }
+  claim @is_sound()
 
 pub fn Planner.new(take convention: Convention) -> Planner fails BadConvention {
   claim succeeds == (old convention).is_valid()
@@ -118,15 +120,21 @@ pub fn Planner.plan(self, signature: Signature) -> Plan fails TooLarge {
 
   Call { arguments, result, stack_size, size } =
     place_call(layouts, result_layout, signature, convention)
-  var argument_moves = Moves(word_size), argument_offsets = List<Size>()
-  for index, layout in layouts {
-    argument_offsets.push(argument_moves.add(layout, arguments[index]))
-  }
-
+  (argument_moves, argument_offsets) = compile_arguments(layouts, arguments, result, word_size)
   var result_moves = Moves(word_size)
   _ = result_moves.add(result_layout, result)
-  argument_moves.add_hidden_result(result)
 
+  spec routes = argument_moves.routes
+  prove every at, route in routes {
+    route.placement == if at < arguments.size { arguments[at] } else { result }
+  }
+
+  prove routes_are_apart(routes)
+  prove every route in routes {
+    route.placement.lies_within(0, size) and route.placement.stack.end() <= stack_size
+  }
+
+  prove result_moves.routes == [route_of(0, result_layout, result, word_size)]
   Plan {
     arguments,
     result,
@@ -150,6 +158,36 @@ pub fn Plan.argument_field(self, index: Int, path: [Int] = []) -> Field fails Fi
 
 pub fn Plan.result_field(self, path: [Int] = []) -> Field fails FieldError {
   fields.find(@result_layout, 0, path)
+}
+
+// Returns the moves, and where each argument begins among the values.
+fn compile_arguments(
+  layouts: [Layout],
+  arguments: [Placement],
+  returned: Placement,
+  word_size: WordSize,
+) -> (Moves, List<Size>) {
+  proved require arguments.size == layouts.size
+  proved require every index, argument in arguments {
+    argument.holds(layouts[index].size, word_size)
+  }
+
+  proved require if returned.buffer is some(buffer) { returned.holds(buffer.size, word_size) }
+  claim are_argument_moves(result.0, layouts, arguments, result.1, returned, word_size)
+
+  var moves = Moves(word_size), offsets = List<Size>()
+  for index, layout in layouts {
+    invariant moves.is_sound() and moves.word_size == word_size and not moves.has_hidden_result()
+    invariant offsets.size == index and moves.routes.size == index
+    invariant every at, offset in offsets {
+      moves.routes[at] == route_of(offset, layouts[at], arguments[at], word_size)
+    }
+
+    offsets.push(moves.add(layout, arguments[index]))
+  }
+
+  moves.add_hidden_result(returned)
+  (moves, offsets)
 }
 
 // The placements of one call. The sizes are those of its Frame.
@@ -182,6 +220,7 @@ fn place_call(
     every index, argument in result.arguments {
       argument.holds(layouts[index].size, word_size)
         and argument.lies_within(reserved, result.size)
+        and argument.stack.end() <= result.stack_size
         and (convention.splits or not argument.is_split())
         and (result.result.buffer is none or argument.is_apart_from(result.result))
     }
@@ -194,6 +233,7 @@ fn place_call(
         result.result.stack.size == 0
       } else {
         result.result.lies_within(reserved, result.size)
+          and result.result.stack.end() <= result.stack_size
       }
   }
 
@@ -236,6 +276,7 @@ fn returned_in_registers(layout: Layout, signature: Signature, convention: Conve
     (result is not none) == returns_in_registers(signature.result, convention)
   }
 
+  claim if succeeds and result is none { layout.size > 0 }
   claim if succeeds and result is some(placement) {
     are_placed_at([need], [placement], result_rules(convention))
       and placement.buffer is none
@@ -351,4 +392,53 @@ spec fn describe_arguments(layouts: [Layout], signature: Signature, word_size: W
   layouts.size == types.size and every index, layout in layouts {
     layout.describes(types[index], word_size) and layout.is_in_order()
   }
+}
+
+// The moves have a route for each argument, and then one for a hidden result's address.
+spec fn are_argument_moves(
+  moves: Moves,
+  layouts: [Layout],
+  arguments: [Placement],
+  offsets: [Size],
+  returned: Placement,
+  word_size: WordSize,
+) -> Bool {
+  count = arguments.size
+  moves.is_sound()
+    and moves.word_size == word_size
+    and layouts.size == count
+    and offsets.size == count
+    and moves.has_hidden_result() == (returned.buffer is not none)
+    and (if returned.buffer is none {
+      moves.routes.size == count
+    } else {
+      moves.routes.size == count + 1
+        and moves.routes[count] == address_route(moves.values_size, returned, word_size)
+    })
+    and every index, argument in arguments {
+      moves.routes[index] == route_of(offsets[index], layouts[index], argument, word_size)
+    }
+}
+
+spec fn Plan.result_route(self) -> Route { route_of(0, @result_layout, @result, @word_size) }
+
+// The moves carry out the plan's own placements, which are apart and inside the frame.
+spec fn Plan.is_sound(self) -> Bool {
+  are_argument_moves(
+    @argument_moves, @argument_layouts, @arguments, @argument_offsets, @result, @word_size,
+  )
+    and routes_are_apart(@argument_moves.routes)
+    and (every route in @argument_moves.routes {
+      route.placement.lies_within(0, @frame_size) and route.placement.stack.end() <= @stack_size
+    })
+    and @result_moves.is_sound()
+    and @result_moves.word_size == @word_size
+    and @result_moves.routes == [@result_route()]
+    and @result_moves.values_size == @result_route().end()
+    and @result.holds(@result_layout.size, @word_size)
+    and @result.is_apart_from_itself()
+    and (@result.buffer is not none or @result.stack.size == 0)
+    and @stack_size <= @frame_size
+    and @stack_alignment.is_power_of_two()
+    and @frame_size % @stack_alignment == 0
 }

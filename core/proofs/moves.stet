@@ -1,0 +1,279 @@
+// How the lists of moves are tied to the routes that they were compiled from.
+
+part of moves
+
+// Every move carries out part of a route, and every part of a route has a move.
+internal spec fn Moves.is_sound(self) -> Bool {
+  opaque
+
+  @has_sound_routes() and @follows_routes() and @covers_routes() and @counts_registers()
+}
+
+internal spec fn Moves.has_hidden_result(self) -> Bool { @hidden_result is not none }
+
+spec fn Moves.has_sound_routes(self) -> Bool {
+  (every route in @routes {
+    route.is_sound() and route.word_size == @word_size and route.end() <= @values_size
+  })
+    and every at in 0..@routes.size {
+      every earlier in 0..at { @routes[earlier].end() <= @routes[at].start }
+    }
+}
+
+spec fn Moves.follows_routes(self) -> Bool {
+  (every move in @integers { move.is_for_register(:integer, @routes) })
+    and (every move in @floats { move.is_for_register(:float, @routes) })
+    and (every move in @stack_words { move.is_for_stack(@routes) })
+    and (every block in @blocks { block.is_for_stack(@routes) })
+    and (every indirect in @indirects { indirect.is_for_buffer(@routes) })
+    and if @hidden_result is some(hidden) { hidden.is_for_address(@routes) }
+}
+
+spec fn WordMove.is_for_register(self, bank: Bank, routes: [Route]) -> Bool {
+  any route in routes { @is_in_register(bank, route) }
+}
+
+spec fn WordMove.is_for_stack(self, routes: [Route]) -> Bool {
+  any route in routes { @is_on_stack(route) }
+}
+
+spec fn Block.is_for_stack(self, routes: [Route]) -> Bool {
+  any route in routes { @is_on_stack(route) }
+}
+
+spec fn Indirect.is_for_buffer(self, routes: [Route]) -> Bool {
+  any route in routes {
+    @carries(route) and route.size == @block.size and route.start == @block.value_at
+  }
+}
+
+spec fn Indirect.is_for_address(self, routes: [Route]) -> Bool {
+  any route in routes { @carries(route) and route.size == 0 }
+}
+
+// It moves a word that begins inside the value, and masks what's past the value's end.
+spec fn WordMove.is_piece_of(self, route: Route) -> Bool {
+  route.placement.buffer is none
+    and route.start <= @value_at < route.start + route.size
+    and @value_at + route.word_size <= route.end()
+    and @keeps(min(route.start + route.size - @value_at, route.word_size), route.is_signed)
+}
+
+spec fn WordMove.keeps(self, bytes: Int, is_signed: Bool) -> Bool {
+  opaque
+
+  1 <= bytes <= 8
+    and @mask == u64.max_value() >> (64 - 8 * bytes)
+    and @sign == if is_signed { u64(1) << (8 * bytes - 1) } else { 0 }
+}
+
+spec fn WordMove.is_in_register(self, bank: Bank, route: Route) -> Bool {
+  @is_piece_of(route) and any piece, register in route.placement.registers {
+    register.bank == bank
+      and register.number == @machine_at
+      and @value_at == route.start + piece * route.word_size
+  }
+}
+
+spec fn WordMove.is_on_stack(self, route: Route) -> Bool {
+  @is_piece_of(route)
+    and route.placement.stack.offset <= @machine_at
+    and @machine_at - route.placement.stack.offset
+      == @value_at - route.start - route.bytes_in_registers()
+}
+
+spec fn Block.is_on_stack(self, route: Route) -> Bool {
+  route.placement.buffer is none
+    and @value_at == route.start + route.bytes_in_registers()
+    and @stack_at == route.placement.stack.offset
+    and @value_at + @size <= route.start + route.size
+}
+
+spec fn Indirect.carries(self, route: Route) -> Bool {
+  placement = route.placement
+  placement.buffer is some(buffer)
+    and @block.stack_at == buffer.offset
+    and @block.size == buffer.size
+    and match @carrier {
+      :register(number) => placement.registers.size == 1 and placement.registers[0].number == number
+      :stack(at) => placement.registers.size == 0 and placement.stack.offset == at
+    }
+}
+
+spec fn Moves.covers_routes(self) -> Bool {
+  (every route in @routes { @covers(route) }) and every at in 0..@values_size { @reads_byte(at) }
+}
+
+spec fn Moves.covers(self, route: Route) -> Bool {
+  (every register in route.placement.registers { @writes_register(register.bank, register.number) })
+    and every at: Int {
+      if route.names_byte(at) { @writes_byte(at) }
+    }
+}
+
+spec fn Moves.writes_register(self, bank: Bank, number: Int) -> Bool {
+  match bank {
+    :integer => @integers.any(move => move.machine_at == number)
+      or @indirects.any(indirect => indirect.carrier.is_register(number))
+      or (@hidden_result is some(hidden) and hidden.carrier.is_register(number))
+    :float => @floats.any(move => move.machine_at == number)
+  }
+}
+
+spec fn Moves.writes_byte(self, at: Int) -> Bool {
+  @stack_words.any(move => move.machine_at <= at < move.machine_at + @word_size)
+    or @blocks.any(block => block.writes_byte(at))
+    or @indirects.any(
+      indirect => indirect.block.writes_byte(at) or indirect.carrier.has_byte(at, @word_size)
+    )
+    or (@hidden_result is some(hidden) and hidden.carrier.has_byte(at, @word_size))
+}
+
+spec fn Moves.reads_byte(self, at: Int) -> Bool {
+  @integers.any(move => move.reads_byte(at, @word_size))
+    or @floats.any(move => move.reads_byte(at, @word_size))
+    or @stack_words.any(move => move.reads_byte(at, @word_size))
+    or @blocks.any(block => block.value_at <= at < block.value_at + block.size)
+    or @indirects.any(indirect => indirect.reads_byte(at, @word_size))
+}
+
+spec fn WordMove.reads_byte(self, at: Int, word_size: WordSize) -> Bool {
+  @value_at <= at < @value_at + word_size
+}
+
+spec fn Indirect.reads_byte(self, at: Int, word_size: WordSize) -> Bool {
+  @block.value_at <= at < @block.value_at + rounded_up(@block.size, word_size)
+}
+
+spec fn Block.writes_byte(self, at: Int) -> Bool { @stack_at <= at < @stack_at + @size }
+
+spec fn Carrier.is_register(self, number: Int) -> Bool { self is :register(own) and own == number }
+
+spec fn Carrier.has_byte(self, at: Int, word_size: WordSize) -> Bool {
+  self is :stack(offset) and offset <= at < offset + word_size
+}
+
+spec fn Moves.counts_registers(self) -> Bool {
+  is_count(@integer_count, :integer, @routes) and is_count(@float_count, :float, @routes)
+}
+
+// It's one more than the highest register of the bank that a route names.
+spec fn is_count(count: Int, bank: Bank, routes: [Route]) -> Bool {
+  (every route in routes {
+    every register in route.placement.registers { register.bank != bank or register.number < count }
+  }) and (count == 0 or any route in routes { route.names_register(bank, count - 1) })
+}
+
+// Adding a route.
+
+// It has all of the earlier moves, and new ones for the route's first `count` registers.
+spec fn Moves.adds_registers(self, before: Moves, route: Route, count: Int) -> Bool {
+  registers = route.placement.registers
+  0 <= count <= registers.size
+    and self == Moves {
+      ..before,
+      integers: @integers,
+      floats: @floats,
+      integer_count: @integer_count,
+      float_count: @float_count,
+    }
+    and adds_register_moves(before.integers, @integers, :integer, route)
+    and adds_register_moves(before.floats, @floats, :float, route)
+    and (every piece in 0..count {
+      @writes_register(registers[piece].bank, registers[piece].number)
+    })
+    and (every at in route.start..route.start + count * route.word_size { @reads_byte(at) })
+    and raises_count(before.integer_count, @integer_count, :integer, route, count)
+    and raises_count(before.float_count, @float_count, :float, route, count)
+}
+
+// It has all of the earlier moves, and new ones for the route's first `count` bytes on the stack.
+spec fn Moves.adds_stack_bytes(self, before: Moves, route: Route, count: Int) -> Bool {
+  offset = route.placement.stack.offset
+  start = route.start + route.bytes_in_registers()
+  self == Moves { ..before, stack_words: @stack_words, blocks: @blocks }
+    and adds_stack_words(before.stack_words, @stack_words, route)
+    and adds_blocks(before.blocks, @blocks, route)
+    and (every at in offset..offset + count { @writes_byte(at) })
+    and every at in start..start + count { @reads_byte(at) }
+}
+
+spec fn adds_register_moves(
+  before: [WordMove],
+  after: [WordMove],
+  bank: Bank,
+  route: Route,
+) -> Bool {
+  before.is_prefix_of(after)
+    and every at in before.size..after.size { after[at].is_in_register(bank, route) }
+}
+
+spec fn adds_stack_words(before: [WordMove], after: [WordMove], route: Route) -> Bool {
+  before.is_prefix_of(after)
+    and every at in before.size..after.size { after[at].is_on_stack(route) }
+}
+
+spec fn adds_blocks(before: [Block], after: [Block], route: Route) -> Bool {
+  before.is_prefix_of(after)
+    and every at in before.size..after.size { after[at].is_on_stack(route) }
+}
+
+spec fn raises_count(before: Int, after: Int, bank: Bank, route: Route, count: Int) -> Bool {
+  before <= after
+    and (after == before or route.names_register(bank, after - 1))
+    and every piece, register in route.placement.registers {
+      piece >= count or register.bank != bank or register.number < after
+    }
+}
+
+// It has all of the earlier moves, and new ones for the whole route.
+spec fn Moves.adds_route(self, before: Moves, route: Route) -> Bool {
+  count = route.placement.registers.size
+  @word_size == before.word_size
+    and route.start == before.values_size
+    and @values_size == route.end()
+    and adds_register_moves(before.integers, @integers, :integer, route)
+    and adds_register_moves(before.floats, @floats, :float, route)
+    and adds_stack_words(before.stack_words, @stack_words, route)
+    and adds_blocks(before.blocks, @blocks, route)
+    and before.indirects.is_prefix_of(@indirects)
+    and (every at in before.indirects.size..@indirects.size {
+      @indirects[at].carries(route)
+        and route.size == @indirects[at].block.size
+        and route.start == @indirects[at].block.value_at
+    })
+    and (@hidden_result == before.hidden_result
+      or (before.hidden_result is none
+        and @hidden_result is some(hidden)
+        and hidden.carries(route)
+        and route.size == 0))
+    and @covers(route)
+    and (every at in route.start..route.end() { @reads_byte(at) })
+    and raises_count(before.integer_count, @integer_count, :integer, route, count)
+    and raises_count(before.float_count, @float_count, :float, route, count)
+}
+
+proof fn adding_keeps_it_sound(before: Moves, added: Moves, after: Moves, route: Route) {
+  require before.is_sound() and route.is_sound() and route.word_size == before.word_size
+  require added.adds_route(before, route)
+  require after == Moves { ..added, routes: after.routes }
+    and after.routes == before.routes + [route]
+  claim after.is_sound()
+
+  prove after.routes[before.routes.size] == route
+  prove every at, each in before.routes { after.routes[at] == each }
+  prove after.has_sound_routes()
+  prove after.follows_routes()
+  prove every at: Int {
+    if before.writes_byte(at) { after.writes_byte(at) }
+  }
+
+  prove every at: Int {
+    if before.reads_byte(at) { after.reads_byte(at) }
+  }
+
+  prove every each in before.routes { after.covers(each) }
+  prove after.covers(route)
+  prove after.covers_routes()
+  prove after.counts_registers()
+}
