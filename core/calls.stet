@@ -14,7 +14,15 @@ pub fn Plan.new_result(self) -> List<u8> { List.filled(@result_moves.values_size
 // The caller's first step. It pushes the call's frame, and puts each argument in its place.
 pub fn Plan.send_arguments(self, arguments: [u8], edit machine: Machine) fails CallError {
   claim never allocates
+  claim never panics
+  claim succeeds
+    == (@argument_moves.has_room(arguments, old machine) and @can_push_frame(old machine))
   claim if fails { machine == old machine }
+  claim if succeeds {
+    were_sent(@argument_moves.routes, arguments, old machine, machine)
+      and machine.stack_pointer == old machine.stack_pointer - @frame_size
+      and machine.stack_pointer % @stack_alignment == 0
+  }
 
   @argument_moves.check_room(arguments, machine)
   top = machine.stack_pointer
@@ -47,11 +55,14 @@ pub fn Plan.receive_arguments(self, machine: Machine, edit arguments: [u8]) -> R
 // The receiver's last step. `reply` has to be from this call's `receive_arguments`.
 pub fn Plan.send_result(self, value: [u8], reply: Reply, edit machine: Machine) fails CallError {
   claim never allocates
+  claim never panics except [wrong_reply]
+  claim succeeds == (@result_moves.has_room(value, old machine) and @can_answer(reply, old machine))
   claim if fails { machine == old machine }
+  claim if succeeds { @result_was_sent(value, reply, old machine, machine) }
 
   @result_moves.check_room(value, machine)
   if @result.buffer is some(buffer) {
-    address = reply.result_address else panic("the reply is from a call with another result type")
+    address = reply.result_address else wrong_reply()
     at = machine.locate(address, buffer.size)
     machine.memory[at..at + buffer.size].copy_from(value[..buffer.size])
   } else {
@@ -59,6 +70,8 @@ pub fn Plan.send_result(self, value: [u8], reply: Reply, edit machine: Machine) 
     @result_moves.write(value, edit machine)
   }
 }
+
+fn wrong_reply() -> never { panic("the reply is from a call with another result type") }
 
 // The caller's last step, even if there's no result. It copies the result out, and pops the frame.
 // The stack pointer has to be where `send_arguments` left it.
@@ -76,4 +89,45 @@ pub fn Plan.receive_result(self, edit machine: Machine, edit value: [u8]) fails 
   }
 
   machine.stack_pointer += @frame_size
+}
+
+// The claims above are written in terms of these definitions, and those in routes.stet.
+
+spec fn Plan.can_push_frame(self, machine: Machine) -> Bool {
+  top = machine.stack_pointer
+  @stack_alignment > 0
+    and top % @stack_alignment == 0
+    and top <= min(machine.memory.size, address_space(@word_size))
+    and top - @frame_size >= machine.stack_limit
+}
+
+spec fn Plan.can_answer(self, reply: Reply, machine: Machine) -> Bool {
+  if @result.buffer is none { return machine.stack_pointer <= machine.memory.size }
+  reply.result_address is some(address) and address + @result_layout.size <= machine.memory.size
+}
+
+// The result is in its registers or at the caller's address, and nothing else has changed.
+spec fn Plan.result_was_sent(
+  self,
+  value: [u8],
+  reply: Reply,
+  before: Machine,
+  after: Machine,
+) -> Bool {
+  if @result.buffer is none {
+    return were_sent([@result_route()], value, before, after)
+      and after.stack_pointer == before.stack_pointer
+  }
+
+  address = reply.result_address else return false
+  after == Machine { ..before, memory: after.memory }
+    and after.memory.size == before.memory.size
+    and every at, byte in after.memory {
+      byte
+        == if address <= at < address + @result_layout.size {
+          byte_at(value, at - address)
+        } else {
+          before.memory[at]
+        }
+    }
 }

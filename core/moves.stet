@@ -3,12 +3,14 @@
 // The values are in one run of bytes, each padded to whole words, so a piece is always moved by one
 // load and one store. Each kind of move has its own list, so no loop has to ask which kind is next.
 
-part proofs/moves
+part proofs/moves, proofs/writing
 
-import ./layouts { Layout, WordSize, rounded_up }
+import ./layouts { Layout, WordSize, address_space, rounded_up }
 import ./machines { CallError, Machine }
-import ./placing { Bank, Placement }
-import ./routes { Route, address_route, has_registers, route_of }
+import ./placing { Bank, Placement, Register }
+import ./routes {
+  Route, address_route, byte_at, has_registers, route_of, routes_are_apart, were_sent,
+}
 
 // `machine_at` is a register's number or a stack offset. `mask` has the bits that belong to the
 // value, and `sign` has the top one of those if it's to be extended.
@@ -175,9 +177,7 @@ fn word_move(
 }
 
 pub inline fn Moves.check_room(self, values: [u8], machine: Machine) fails CallError {
-  claim if @is_sound() {
-    succeeds == (values.size >= @values_size and has_registers(machine, @routes))
-  }
+  claim if @is_sound() { succeeds == @has_room(values, machine) }
 
   if values.size < @values_size { fail :too_few_bytes(@values_size) }
   if machine.integers.size < @integer_count or machine.floats.size < @float_count {
@@ -185,8 +185,16 @@ pub inline fn Moves.check_room(self, values: [u8], machine: Machine) fails CallE
   }
 }
 
+internal spec fn Moves.has_room(self, values: [u8], machine: Machine) -> Bool {
+  values.size >= @values_size and has_registers(machine, @routes)
+}
+
 // Copies the values into the machine, whose stack pointer is already at the call's frame.
 pub inline fn Moves.write(self, values: [u8], edit machine: Machine) {
+  proved require @can_write(values, machine)
+  claim were_sent(@routes, values, old machine, machine)
+    and machine.stack_pointer == old machine.stack_pointer
+
   // A literal gives each word size its own loops.
   if @word_size == 8 {
     @write_words(8, values, edit machine)
@@ -196,28 +204,93 @@ pub inline fn Moves.write(self, values: [u8], edit machine: Machine) {
 }
 
 inline fn Moves.write_words(self, word_size: WordSize, values: [u8], edit machine: Machine) {
+  proved require word_size == @word_size and @can_write(values, machine)
+  claim were_sent(@routes, values, old machine, machine)
+    and machine.stack_pointer == old machine.stack_pointer
+  claim never panics
+
+  spec goal = @goal(values, machine)
   frame = machine.stack_pointer
   edit integers = machine.integers[..]
   edit floats = machine.floats[..]
   edit stack = machine.memory[frame..]
-  for move in @integers { integers[move.machine_at] = move.extended(word_size, values) }
-  for move in @floats {
-    floats[move.machine_at] = load(word_size, values, move.value_at) & move.mask
+  for done, move in @integers {
+    invariant goal.improves_words(:integer, (old machine).integers, integers)
+    invariant every at in 0..done { goal.has_word(:integer, integers, @integers[at].machine_at) }
+
+    proof word_is_wanted(goal, move, :integer)
+    integers[move.machine_at] = move.extended(word_size, values)
   }
 
-  for move in @stack_words {
+  for done, move in @floats {
+    invariant goal.improves_words(:float, (old machine).floats, floats)
+    invariant every at in 0..done { goal.has_word(:float, floats, @floats[at].machine_at) }
+
+    proof word_is_wanted(goal, move, :float)
+    floats[move.machine_at] = move.masked(word_size, values)
+  }
+
+  spec stack_at_first = stack
+  for done, move in @stack_words {
+    invariant goal.improves_bytes(stack_at_first, stack)
+    invariant every at in 0..done {
+      goal.has_bytes(stack, @stack_words[at].machine_at, word_size)
+    }
+
+    proof stack_word_is_wanted(goal, move)
     store(word_size, edit stack, move.machine_at, move.extended(word_size, values))
   }
 
-  for block in @blocks { block.write(values, edit stack) }
-  for indirect in @indirects {
+  spec stack_with_words = stack
+  for done, block in @blocks {
+    invariant goal.improves_bytes(stack_with_words, stack)
+    invariant every at in 0..done {
+      goal.has_bytes(stack, @blocks[at].stack_at, @blocks[at].size)
+    }
+
+    proof block_is_wanted(goal, block)
+    block.write(values, edit stack)
+  }
+
+  spec stack_with_blocks = stack
+  spec integers_with_words = integers
+  for done, indirect in @indirects {
+    invariant goal.improves_bytes(stack_with_blocks, stack)
+    invariant goal.improves_words(:integer, integers_with_words, integers)
+    invariant every at in 0..done {
+      goal.has_bytes(stack, @indirects[at].block.stack_at, @indirects[at].block.size)
+        and goal.has_address(integers, stack, @indirects[at].carrier)
+    }
+
+    proof buffer_is_wanted(goal, indirect)
     indirect.block.write(values, edit stack)
     indirect.write_address(word_size, frame, edit integers, edit stack)
   }
 
+  spec stack_with_buffers = stack
+  spec integers_with_addresses = integers
   if @hidden_result is some(hidden) {
+    proof hidden_address_is_wanted(goal, hidden)
     hidden.write_address(word_size, frame, edit integers, edit stack)
   }
+
+  prove goal.improves_bytes(stack_with_buffers, stack)
+  prove goal.improves_words(:integer, integers_with_addresses, integers)
+  prove goal.improves_bytes(stack_at_first, stack)
+  prove goal.improves_words(:integer, (old machine).integers, integers)
+  prove every at: Size {
+    if @writes_byte(at) { goal.has_byte(stack, at) }
+  }
+
+  prove every number: Size {
+    if @writes_register(:integer, number) { goal.has_word(:integer, integers, number) }
+  }
+
+  prove every number: Size {
+    if @writes_register(:float, number) { goal.has_word(:float, floats, number) }
+  }
+
+  proof reaching_the_goal_sends(self, values, old machine, machine)
 }
 
 inline fn Indirect.write_address(
@@ -289,10 +362,18 @@ inline fn WordMove.keep(self, word_size: WordSize, word: u64, edit values: [u8])
 
 // Fills the rest of the word with the sign, or with zeros. The subtraction wraps to do that.
 inline fn WordMove.extended(self, word_size: WordSize, values: [u8]) -> u64 {
-  low_word(word_size, ((load(word_size, values, @value_at) & @mask) ^ @sign) -% @sign)
+  low_word(word_size, (@masked(word_size, values) ^ @sign) -% @sign)
+}
+
+inline fn WordMove.masked(self, word_size: WordSize, values: [u8]) -> u64 {
+  load(word_size, values, @value_at) & @mask
 }
 
 inline fn low_word(word_size: WordSize, bits: u64) -> u64 {
+  claim every at in 0..8 {
+    byte_of(result, at) == if at < word_size { byte_of(bits, at) } else { 0 }
+  }
+
   if word_size == 8 { bits } else { bits & 0xffff_ffff }
 }
 
@@ -305,9 +386,18 @@ inline fn Block.write(self, values: [u8], edit stack: [u8]) {
 }
 
 inline fn load(word_size: WordSize, bytes: [u8], at: Int) -> u64 {
+  claim every offset in 0..8 {
+    byte_of(result, offset) == if offset < word_size { byte_at(bytes, at + offset) } else { 0 }
+  }
+
   if word_size == 8 { bytes.load_le64(at) } else { bytes.load_le32(at) }
 }
 
 inline fn store(word_size: WordSize, edit bytes: [u8], at: Int, word: u64) {
+  claim every index, byte in bytes {
+    byte
+      == if at <= index < at + word_size { byte_of(word, index - at) } else { (old bytes)[index] }
+  }
+
   if word_size == 8 { bytes.store_le64(at, word) } else { bytes.store_le32(at, u32(word)) }
 }

@@ -14,7 +14,7 @@ import ./placing_rules {
   address_need, argument_needs, argument_rules, are_placed_at, follows_convention, is_large_type,
   result_rules, returns_in_registers, value_need, argument_need,
 }
-import ./routes { Route, address_route, route_of, routes_are_apart }
+import ./routes { Route, address_route, byte_at, route_of, routes_are_apart, were_sent }
 
 // For a variadic function, `trailing` has the types of the optional arguments of one call.
 // A function that returns nothing has an empty record as its result.

@@ -1,8 +1,8 @@
 // What it means for a machine to carry a value, stated plainly for the claims. None of it is built.
 
-import ./layouts { Layout, WordSize, rounded_up }
+import ./layouts { Layout, WordSize, address_space, rounded_up }
 import ./machines { Machine }
-import ./placing { Bank, Placement }
+import ./placing { Bank, Placement, Register }
 
 // One value of a call. Its `size` bytes begin at `start` among the values, and travel by
 // `placement`. Among the arguments, a hidden result has no bytes, since only its address is sent.
@@ -75,4 +75,99 @@ internal spec fn routes_are_apart(routes: [Route]) -> Bool {
     route.placement.is_apart_from_itself()
       and every earlier in 0..at { route.placement.is_apart_from(routes[earlier].placement) }
   }
+}
+
+// Memory has the route's stack bytes and its buffer, and a word can hold the buffer's address.
+internal spec fn Route.is_in_reach(self, machine: Machine) -> Bool {
+  frame = machine.stack_pointer
+  (@placement.stack.size == 0 or frame + @placement.stack.end() <= machine.memory.size)
+    and if @placement.buffer is some(buffer) {
+      frame + buffer.end() <= min(machine.memory.size, address_space(@word_size))
+    }
+}
+
+internal spec fn byte_at(bytes: [u8], at: Int) -> u8 { bytes.get(at) else 0 }
+
+internal spec fn word_in(machine: Machine, register: Register) -> u64 {
+  match register.bank {
+    :integer => machine.integers.get(register.number) else 0
+    :float => machine.floats.get(register.number) else 0
+  }
+}
+
+// Sending.
+
+// The machine has each value in its place, and is otherwise as it was, but for its stack pointer.
+internal spec fn were_sent(routes: [Route], values: [u8], before: Machine, after: Machine) -> Bool {
+  (every route in routes { route.is_sent(values, after) })
+    and after.stack_limit == before.stack_limit
+    and only_named_registers_differ(routes, :integer, before.integers, after.integers)
+    and only_named_registers_differ(routes, :float, before.floats, after.floats)
+    and after.memory.size == before.memory.size
+    and every address, byte in after.memory {
+      byte == before.memory[address]
+        or any route in routes { route.names_byte(address - after.stack_pointer) }
+    }
+}
+
+spec fn only_named_registers_differ(
+  routes: [Route],
+  bank: Bank,
+  before: [u64],
+  after: [u64],
+) -> Bool {
+  after.size == before.size and every number, word in after {
+    word == before[number] or any route in routes { route.names_register(bank, number) }
+  }
+}
+
+internal spec fn Route.is_sent(self, values: [u8], machine: Machine) -> Bool {
+  frame = machine.stack_pointer
+  (every piece, register in @placement.registers {
+    @sends_word(piece, register.bank, word_in(machine, register), values, frame)
+  })
+    and every at: Size {
+      if @names_byte(at) {
+        byte_at(machine.memory, frame + at) == @sent_byte(at, values, frame)
+      }
+    }
+}
+
+// Whether that's the word for one of its registers.
+internal spec fn Route.sends_word(
+  self,
+  piece: Int,
+  bank: Bank,
+  word: u64,
+  values: [u8],
+  frame: Size,
+) -> Bool {
+  match @placement.buffer {
+    some(buffer) => word == frame + buffer.offset
+    none => every at in 0..8 {
+      byte_of(word, at)
+        == if at < @word_size {
+          @padded_byte(piece * @word_size + at, values, bank == :integer)
+        } else {
+          0
+        }
+    }
+  }
+}
+
+// What goes in a byte of the stack that it names.
+internal spec fn Route.sent_byte(self, at: Int, values: [u8], frame: Size) -> u8 {
+  offset = at - @placement.stack.offset
+  buffer = @placement.buffer else return @padded_byte(@bytes_in_registers() + offset, values, true)
+  if 0 <= offset < min(@placement.stack.size, @word_size) {
+    byte_of(u64(frame + buffer.offset), offset)
+  } else {
+    byte_at(values, @start + at - buffer.offset)
+  }
+}
+
+// The value's own bytes are followed by its sign, or by zeros.
+internal spec fn Route.padded_byte(self, at: Int, values: [u8], extends_sign: Bool) -> u8 {
+  if at < @size { return byte_at(values, @start + at) }
+  if extends_sign and @is_signed and byte_at(values, @start + @size - 1) >= 0x80 { 0xff } else { 0 }
 }

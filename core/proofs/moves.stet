@@ -42,9 +42,7 @@ spec fn Block.is_for_stack(self, routes: [Route]) -> Bool {
 }
 
 spec fn Indirect.is_for_buffer(self, routes: [Route]) -> Bool {
-  any route in routes {
-    @carries(route) and route.size == @block.size and route.start == @block.value_at
-  }
+  any route in routes { @fills(route) }
 }
 
 spec fn Indirect.is_for_address(self, routes: [Route]) -> Bool {
@@ -86,7 +84,12 @@ spec fn Block.is_on_stack(self, route: Route) -> Bool {
   route.placement.buffer is none
     and @value_at == route.start + route.bytes_in_registers()
     and @stack_at == route.placement.stack.offset
+    and @size > 0
     and @value_at + @size <= route.start + route.size
+}
+
+spec fn Indirect.fills(self, route: Route) -> Bool {
+  @carries(route) and route.size == @block.size and route.start == @block.value_at
 }
 
 spec fn Indirect.carries(self, route: Route) -> Bool {
@@ -237,11 +240,7 @@ spec fn Moves.adds_route(self, before: Moves, route: Route) -> Bool {
     and adds_stack_words(before.stack_words, @stack_words, route)
     and adds_blocks(before.blocks, @blocks, route)
     and before.indirects.is_prefix_of(@indirects)
-    and (every at in before.indirects.size..@indirects.size {
-      @indirects[at].carries(route)
-        and route.size == @indirects[at].block.size
-        and route.start == @indirects[at].block.value_at
-    })
+    and (every at in before.indirects.size..@indirects.size { @indirects[at].fills(route) })
     and (@hidden_result == before.hidden_result
       or (before.hidden_result is none
         and @hidden_result is some(hidden)
