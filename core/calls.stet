@@ -44,11 +44,34 @@ pub fn Plan.send_arguments(self, arguments: [u8], edit machine: Machine) fails C
 pub fn Plan.receive_arguments(self, machine: Machine, edit arguments: [u8]) -> Reply
     fails CallError {
   claim never allocates
+  claim never panics
+  claim succeeds
+    == (@argument_moves.has_room(old arguments, machine)
+      and machine.stack_pointer + @stack_size <= machine.memory.size
+      and has_buffers(machine, @argument_moves.routes))
   claim if fails { arguments == old arguments }
+  claim if succeeds {
+    were_received(
+      @argument_moves.routes,
+      @argument_moves.values_size,
+      machine,
+      old arguments,
+      arguments,
+    )
+  }
+
+  claim if succeeds {
+    result.result_address
+      == if @result.buffer is none { none } else { some(@result_route().address_in(machine)) }
+  }
 
   @argument_moves.check_room(arguments, machine)
   machine.check_stack(@stack_size)
   @argument_moves.read(machine, edit arguments)
+  prove every at, route in @argument_moves.routes {
+    at >= @arguments.size or not route.is_address_only()
+  }
+
   Reply { result_address: @argument_moves.read_result_address(machine) }
 }
 
@@ -77,7 +100,16 @@ fn wrong_reply() -> never { panic("the reply is from a call with another result 
 // The stack pointer has to be where `send_arguments` left it.
 pub fn Plan.receive_result(self, edit machine: Machine, edit value: [u8]) fails CallError {
   claim never allocates
+  claim never panics
+  claim succeeds
+    == (@result_moves.has_room(old value, old machine)
+      and old machine.stack_pointer + @frame_size <= old machine.memory.size)
   claim if fails { machine == old machine and value == old value }
+  claim if succeeds {
+    machine == Machine { ..old machine, stack_pointer: machine.stack_pointer }
+      and machine.stack_pointer == old machine.stack_pointer + @frame_size
+      and @result_was_received(old machine, old value, value)
+  }
 
   @result_moves.check_room(value, machine)
   machine.check_stack(@frame_size)
@@ -130,4 +162,20 @@ spec fn Plan.result_was_sent(
           before.memory[at]
         }
     }
+}
+
+// The caller reads its own buffer, since the receiver needn't have kept the address.
+spec fn Plan.result_was_received(self, machine: Machine, before: [u8], after: [u8]) -> Bool {
+  route = @result_route()
+  buffer = @result.buffer else return were_received([route], route.end(), machine, before, after)
+  after.size == before.size and every at, byte in after {
+    byte
+      == if at < route.size {
+        byte_at(machine.memory, machine.stack_pointer + buffer.offset + at)
+      } else if at < route.end() {
+        0
+      } else {
+        before[at]
+      }
+  }
 }

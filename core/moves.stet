@@ -3,13 +3,14 @@
 // The values are in one run of bytes, each padded to whole words, so a piece is always moved by one
 // load and one store. Each kind of move has its own list, so no loop has to ask which kind is next.
 
-part proofs/moves, proofs/writing
+part proofs/moves, proofs/reading, proofs/writing
 
 import ./layouts { Layout, WordSize, address_space, rounded_up }
 import ./machines { CallError, Machine }
 import ./placing { Bank, Placement, Register }
 import ./routes {
-  Route, address_route, byte_at, has_registers, route_of, routes_are_apart, were_sent,
+  Route, address_route, byte_at, has_buffers, has_registers, were_received, route_of,
+  routes_are_apart, were_sent,
 }
 
 // `machine_at` is a register's number or a stack offset. `mask` has the bits that belong to the
@@ -310,6 +311,14 @@ inline fn Indirect.write_address(
 // Copies the values out of the machine, and zeroes the bytes between them. It follows the addresses
 // that it finds, since compiled code may keep its buffers anywhere.
 pub inline fn Moves.read(self, machine: Machine, edit values: [u8]) fails CallError {
+  proved require @can_read(values, machine)
+  claim succeeds == has_buffers(machine, @routes)
+  claim if succeeds {
+    were_received(@routes, @values_size, machine, old values, values)
+  } else {
+    values == old values
+  }
+
   if @word_size == 8 {
     @read_words(8, machine, edit values)
   } else {
@@ -319,32 +328,122 @@ pub inline fn Moves.read(self, machine: Machine, edit values: [u8]) fails CallEr
 
 inline fn Moves.read_words(self, word_size: WordSize, machine: Machine, edit values: [u8])
     fails CallError {
-  for indirect in @indirects {
+  proved require word_size == @word_size and @can_read(values, machine)
+  claim never panics
+  claim succeeds == has_buffers(machine, @routes)
+  claim if succeeds {
+    were_received(@routes, @values_size, machine, old values, values)
+  } else {
+    values == old values
+  }
+
+  spec source = @source(machine)
+  proof buffers_are_those_of_indirects(source)
+  for done, indirect in @indirects {
+    invariant every at in 0..done { @indirects[at].is_in_memory(word_size, machine) }
+
     _ = machine.locate(indirect.carrier.address(word_size, machine), indirect.block.size)
   }
 
   integers = machine.integers[..]
   floats = machine.floats[..]
   stack = machine.memory[machine.stack_pointer..]
-  for move in @integers { move.keep(word_size, integers[move.machine_at], edit values) }
-  for move in @floats { move.keep(word_size, floats[move.machine_at], edit values) }
-  for move in @stack_words {
+  for done, move in @integers {
+    invariant source.improves(old values, values)
+    invariant every at in 0..done { source.has_bytes(values, @integers[at].value_at, word_size) }
+
+    proof register_is_expected(source, move, :integer)
+    move.keep(word_size, integers[move.machine_at], edit values)
+  }
+
+  spec with_integers = values
+  for done, move in @floats {
+    invariant source.improves(with_integers, values)
+    invariant every at in 0..done { source.has_bytes(values, @floats[at].value_at, word_size) }
+
+    proof register_is_expected(source, move, :float)
+    move.keep(word_size, floats[move.machine_at], edit values)
+  }
+
+  spec with_floats = values
+  for done, move in @stack_words {
+    invariant source.improves(with_floats, values)
+    invariant every at in 0..done {
+      source.has_bytes(values, @stack_words[at].value_at, word_size)
+    }
+
+    proof stack_word_is_expected(source, move, stack)
     move.keep(word_size, load(word_size, stack, move.machine_at), edit values)
   }
 
-  for block in @blocks { block.read(stack, edit values) }
-  for indirect in @indirects {
-    source = machine.memory[Int(indirect.carrier.address(word_size, machine))..]
-    copy_padded(word_size, source[..indirect.block.size], edit values[indirect.block.value_at..])
+  spec with_words = values
+  for done, block in @blocks {
+    invariant source.improves(with_words, values)
+    invariant every at in 0..done {
+      source.has_bytes(values, @blocks[at].value_at, @blocks[at].size)
+    }
+
+    proof block_is_expected(source, block)
+    block.read(stack, edit values)
   }
+
+  spec with_blocks = values
+  for done, indirect in @indirects {
+    invariant source.improves(with_blocks, values)
+    invariant every at in 0..done {
+      source.has_bytes(
+        values,
+        @indirects[at].block.value_at,
+        rounded_up(@indirects[at].block.size, word_size),
+      )
+    }
+
+    proof buffer_is_expected(source, indirect)
+    indirect.read(word_size, machine, edit values)
+  }
+
+  prove source.improves(old values, values)
+  prove every at: Size {
+    if @reads_byte(at) { source.has_byte(values, at) }
+  }
+
+  proof expected_bytes_are_received(source, old values, values)
+}
+
+inline fn Indirect.read(self, word_size: WordSize, machine: Machine, edit values: [u8]) {
+  proved require @block.size > 0 and @carrier.is_in(word_size, machine)
+  claim every at, byte in values {
+    byte
+      == if @reads_byte(at, word_size) {
+        @byte_in(at, word_size, machine)
+      } else {
+        (old values)[at]
+      }
+  }
+
+  buffer = machine.memory[Int(@carrier.address(word_size, machine))..]
+  copy_padded(word_size, buffer[..@block.size], edit values[@block.value_at..])
 }
 
 pub inline fn Moves.read_result_address(self, machine: Machine) -> u64? {
+  claim (result is not none) == @has_hidden_result()
+  claim if result is some(address) and @is_sound() {
+    any route in @routes {
+      route.is_address_only() and address == route.address_in(machine)
+    }
+  }
+
   (try @hidden_result).carrier.address(@word_size, machine)
 }
 
 // Copies a buffer, which is never empty, and zeroes the rest of its last word.
 pub inline fn copy_padded(word_size: WordSize, buffer: [u8], edit value: [u8]) {
+  proved require buffer.size > 0
+  claim every at, byte in value {
+    byte
+      == if at < rounded_up(buffer.size, word_size) { byte_at(buffer, at) } else { (old value)[at] }
+  }
+
   store(word_size, edit value, (buffer.size - 1) & ~(word_size - 1), 0)
   value[..buffer.size].copy_from(buffer)
 }

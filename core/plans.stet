@@ -14,7 +14,9 @@ import ./placing_rules {
   address_need, argument_needs, argument_rules, are_placed_at, follows_convention, is_large_type,
   result_rules, returns_in_registers, value_need, argument_need,
 }
-import ./routes { Route, address_route, byte_at, route_of, routes_are_apart, were_sent }
+import ./routes {
+  Route, address_route, byte_at, has_buffers, were_received, route_of, routes_are_apart, were_sent,
+}
 
 // For a variadic function, `trailing` has the types of the optional arguments of one call.
 // A function that returns nothing has an empty record as its result.
@@ -427,6 +429,9 @@ spec fn Plan.is_sound(self) -> Bool {
   are_argument_moves(
     @argument_moves, @argument_layouts, @arguments, @argument_offsets, @result, @word_size,
   )
+    and (every index, argument in @arguments {
+      argument.holds(@argument_layouts[index].size, @word_size)
+    })
     and routes_are_apart(@argument_moves.routes)
     and (every route in @argument_moves.routes {
       route.placement.lies_within(0, @frame_size) and route.placement.stack.end() <= @stack_size

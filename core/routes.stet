@@ -33,6 +33,10 @@ internal spec fn address_route(start: Int, placement: Placement, word_size: Word
   Route { start, size: 0, is_signed: false, placement, word_size }
 }
 
+internal spec fn Route.is_address_only(self) -> Bool {
+  @placement.buffer is not none and @size == 0
+}
+
 // Among the values, each is padded to whole words.
 internal spec fn Route.end(self) -> Int { @start + rounded_up(@size, @word_size) }
 
@@ -77,10 +81,15 @@ internal spec fn routes_are_apart(routes: [Route]) -> Bool {
   }
 }
 
+internal spec fn Route.has_stack_in(self, machine: Machine) -> Bool {
+  @placement.stack.size == 0
+    or machine.stack_pointer + @placement.stack.end() <= machine.memory.size
+}
+
 // Memory has the route's stack bytes and its buffer, and a word can hold the buffer's address.
 internal spec fn Route.is_in_reach(self, machine: Machine) -> Bool {
   frame = machine.stack_pointer
-  (@placement.stack.size == 0 or frame + @placement.stack.end() <= machine.memory.size)
+  @has_stack_in(machine)
     and if @placement.buffer is some(buffer) {
       frame + buffer.end() <= min(machine.memory.size, address_space(@word_size))
     }
@@ -170,4 +179,58 @@ internal spec fn Route.sent_byte(self, at: Int, values: [u8], frame: Size) -> u8
 internal spec fn Route.padded_byte(self, at: Int, values: [u8], extends_sign: Bool) -> u8 {
   if at < @size { return byte_at(values, @start + at) }
   if extends_sign and @is_signed and byte_at(values, @start + @size - 1) >= 0x80 { 0xff } else { 0 }
+}
+
+// Receiving.
+
+// Each value has the bytes that the machine carries for it. Those from `size` on are as they were.
+internal spec fn were_received(
+  routes: [Route],
+  size: Int,
+  machine: Machine,
+  before: [u8],
+  after: [u8],
+) -> Bool {
+  (every route in routes { route.is_received(machine, after) })
+    and after.size == before.size
+    and every at, byte in after { at < size or byte == before[at] }
+}
+
+internal spec fn Route.is_received(self, machine: Machine, values: [u8]) -> Bool {
+  every at in @start..@end() { byte_at(values, at) == @received_byte(at - @start, machine) }
+}
+
+// The gap after a value is zeroed, whatever the machine has there.
+internal spec fn Route.received_byte(self, at: Int, machine: Machine) -> u8 {
+  if at < 0 or at >= @size { return 0 }
+  if @placement.buffer is not none { return byte_at(machine.memory, @address_in(machine) + at) }
+  if @placement.registers.get(at / @word_size) is some(register) {
+    return byte_of(word_in(machine, register), at % @word_size)
+  }
+
+  byte_at(
+    machine.memory,
+    machine.stack_pointer + @placement.stack.offset + at - @bytes_in_registers(),
+  )
+}
+
+// The address that the machine carries for a value that's in a buffer. It's one word.
+internal spec fn Route.address_in(self, machine: Machine) -> u64 {
+  if @placement.registers.first() is some(register) {
+    word = word_in(machine, register)
+    return if @word_size == 8 { word } else { word % (1 << 32) }
+  }
+
+  at = machine.stack_pointer + @placement.stack.offset
+  if at + @word_size > machine.memory.size { return 0 }
+  if @word_size == 8 { machine.memory.load_le64(at) } else { machine.memory.load_le32(at) }
+}
+
+// Each value that's passed by address lies inside memory.
+internal spec fn has_buffers(machine: Machine, routes: [Route]) -> Bool {
+  every route in routes { route.has_buffer_in(machine) }
+}
+
+internal spec fn Route.has_buffer_in(self, machine: Machine) -> Bool {
+  @placement.buffer is none or @size == 0 or @address_in(machine) + @size <= machine.memory.size
 }

@@ -109,6 +109,9 @@ spec fn Moves.covers_routes(self) -> Bool {
 
 spec fn Moves.covers(self, route: Route) -> Bool {
   (every register in route.placement.registers { @writes_register(register.bank, register.number) })
+    and (route.placement.buffer is none
+      or route.size == 0
+      or @indirects.any(indirect => indirect.fills(route)))
     and every at: Int {
       if route.names_byte(at) { @writes_byte(at) }
     }
