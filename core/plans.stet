@@ -1,6 +1,6 @@
 // Makes a plan from a convention and a signature.
 
-part calls
+part calls, round_trips
 
 import ./conventions { BadConvention, Convention, Trailing }
 import ./fields { Field, FieldError }
@@ -15,7 +15,8 @@ import ./placing_rules {
   result_rules, returns_in_registers, value_need, argument_need,
 }
 import ./routes {
-  Route, address_route, byte_at, has_buffers, were_received, route_of, routes_are_apart, were_sent,
+  Route, address_route, byte_at, has_buffers, were_received, route_of, routes_are_apart,
+  sent_bytes_arrive, were_sent,
 }
 
 // For a variadic function, `trailing` has the types of the optional arguments of one call.

@@ -1,5 +1,7 @@
 // What it means for a machine to carry a value, stated plainly for the claims. None of it is built.
 
+part proofs/routes
+
 import ./layouts { Layout, WordSize, address_space, rounded_up }
 import ./machines { Machine }
 import ./placing { Bank, Placement, Register }

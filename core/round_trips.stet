@@ -1,0 +1,100 @@
+// The receiver gets exactly what was sent. Each function here makes the real calls, and its claim
+// holds for every convention, signature, value and machine. No program calls them.
+
+part of plans
+
+// If the arguments could be sent, they can be received, and every byte of each is what was sent.
+pub fn arguments_arrive(
+  planner: Planner,
+  signature: Signature,
+  sent: [u8],
+  take machine: Machine,
+  take received: List<u8>,
+) -> ProofOnly<Bool> fails CallError {
+  require received.size == sent.size
+  claim succeeds and result
+
+  plan = planner.plan(signature) catch _ { return proof_only(true) }
+  plan.send_arguments(sent, edit machine) catch _ { return proof_only(true) }
+
+  spec routes = plan.argument_moves.routes
+  prove every route in routes { route.has_arrived(sent, machine) } by {
+    sent_bytes_arrive(route, sent, machine)
+  }
+
+  _ = plan.receive_arguments(machine, edit received)
+
+  spec types = signature.parameters + signature.trailing
+  prove every index, type in types {
+    have_same_bytes(sent, received, plan.argument_offsets[index], size_of(type, plan.word_size))
+  } by {
+    spec route = routes[index]
+    prove plan.argument_layouts[index].describes(type, plan.word_size)
+    prove route.start == plan.argument_offsets[index]
+      and route.size == size_of(type, plan.word_size)
+    prove route.has_arrived(sent, machine) and route.is_received(machine, received)
+    prove route.end() <= plan.argument_moves.values_size
+  }
+
+  proof_only(
+    every index,
+    type in types {
+      have_same_bytes(
+        sent,
+        received,
+        plan.argument_offsets[index],
+        size_of(type, planner.convention.word_size),
+      )
+    },
+  )
+}
+
+// The caller gets every byte of the result, and its stack pointer back. The receiver may leave
+// anything in the registers and in memory, which is what `later` stands for.
+pub fn result_returns(
+  planner: Planner,
+  signature: Signature,
+  take arguments: List<u8>,
+  take machine: Machine,
+  take later: Machine,
+  sent: [u8],
+  take received: List<u8>,
+) -> ProofOnly<Bool> fails CallError {
+  require received.size == sent.size and later.memory.size == machine.memory.size
+  claim succeeds and result
+
+  top = machine.stack_pointer
+  plan = planner.plan(signature) catch _ { return proof_only(true) }
+  spec at_first = arguments
+  plan.send_arguments(arguments, edit machine) catch _ { return proof_only(true) }
+
+  spec routes = plan.argument_moves.routes
+  prove every route in routes { route.has_arrived(at_first, machine) } by {
+    sent_bytes_arrive(route, at_first, machine)
+  }
+
+  reply = plan.receive_arguments(machine, edit arguments)
+  prove if plan.result.buffer is some(buffer) {
+    routes[plan.arguments.size].has_arrived(at_first, machine)
+      and reply.result_address is some(address)
+      and address == machine.stack_pointer + buffer.offset
+  }
+
+  later.stack_pointer = machine.stack_pointer
+  plan.result_moves.check_room(sent, later) catch _ { return proof_only(true) }
+  plan.send_result(sent, reply, edit later)
+  prove if plan.result.buffer is none { plan.result_route().has_arrived(sent, later) } by {
+    sent_bytes_arrive(plan.result_route(), sent, later)
+  }
+
+  plan.receive_result(edit later, edit received)
+
+  spec size = size_of(signature.result, planner.convention.word_size)
+  proof_only(have_same_bytes(sent, received, 0, size) and later.stack_pointer == top)
+}
+
+spec fn have_same_bytes(sent: [u8], received: [u8], start: Int, size: Int) -> Bool {
+  0 <= start
+    and start + size <= min(sent.size, received.size)
+    and every at in start..start + size { received[at] == sent[at] }
+}
