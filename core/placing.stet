@@ -264,6 +264,12 @@ internal spec fn Placement.lies_within(self, low: Int, high: Int) -> Bool {
     and if @buffer is some(buffer) { low <= buffer.offset and buffer.end() <= high }
 }
 
+internal spec fn Placement.travels_like(self, other: Placement) -> Bool {
+  @registers == other.registers
+    and @stack == other.stack
+    and (@buffer is none) == (other.buffer is none)
+}
+
 internal spec fn Placement.is_split(self) -> Bool { @registers.size > 0 and @stack.size > 0 }
 
 // Its registers and stack bytes hold that many bytes, rounded up to whole words.

@@ -1,5 +1,7 @@
 // Where a convention says that each value goes, stated plainly for the claims. None of it is built.
 
+part proofs/placing_rules
+
 import ./conventions { Convention, Trailing }
 import ./layouts { Type, has_integer_in, kind_of, rounded_up, size_of }
 import ./placing { Bank, Placement, Register, Registers, Rules }

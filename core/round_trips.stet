@@ -1,5 +1,5 @@
-// The receiver gets exactly what was sent. Each function here makes the real calls, and its claim
-// holds for every convention, signature, value and machine. No program calls them.
+// Rules about several calls together. Each function here makes the real calls, and its claim holds
+// for every convention, signature, value and machine. No program calls them.
 
 part of plans
 
@@ -91,6 +91,32 @@ pub fn result_returns(
 
   spec size = size_of(signature.result, planner.convention.word_size)
   proof_only(have_same_bytes(sent, received, 0, size) and later.stack_pointer == top)
+}
+
+// Adding trailing arguments leaves the earlier ones, and the result, in the same registers and
+// stack bytes. A buffer may move, but the receiver finds that by its address.
+pub fn trailing_arguments_move_nothing(
+  planner: Planner,
+  shorter: Signature,
+  more: List<Type>,
+) -> ProofOnly<Bool> {
+  claim result
+
+  longer = Signature { ..shorter, trailing: shorter.trailing + more }
+  first = planner.plan(shorter) catch _ { return proof_only(true) }
+  second = planner.plan(longer) catch _ { return proof_only(true) }
+  proof placing_rules.longer_call_begins_the_same(
+    first.arguments, first.result, shorter, second.arguments, second.result, longer,
+    planner.convention,
+  )
+  proof_only(
+    first.result.travels_like(second.result)
+      and first.arguments.size <= second.arguments.size
+      and every index,
+    argument in first.arguments {
+      argument.travels_like(second.arguments[index])
+    },
+  )
 }
 
 spec fn have_same_bytes(sent: [u8], received: [u8], start: Int, size: Int) -> Bool {
