@@ -1,8 +1,8 @@
 // Reads and writes single numbers in the bytes of a call's arguments or result.
 
-import ./layouts { Layout, ScalarKind }
+import ./layouts { Layout, ScalarKind, Type, WordSize, kind_of, offset_of, size_of }
 
-type ScalarSize = Int where 1 <= it <= 8
+type ScalarSize = Int where it is 1 | 2 | 4 | 8
 
 // One scalar's place in those bytes. Look it up once, and keep it with the plan.
 pub type Field {
@@ -24,6 +24,23 @@ FieldError is Shown {
 
 // Each step of the path picks a record's field or an array's item, in a value that's at `offset`.
 pub fn find(layout: Layout, offset: Size, path: [Int]) -> Field fails FieldError {
+  claim every type: Type {
+    every word_size: WordSize {
+      if layout.describes(type, word_size) {
+        if succeeds {
+          result.is_at(type, offset, path, word_size)
+        } else {
+          not leads_to_scalar(type, path)
+        }
+      }
+    }
+  }
+
+  // It can't reach another value's bytes.
+  claim if succeeds and layout.is_in_order() {
+    offset <= result.offset and result.offset + result.size <= offset + layout.size
+  }
+
   match (layout.shape, path.first()) {
     (:scalar(kind), none) => Field { offset, size: layout.size, kind }
     (:record(members), some(index)) if 0 <= index < members.size =>
@@ -53,6 +70,12 @@ pub fn Field.bits(self, values: [u8]) -> u64 {
 pub fn Field.set_bits(self, edit values: [u8], bits: u64) fails FieldError {
   require @is_inside(values)
   claim never allocates
+  claim succeeds == (bits < 1 << (8 * @size))
+  claim if succeeds {
+    @bits(values) == bits and @leaves_the_rest(old values, values)
+  } else {
+    values == old values
+  }
 
   if bits.bit_width() > 8 * @size { fail :out_of_range }
   @store(edit values, bits)
@@ -72,6 +95,12 @@ pub fn Field.int(self, values: [u8]) -> Int fails FieldError {
 pub fn Field.set_int(self, edit values: [u8], number: Int) fails FieldError {
   require @kind != :float, @is_inside(values)
   claim never allocates
+  claim succeeds == @can_hold(number)
+  claim if succeeds {
+    @int(values) == number and @leaves_the_rest(old values, values)
+  } else {
+    values == old values
+  }
 
   if @kind == :unsigned {
     return @set_bits(edit values, u64.of(number) else fail :out_of_range)
@@ -93,16 +122,65 @@ pub fn Field.float(self, values: [u8]) -> F64 {
 pub fn Field.set_float(self, edit values: [u8], number: F64) {
   require @kind == :float, @is_inside(values)
   claim never allocates
+  claim @leaves_the_rest(old values, values)
 
   @store(edit values, if @size == 4 { F32(number).bits() } else { number.bits() })
 }
 
 // Keeps as many of the low bits as the scalar has.
 fn Field.store(self, edit values: [u8], bits: u64) {
+  require @is_inside(values)
+  claim @leaves_the_rest(old values, values)
+  claim @bits(values) == bits & (u64.max_value() >> (64 - 8 * @size))
+
   match @size {
     1 => values[@offset] = u8.wrap(bits)
     2 => values.store_le16(@offset, u16.wrap(bits))
     4 => values.store_le32(@offset, u32.wrap(bits))
     else => values.store_le64(@offset, bits)
   }
+}
+
+// The claims above are written in terms of these definitions.
+
+// It's the scalar that the path leads to, in a value of that type that's at `offset`.
+internal spec fn Field.is_at(
+  self,
+  type: Type,
+  offset: Int,
+  path: [Int],
+  word_size: WordSize,
+) -> Bool {
+  decreases path.size
+
+  index = path.first()
+    else return kind_of(type) == @kind and @offset == offset and @size == size_of(type, word_size)
+  match type {
+    :record(fields) => 0 <= index < fields.size
+      and @is_at(fields[index], offset + offset_of(fields, index, word_size), path[1..], word_size)
+    :array(item, count) => 0 <= index < count
+      and @is_at(item, offset + index * size_of(item, word_size), path[1..], word_size)
+    else => false
+  }
+}
+
+internal spec fn leads_to_scalar(type: Type, path: [Int]) -> Bool {
+  decreases path.size
+
+  index = path.first() else return kind_of(type) is not none
+  match type {
+    :record(fields) => 0 <= index < fields.size and leads_to_scalar(fields[index], path[1..])
+    :array(item, count) => 0 <= index < count and leads_to_scalar(item, path[1..])
+    else => false
+  }
+}
+
+spec fn Field.can_hold(self, number: Int) -> Bool {
+  count = 1 << (8 * @size)
+  if @kind == :signed { -count <= 2 * number < count } else { 0 <= number < count }
+}
+
+spec fn Field.leaves_the_rest(self, before: [u8], after: [u8]) -> Bool {
+  after.size == before.size
+    and every at, byte in after { @offset <= at < @offset + @size or byte == before[at] }
 }

@@ -3,7 +3,7 @@
 part calls, round_trips
 
 import ./conventions { BadConvention, Convention, Trailing }
-import ./fields { Field, FieldError }
+import ./fields { Field, FieldError, leads_to_scalar }
 import ./layouts {
   Layout, TooLarge, Type, WordSize, address_space, addressable, layout_of, size_of,
 }
@@ -155,11 +155,35 @@ pub fn Planner.plan(self, signature: Signature) -> Plan fails TooLarge {
 
 // Finds a scalar in an argument. Each step of the path picks a record's field or an array's item.
 pub fn Plan.argument_field(self, index: Int, path: [Int] = []) -> Field fails FieldError {
+  claim if 0 <= index < @arguments.size {
+    every type: Type {
+      if @argument_layouts[index].describes(type, @word_size) {
+        if succeeds {
+          result.is_at(type, @argument_offsets[index], path, @word_size)
+        } else {
+          not leads_to_scalar(type, path)
+        }
+      }
+    }
+  } else {
+    fails
+  }
+
   layout = @argument_layouts.get(index) else fail :no_such_scalar
   fields.find(layout, @argument_offsets[index], path)
 }
 
 pub fn Plan.result_field(self, path: [Int] = []) -> Field fails FieldError {
+  claim every type: Type {
+    if @result_layout.describes(type, @word_size) {
+      if succeeds {
+        result.is_at(type, 0, path, @word_size)
+      } else {
+        not leads_to_scalar(type, path)
+      }
+    }
+  }
+
   fields.find(@result_layout, 0, path)
 }
 
