@@ -50,6 +50,7 @@ pub type Plan {
 
 pub fn Planner.new(take convention: Convention) -> Planner fails BadConvention {
   claim succeeds == (old convention).is_valid()
+  claim if succeeds { result.convention == old convention }
 
   conventions.check(convention)
   Planner { convention }

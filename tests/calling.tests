@@ -197,6 +197,16 @@ test "the receiver doesn't read past the end of the stack" {
   expect received == noise(16, 1)
 }
 
+test "the receiver needs the stack arguments, but not the rest of a frame" {
+  // The address in r2 is 0, so the buffer is below the stack pointer.
+  plan = plan_for([:array(:u8, 24), :f64, :f64])
+  var machine = Machine(3, 64), received = plan.new_arguments()
+  machine.stack_pointer = 56
+  expect plan.receive_arguments(machine, edit received) succeeds
+  machine.stack_pointer = 57
+  expect plan.receive_arguments(machine, edit received) fails :bad_stack_pointer(57)
+}
+
 test "the caller gets exactly the result, even if the receiver overwrote its arguments" (
   sample: Sample,
 ) {

@@ -117,6 +117,19 @@ test "buffers that together exceed the address space are refused" {
   expect planner.plan(Signature { parameters: [half, half, half] }) fails TooLarge {}
 }
 
+test "a frame may fill the address space, but not exceed it" {
+  (word_size, space) = each((4, 1 << 32), (8, 1 << 48))
+  planner = Planner(Convention {
+    ..roomy,
+    word_size,
+    largest_direct_record: each(16, 1 << 50),
+    argument_registers: Registers { integers: [0] },
+  })
+
+  expect planner.plan(Signature { parameters: [:array(:u8, space)] }).frame_size == space
+  expect planner.plan(Signature { parameters: [:array(:u8, space), :u8, :u8] }) fails TooLarge {}
+}
+
 test "the stack's alignment has to be a power of two" {
   alignment: Size = each(0, 12)
   expect Planner(Convention { ..roomy, stack_alignment: alignment }) fails :stack_alignment(_)
@@ -152,4 +165,16 @@ test "the frame is aligned, and holds everything that's on the stack" (sample: S
     span = placement.buffer else placement.stack
     expect span.offset + span.size <= plan.frame_size
   }
+}
+
+test "the frame is no larger than its contents and its alignment need" (sample: Sample) {
+  convention = sample.convention()
+  (arguments, result) = model.plan(convention, sample.signature())
+  spans = (arguments + [result]).map(placement => placement.buffer else placement.stack)
+  end = max(
+    spans.map(span => span.offset + span.size).max() else 0,
+    convention.reserved_stack_bytes,
+  )
+  expect Planner(convention).plan(sample.signature()).frame_size
+    == end.round_up(convention.word_size).round_up(convention.stack_alignment)
 }
