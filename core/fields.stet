@@ -58,6 +58,9 @@ pub fn Field.is_inside(self, values: [u8]) -> Bool { @offset + @size <= values.s
 pub fn Field.bits(self, values: [u8]) -> u64 {
   require @is_inside(values)
   claim never allocates
+  claim every at in 0..8 {
+    byte_of(result, at) == if at < @size { values[@offset + at] } else { 0 }
+  }
 
   match @size {
     1 => values[@offset]
@@ -123,6 +126,8 @@ pub fn Field.set_float(self, edit values: [u8], number: F64) {
   require @kind == :float, @is_inside(values)
   claim never allocates
   claim @leaves_the_rest(old values, values)
+  claim if @size == 4 { @bits(values) == F32(number).bits() }
+  claim if @size == 8 { @bits(values) == number.bits() }
 
   @store(edit values, if @size == 4 { F32(number).bits() } else { number.bits() })
 }
