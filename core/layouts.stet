@@ -121,10 +121,6 @@ pub fn Layout.has_integer(self, from: Int, to: Int) -> Bool {
     :scalar(kind) => kind != :float
     :record(members) => {
       first = members.partition_point(member => member.offset + member.layout.size <= start)
-      prove every at in 0..first {
-        not members[at].layout.meets_integer(start - members[at].offset, end - members[at].offset)
-      }
-
       for done, member in members[first..] {
         invariant every at in 0..first + done {
           not members[at].layout.meets_integer(start - members[at].offset, end - members[at].offset)

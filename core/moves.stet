@@ -69,7 +69,6 @@ pub fn Moves.add(edit self, layout: Layout, placement: Placement) -> Size {
     @add_to_stack(start, layout, placement)
   }
 
-  prove @adds_route(before, route)
   spec added = self
   @routes = proof_only(@routes + [route])
   proof adding_keeps_it_sound(before, added, self, route)
@@ -85,12 +84,8 @@ pub fn Moves.add_hidden_result(edit self, placement: Placement) {
   claim @is_sound() and @has_hidden_result() == (placement.buffer is not none)
   claim @routes == if placement.buffer is none { old @routes } else { old @routes + [route] }
 
-  spec before = self
   @hidden_result = @indirect(0, placement) else return
-  prove @adds_route(before, route)
-  spec added = self
   @routes = proof_only(@routes + [route])
-  proof adding_keeps_it_sound(before, added, self, route)
 }
 
 // Returns none if the value isn't passed by address.
@@ -115,19 +110,15 @@ fn Moves.add_to_registers(edit self, start: Size, layout: Layout, placement: Pla
   for piece, register in placement.registers {
     invariant @adds_registers(old self, route, piece)
 
-    spec before = self
     move = word_move(layout, start, piece * word_size, register.number, word_size)
-    prove move.is_in_register(register.bank, route)
     match register.bank {
       :integer => {
         @integers.push(move)
         @integer_count = max(@integer_count, register.number + 1)
-        prove @integers[before.integers.size] == move
       }
       :float => {
         @floats.push(move)
         @float_count = max(@float_count, register.number + 1)
-        prove @floats[before.floats.size] == move
       }
     }
   }
@@ -149,13 +140,11 @@ fn Moves.add_to_stack(edit self, start: Size, layout: Layout, placement: Placeme
     @blocks.push(Block { value_at: start + in_registers, stack_at: stack.offset, size: in_block })
   }
 
-  prove stack.size % word_size == 0 and in_block % word_size == 0
   for word in in_block / word_size..stack.size / word_size {
     invariant @adds_stack_bytes(old self, route, word * word_size)
 
     at = word * word_size
     move = word_move(layout, start, in_registers + at, stack.offset + at, word_size)
-    prove move.is_on_stack(route)
     @stack_words.push(move)
   }
 }

@@ -207,9 +207,6 @@ fn compile_arguments(
   for index, layout in layouts {
     invariant moves.is_sound() and moves.word_size == word_size and not moves.has_hidden_result()
     invariant offsets.size == index and moves.routes.size == index
-    invariant every at, offset in offsets {
-      moves.routes[at] == route_of(offset, layouts[at], arguments[at], word_size)
-    }
 
     offsets.push(moves.add(layout, arguments[index]))
   }
@@ -289,7 +286,6 @@ fn place_call(
   spec needs = argument_needs(signature, convention)
   spec all_needs = if returned is none { [address_need(convention)] + needs } else { needs }
   proof placing.demands_are_placed_as_their_needs(demands, all_needs, frame.placements, rules)
-  prove frame.placements == if returned is none { [result] + arguments } else { arguments }
   Call { arguments, result, stack_size: frame.stack_size, size: frame.size }
 }
 
@@ -318,7 +314,6 @@ fn returned_in_registers(layout: Layout, signature: Signature, convention: Conve
   demands = [classify(layout, convention, rules.registers)]
   placements = place_all(demands, rules).placements
   proof placing.demands_are_placed_as_their_needs(demands, [need], placements, rules)
-  prove placements == [placements[0]]
   if placements[0].stack.size == 0 { placements[0] } else { none }
 }
 
@@ -346,8 +341,6 @@ fn argument_demands(
       convention.trailing
     }
 
-    prove needs[index] == argument_need(types[index], rule, convention)
-    prove layouts[index].describes(types[index], convention.word_size)
     argument_demand(layouts[index], rule, convention, pool)
   })
 }

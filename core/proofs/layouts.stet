@@ -54,7 +54,6 @@ proof fn only_own_bytes_count(layout: Layout, from: Int, to: Int) {
         item.meets_integer(from - at * item.size, to - at * item.size)
           == item.meets_integer(start - at * item.size, end - at * item.size)
       } by {
-        prove 0 <= at * item.size and at * item.size + item.size <= layout.size
         only_own_bytes_count(item, from - at * item.size, to - at * item.size)
         only_own_bytes_count(item, start - at * item.size, end - at * item.size)
       }
@@ -67,8 +66,6 @@ proof fn meets_only_inside(layout: Layout, from: Int, to: Int) {
   claim if layout.is_in_order() and layout.meets_integer(from, to) {
     0 < to and from < layout.size and layout.size > 0
   }
-
-  if layout.is_in_order() { only_own_bytes_count(layout, from, to) }
 }
 
 proof fn fields_are_in_order(fields: [Type], earlier: Int, later: Int, word_size: WordSize) {
@@ -89,17 +86,11 @@ proof fn layout_is_in_order(layout: Layout, type: Type, word_size: WordSize) {
       layout_is_in_order(members[at].layout, field, word_size)
     }
 
-    prove every at, member in members { member.offset + member.layout.size <= layout.size } by {
-      prove member.layout.describes(fields[at], word_size)
-      fields_are_in_order(fields, at, fields.size, word_size)
-    }
-
     prove every at, member in members {
       every earlier in 0..at {
         members[earlier].offset + members[earlier].layout.size <= member.offset
       }
     } by {
-      prove members[earlier].layout.describes(fields[earlier], word_size)
       fields_are_in_order(fields, earlier, at, word_size)
     }
   }

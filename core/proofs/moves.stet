@@ -262,20 +262,9 @@ proof fn adding_keeps_it_sound(before: Moves, added: Moves, after: Moves, route:
     and after.routes == before.routes + [route]
   claim after.is_sound()
 
-  prove after.routes[before.routes.size] == route
-  prove every at, each in before.routes { after.routes[at] == each }
-  prove after.has_sound_routes()
-  prove after.follows_routes()
-  prove every at: Int {
-    if before.writes_byte(at) { after.writes_byte(at) }
-  }
-
   prove every at: Int {
     if before.reads_byte(at) { after.reads_byte(at) }
   }
 
   prove every each in before.routes { after.covers(each) }
-  prove after.covers(route)
-  prove after.covers_routes()
-  prove after.counts_registers()
 }

@@ -2,16 +2,6 @@
 
 part of placing
 
-proof fn counts_grow(banks: [Bank], shorter: Int) {
-  require 0 <= shorter <= banks.size
-  claim banks[..shorter].count(bank => bank == :integer) <= banks.count(bank => bank == :integer)
-  claim banks[..shorter].count(bank => bank == :float) <= banks.count(bank => bank == :float)
-}
-
-proof fn each_piece_has_one_bank(banks: [Bank]) {
-  claim banks.count(bank => bank == :integer) + banks.count(bank => bank == :float) == banks.size
-}
-
 // The longest run ends at the first piece that finds no register.
 proof fn run_ends_at(taken: Taken, banks: [Bank], end: Int, pool: Registers) {
   require 0 <= end <= banks.size and taken.leaves_room_for(banks[..end], pool)
@@ -21,13 +11,8 @@ proof fn run_ends_at(taken: Taken, banks: [Bank], end: Int, pool: Registers) {
   claim taken.leaves_room_for(banks, pool) == (end == banks.size)
 
   if end < banks.size {
-    counts_grow(banks, end + 1)
     spec shorter = banks[..banks.size - 1]
-    prove shorter[..end] == banks[..end]
-    prove end == shorter.size or shorter[..end + 1] == banks[..end + 1]
     run_ends_at(taken, shorter, end, pool)
-  } else {
-    prove banks[..end] == banks
   }
 }
 
@@ -38,13 +23,9 @@ proof fn later_pieces_dont_matter(taken: Taken, banks: [Bank], listed: Int, pool
   claim taken.longest_run(banks, pool) == taken.longest_run(banks[..listed], pool)
   claim taken.longest_run(banks, pool) < listed
 
-  counts_grow(banks, listed)
   if listed < banks.size {
     spec shorter = banks[..banks.size - 1]
-    prove shorter[..listed] == banks[..listed]
     later_pieces_dont_matter(taken, shorter, listed, pool)
-  } else {
-    prove banks[..listed] == banks
   }
 }
 
@@ -60,15 +41,10 @@ proof fn demand_is_placed_as_its_need(
   claim need.is_placed_at(placement, taken, rules)
   claim taken.after(need, rules) == taken.after(demand.need(), rules)
 
-  prove demand.banks == need.banks[..demand.banks.size]
-
   if demand.banks.size < need.banks.size {
-    each_piece_has_one_bank(demand.banks)
+    // It lists more pieces than there are registers, so a bank runs out among those that it lists.
+    prove not taken.leaves_room_for(demand.banks, rules.registers)
     later_pieces_dont_matter(taken, need.banks, demand.banks.size, rules.registers)
-    prove need.pieces_in_registers(taken, rules) == demand.need().pieces_in_registers(taken, rules)
-    prove every piece in 0..demand.banks.size + 1 { demand.banks[..piece] == need.banks[..piece] }
-  } else {
-    prove demand.need() == need
   }
 }
 

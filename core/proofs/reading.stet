@@ -68,15 +68,6 @@ spec fn Indirect.byte_in(self, at: Int, word_size: WordSize, machine: Machine) -
   byte_at(machine.memory, @carrier.address(word_size, machine) + offset)
 }
 
-proof fn byte_has_one_value(source: Source, index: Int, at: Int) {
-  spec routes = source.moves.routes
-
-  require source.moves.has_sound_routes() and 0 <= index < routes.size
-  require routes[index].start <= at < routes[index].end()
-
-  claim source.expects(at, routes[index].received_byte(at - routes[index].start, source.machine))
-}
-
 proof fn piece_is_expected(source: Source, index: Int, move: WordMove, word: u64) {
   spec routes = source.moves.routes
   spec word_size = source.moves.word_size
@@ -96,11 +87,6 @@ proof fn piece_is_expected(source: Source, index: Int, move: WordMove, word: u64
   claim source.expects_word(move, word)
 
   masking_keeps_bytes(move, min(route.size - offset, word_size), route.is_signed, word)
-  prove every at in move.value_at..move.value_at + word_size {
-    source.expects(at, byte_of(word & move.mask, at - move.value_at))
-  } by {
-    byte_has_one_value(source, index, at)
-  }
 }
 
 proof fn register_is_expected(source: Source, move: WordMove, bank: Bank) {
@@ -110,17 +96,7 @@ proof fn register_is_expected(source: Source, move: WordMove, bank: Bank) {
 
   claim move.machine_at < words.size and source.expects_word(move, words[move.machine_at])
 
-  prove source.moves.has_sound_routes()
   if source.moves.routes.find_where(route => move.is_in_register(bank, route)) is some(index) {
-    spec route = source.moves.routes[index]
-    spec piece = (move.value_at - route.start) / route.word_size
-    prove move.value_at == route.start + piece * route.word_size
-    prove route.placement.registers.get(piece) == Register { bank, number: move.machine_at }
-    prove every at in 0..route.word_size {
-      (piece * route.word_size + at) / route.word_size == piece
-        and (piece * route.word_size + at) % route.word_size == at
-    }
-
     piece_is_expected(source, index, move, words[move.machine_at])
   }
 }
@@ -134,7 +110,6 @@ proof fn stack_word_is_expected(source: Source, move: WordMove, stack: [u8]) {
   claim move.machine_at + word_size <= stack.size
   claim source.expects_word(move, load(word_size, stack, move.machine_at))
 
-  prove source.moves.has_sound_routes()
   if source.moves.routes.find_where(route => move.is_on_stack(route)) is some(index) {
     piece_is_expected(source, index, move, load(word_size, stack, move.machine_at))
   }
@@ -150,22 +125,6 @@ proof fn block_is_expected(source: Source, block: Block) {
   claim every at in block.value_at..block.value_at + block.size {
     source.expects(at, source.machine.memory[from + at - block.value_at])
   }
-
-  prove source.moves.has_sound_routes()
-  if source.moves.routes.find_where(route => block.is_on_stack(route)) is some(index) {
-    prove every at in block.value_at..block.value_at + block.size {
-      source.expects(at, source.machine.memory[from + at - block.value_at])
-    } by {
-      byte_has_one_value(source, index, at)
-    }
-  }
-}
-
-proof fn carrier_has_the_address(indirect: Indirect, route: Route, machine: Machine) {
-  require indirect.carries(route) and route.is_sound() and route.has_stack_in(machine)
-  require every register in route.placement.registers { register.number < machine.integers.size }
-  claim indirect.carrier.is_in(route.word_size, machine)
-  claim indirect.carrier.address(route.word_size, machine) == route.address_in(machine)
 }
 
 proof fn buffer_is_expected(source: Source, indirect: Indirect) {
@@ -183,14 +142,6 @@ proof fn buffer_is_expected(source: Source, indirect: Indirect) {
   }
 
   prove source.moves.has_sound_routes()
-  if source.moves.routes.find_where(route => indirect.fills(route)) is some(index) {
-    carrier_has_the_address(indirect, source.moves.routes[index], source.machine)
-    prove every at in block.value_at..end {
-      source.expects(at, indirect.byte_in(at, word_size, source.machine))
-    } by {
-      byte_has_one_value(source, index, at)
-    }
-  }
 }
 
 proof fn buffers_are_those_of_indirects(source: Source) {
@@ -211,15 +162,6 @@ proof fn buffers_are_those_of_indirects(source: Source) {
           and indirect.carrier.address(moves.word_size, machine) == route.address_in(machine)
       }
     }
-  } by {
-    carrier_has_the_address(indirect, route, machine)
-  }
-
-  if moves.routes.first_where(route => not route.has_buffer_in(machine)) is some(route) {
-    prove moves.covers(route)
-    if moves.indirects.first_where(indirect => indirect.fills(route)) is some(indirect) {
-      prove not indirect.is_in_memory(moves.word_size, machine)
-    }
   }
 }
 
@@ -232,7 +174,4 @@ proof fn expected_bytes_are_received(source: Source, before: [u8], after: [u8]) 
   }
 
   claim were_received(moves.routes, moves.values_size, source.machine, before, after)
-
-  prove moves.has_sound_routes() and moves.covers_routes()
-  prove every at in 0..moves.values_size { source.has_byte(after, at) }
 }

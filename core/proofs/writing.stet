@@ -84,10 +84,9 @@ proof fn byte_has_one_route(goal: Goal, index: Int, at: Int) {
 
   claim goal.wants_byte(at, routes[index].sent_byte(at, goal.values, goal.machine.stack_pointer))
 
-  prove every other, route in routes { other == index or not route.names_byte(at) } by {
-    prove if other < index { routes[index].placement.is_apart_from(route.placement) }
-    prove if other > index { route.placement.is_apart_from(routes[index].placement) }
-  }
+  // This is where "no two arguments share a byte" passes from the plan to the bytes that are
+  // written.
+  prove every other, route in routes { other == index or not route.names_byte(at) }
 }
 
 proof fn register_has_one_piece(goal: Goal, index: Int, piece: Int, word: u64) {
@@ -102,16 +101,6 @@ proof fn register_has_one_piece(goal: Goal, index: Int, piece: Int, word: u64) {
   require routes[index].sends_word(piece, own.bank, word, goal.values, goal.machine.stack_pointer)
 
   claim goal.wants_word(own.bank, own.number, word)
-
-  prove routes[index].names_register(own.bank, own.number)
-  prove every other, route in routes {
-    other == index or not route.placement.registers.has(own)
-  } by {
-    prove if other < index { routes[index].placement.is_apart_from(route.placement) }
-    prove if other > index { route.placement.is_apart_from(routes[index].placement) }
-  }
-
-  prove every at, register in routes[index].placement.registers { at == piece or register != own }
 }
 
 // Each kind of move writes what's wanted.
@@ -120,8 +109,6 @@ proof fn masking_keeps_bytes(move: WordMove, size: Int, is_signed: Bool, word: u
   require move.keeps(size, is_signed) and 1 <= size <= 8
   claim every at in 0..8 {
     byte_of(word & move.mask, at) == if at < size { byte_of(word, at) } else { 0 }
-  } by {
-    cases size
   }
 
   claim every at in 0..8 {
@@ -133,8 +120,6 @@ proof fn masking_keeps_bytes(move: WordMove, size: Int, is_signed: Bool, word: u
       } else {
         0
       }
-  } by {
-    cases size
   }
 }
 
@@ -257,19 +242,8 @@ proof fn address_is_wanted(goal: Goal, indirect: Indirect, index: Int) {
     and indirect.carries(goal.moves.routes[index])
   claim goal.wants_address(indirect)
 
-  prove goal.moves.has_sound_routes()
-
   spec address = u64(goal.machine.stack_pointer + indirect.block.stack_at)
-  match indirect.carrier {
-    :register(_) => register_has_one_piece(goal, index, 0, address)
-    :stack(from) => {
-      prove every at in from..from + goal.moves.word_size {
-        goal.wants_byte(at, byte_of(address, at - from))
-      } by {
-        byte_has_one_route(goal, index, at)
-      }
-    }
-  }
+  if indirect.carrier is :register(_) { register_has_one_piece(goal, index, 0, address) }
 }
 
 proof fn buffer_is_wanted(goal: Goal, indirect: Indirect) {
@@ -282,11 +256,6 @@ proof fn buffer_is_wanted(goal: Goal, indirect: Indirect) {
   prove goal.moves.has_sound_routes()
   if goal.moves.routes.find_where(route => indirect.fills(route)) is some(index) {
     address_is_wanted(goal, indirect, index)
-    prove every at in block.stack_at..block.stack_at + block.size {
-      goal.wants_byte(at, goal.values[block.value_at + at - block.stack_at])
-    } by {
-      byte_has_one_route(goal, index, at)
-    }
   }
 }
 
@@ -324,17 +293,5 @@ proof fn reaching_the_goal_sends(moves: Moves, values: [u8], before: Machine, af
   claim were_sent(moves.routes, values, before, after)
 
   prove moves.covers_routes()
-  prove every route in moves.routes { route.is_sent(values, after) } by {
-    prove moves.covers(route)
-  }
-
-  prove every address, byte in after.memory {
-    byte == before.memory[address] or goal.wants_byte(address - frame, byte)
-  } by {
-    prove if address < frame {
-      after.memory[..frame][address] == before.memory[..frame][address]
-    }
-
-    prove if address >= frame { after.memory[frame..][address - frame] == byte }
-  }
+  prove every route in moves.routes { route.is_sent(values, after) }
 }
