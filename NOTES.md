@@ -20,6 +20,7 @@
 - An empty record or array takes no register and no stack.
 - A result is never split, and a scalar result that has no register goes by address too.
 - The frame holds the reserved bytes, the stack arguments, the result's buffer and the arguments' buffers, in that order from the stack pointer up. Each begins on a word.
+- Adding trailing arguments may move an earlier argument's buffer, or the result's, but not the place that carries its address.
 - The receiver follows the addresses that it's given, wherever in memory they point. It fails on one that reaches outside memory, and for the result's address that happens when the result is sent.
 - The receiver doesn't hand the result's address back in a register.
 - A trailing argument that's sent `:on_stack` closes no bank of registers, and a large one still goes by address.

@@ -66,18 +66,38 @@ A type is `:i8` to `:i64`, `:u8` to `:u64`, `:f32`, `:f64`, `:pointer`, `:record
 `Planner` fails with `BadConvention`, `plan` with `TooLarge`, a field with `FieldError`, and the four steps of a call with `CallError`.
 
 ## What's proved
+These hold for every convention, signature, value and machine.
+
+**Values arrive** (core/round_trips.stet)
+- If `send_arguments` succeeds, so does `receive_arguments` by the same plan, into as many bytes as were sent, and it gives every byte of every argument as it was sent.
+- The caller gets every byte of the result and its own stack pointer back, whatever the receiver left in the registers and in memory before `send_result`. The receiver has to keep the stack pointer, and the machine its size.
+
+**Values are where the convention says** (`Planner.plan`, in the terms of core/placing_rules.stet)
+- Each type has C's size, alignment and field offsets, and each piece has the bank that its contents call for.
+- Each argument and the result has exactly the registers and stack bytes that the four rules above and the convention give it. So an argument is entirely in registers exactly when enough are left, unless it's a trailing one that's sent `:on_stack`. If it doesn't fit and the convention forbids splitting, it's entirely on the stack.
+- Adding trailing arguments changes the registers and stack bytes of no earlier argument, nor those of the result.
 - No two arguments are given the same register or stack byte, and none is given one that holds the result's address or its buffer.
-- Each argument is given room for all of its bytes, inside the call's frame and clear of the reserved bytes.
-- If the convention forbids splitting, no argument is partly in registers and partly on the stack.
-- Given the banks of a value's pieces and the registers that are left, it goes entirely in registers exactly when there are enough. Otherwise, unless it may be split, it goes entirely on the stack.
+- Each argument and the result has room for all of its bytes, and what's on the stack is inside the call's frame and clear of the reserved bytes. Pushing the frame keeps the stack pointer aligned.
 - A convention is refused exactly when one of its lists repeats a register, its `result_address_register` is also an argument register, or its alignment isn't a power of two.
-- The four steps of a call never allocate, and nor does reading or writing a Field. A step that fails changes nothing.
+
+**Each step does what the plan says** (core/calls.stet, in the terms of core/routes.stet)
+- Sending puts each value's bytes in its own registers, stack bytes or buffer, and fills the rest of a word with the sign or with zeros. It changes no other register or byte. A result that goes by address changes just its own bytes there.
+- Receiving reads each value from those places, even if other code filled them, and ignores spare bits. It writes nothing past the plan's values, and changes nothing in the machine but for popping the frame.
+- A step fails exactly when it's given too few bytes, the machine lacks a register that the step's values name, the stack pointer is misaligned for a call or leaves too little room, or an address reaches outside memory. A step that fails changes nothing.
+- The steps never allocate. They never panic, except that `send_result` does if its result goes by address and the Reply has none.
+
+**Fields** (core/fields.stet)
+- A path gives a Field exactly when it leads to a scalar, and that has the scalar's offset, size and kind.
+- Setting a Field changes only its own bytes. `set_int` and `set_bits` accept exactly the numbers that fit, and `int` and `bits` give them back. Reading and writing never allocate.
 
 ## What's only tested
-- Sizes, offsets, the bank of each piece and which register it gets are compared with a plain version, on generated conventions and signatures. They're also tried on 400 functions that gcc compiled for x86-64.
-- That the receiver gets exactly what was sent, in both directions, and that sending changes only what the plan names, are tested on generated calls.
+- That `plan` accepts every signature that fits in the address space. The proofs are about the plans that it returns.
+- The order and alignment of the buffers in the frame, that the frame is no larger than it has to be, and that a receiver asks for no more of it than the stack arguments.
+- That `new_arguments` and `new_result` return enough bytes, and which CallError a failed step gives.
+- That a variadic function which receives by a shorter plan gets its values, and that `Field.float` gives back what was set.
+- That the rules, as the claims state them, are those of real compiled code. They're compared with a separate plain version on generated conventions and signatures, and tried on 400 functions that gcc compiled for x86-64.
 
-Indexes and sums are checked at run time. Using a Field as the wrong kind of number, or on too few bytes, panics. So may a Reply from another call, or a type that's nested many thousands deep.
+In planning and in Fields, some indexes and sums are checked at run time. Using a Field as the wrong kind of number, or on too few bytes, panics. So may planning a type that's nested many thousands deep. Nothing checks that a Reply with an address, or a Field, came from the plan that it's used with.
 
 ## Speed
 bench/main.stet times all four steps of a call together. On one x86-64 machine they took 18 ns for three scalars, 34 ns for eight small records and 0.7 ms for 100,000. Making those plans took 0.3 µs, 0.9 µs and 18 ms.
