@@ -248,6 +248,37 @@ test "a result that can't be sent or received changes nothing" {
   expect machine == before and value == noise(24, 1)
 }
 
+fn plan_returning(take result: Type) -> Plan {
+  Planner(small).plan(Signature { parameters: [], result })
+}
+
+test "a result isn't written over the stack that lies beyond a smaller buffer" {
+  called = plan_returning(:array(:u8, 24))
+  var machine = Machine(3, 256), arguments = called.new_arguments()
+  machine.stack_pointer = 128
+  called.send_arguments(arguments, edit machine)
+  reply = called.receive_arguments(machine, edit arguments)
+
+  plan_returning(:array(:u8, 96)).send_result(noise(96, 1), reply, edit machine) catch _ {}
+  expect machine.memory[128..].all(byte => byte == 0)
+}
+
+test "a Reply is refused by a plan whose result needs another buffer, or none" {
+  results: List<Type> = [:i64, :array(:u8, 23), :array(:u8, 24), :array(:u8, 96)]
+  asked = each(0..4)
+  answered = (asked + each(1..4)) % 4
+  called = plan_returning(results[asked])
+  var machine = Machine(3, 256), arguments = called.new_arguments()
+  machine.stack_pointer = 128
+  called.send_arguments(arguments, edit machine)
+  reply = called.receive_arguments(machine, edit arguments)
+
+  before = machine
+  other = plan_returning(results[answered])
+  expect other.send_result(noise(96, 1), reply, edit machine) fails _
+  expect machine == before
+}
+
 test "a call with thousands of arguments and a record of a megabyte arrives whole" {
   mixed: List<Type> = [:i64, :record([:f64, :i64]), :array(:f32, 6), :array(:i64, 7)]
   signature = Signature { parameters: [:array(:u8, 1 << 20)], trailing: mixed.repeat(2000) }
