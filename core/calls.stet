@@ -78,7 +78,7 @@ pub fn Plan.receive_arguments(self, machine: Machine, edit arguments: [u8]) -> R
 // The receiver's last step. `reply` has to be from this call's `receive_arguments`.
 pub fn Plan.send_result(self, value: [u8], reply: Reply, edit machine: Machine) fails CallError {
   claim never allocates
-  claim never panics except [wrong_reply]
+  claim never panics
   claim succeeds == (@result_moves.has_room(value, old machine) and @can_answer(reply, old machine))
   claim if fails { machine == old machine }
   claim if succeeds { @result_was_sent(value, reply, old machine, machine) }

@@ -93,6 +93,40 @@ pub fn result_returns(
   proof_only(have_same_bytes(sent, received, 0, size) and later.stack_pointer == top)
 }
 
+// Whatever plan the receiver answers by, it changes no memory but the call's own result buffer.
+pub fn result_stays_in_its_buffer(
+  called: Plan,
+  answering: Plan,
+  take arguments: List<u8>,
+  take machine: Machine,
+  take later: Machine,
+  sent: [u8],
+) -> ProofOnly<Bool> {
+  claim result
+
+  spec at_first = arguments
+  called.send_arguments(arguments, edit machine) catch _ { return proof_only(true) }
+
+  spec routes = called.argument_moves.routes
+  prove every route in routes { route.has_arrived(at_first, machine) } by {
+    sent_bytes_arrive(route, at_first, machine)
+  }
+
+  reply = called.receive_arguments(machine, edit arguments) catch _ { return proof_only(true) }
+  prove called.result.buffer is none or routes[called.arguments.size].has_arrived(at_first, machine)
+
+  spec before = later.memory
+  answering.send_result(sent, reply, edit later) catch _ {}
+
+  spec stays = every address, byte in later.memory {
+    byte == before[address]
+      or (called.result.buffer is some(buffer)
+        and buffer.offset <= address - machine.stack_pointer < buffer.end())
+  }
+
+  proof_only(stays)
+}
+
 // Adding trailing arguments leaves the earlier ones, and the result, in the same registers and
 // stack bytes. A buffer may move, but the receiver finds that by its address.
 pub fn trailing_arguments_move_nothing(
