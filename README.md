@@ -71,6 +71,7 @@ These hold for every convention, signature, value and machine.
 **Values arrive** (core/round_trips.stet)
 - If `send_arguments` succeeds, so does `receive_arguments` by the same plan, into as many bytes as were sent, and it gives every byte of every argument as it was sent.
 - The caller gets every byte of the result and its own stack pointer back, whatever the receiver left in the registers and in memory before `send_result`. The receiver has to keep the stack pointer, and the machine its size.
+- Even by the wrong plan, `send_result` changes no memory but the result's buffer of the call that its Reply came from, provided that the arguments were received by the caller's plan.
 
 **Values are where the convention says** (`Planner.plan`, in the terms of core/placing_rules.stet)
 - Each type has C's size, alignment and field offsets, and each piece has the bank that its contents call for.
@@ -83,8 +84,8 @@ These hold for every convention, signature, value and machine.
 **Each step does what the plan says** (core/calls.stet, in the terms of core/routes.stet)
 - Sending puts each value's bytes in its own registers, stack bytes or buffer, and fills the rest of a word with the sign or with zeros. It changes no other register or byte. A result that goes by address changes just its own bytes there.
 - Receiving reads each value from those places, even if other code filled them, and ignores spare bits. It writes nothing past the plan's values, and changes nothing in the machine but for popping the frame.
-- A step fails exactly when it's given too few bytes, the machine lacks a register that the step's values name, the stack pointer is misaligned for a call or leaves too little room, or an address reaches outside memory. A step that fails changes nothing.
-- The steps never allocate. They never panic, except that `send_result` does if its result goes by address and the Reply has none.
+- A step fails exactly when it's given too few bytes, the machine lacks a register that the step's values name, the stack pointer is misaligned for a call or leaves too little room, an address reaches outside memory, or the Reply and the plan disagree about whether the result has a buffer or about its size. A step that fails changes nothing.
+- The steps never allocate, and never panic.
 
 **Fields** (core/fields.stet)
 - A path gives a Field exactly when it leads to a scalar, and that has the scalar's offset, size and kind.
@@ -97,7 +98,7 @@ These hold for every convention, signature, value and machine.
 - That a variadic function which receives by a shorter plan gets its values, and that `Field.float` gives back what was set.
 - That the rules, as the claims state them, are those of real compiled code. They're compared with a separate plain version on generated conventions and signatures, and tried on 400 functions that gcc compiled for x86-64.
 
-In planning and in Fields, some indexes and sums are checked at run time. Using a Field as the wrong kind of number, or on too few bytes, panics. So may planning a type that's nested many thousands deep. Nothing checks that a Reply with an address, or a Field, came from the plan that it's used with.
+In planning and in Fields, some indexes and sums are checked at run time. Using a Field as the wrong kind of number, or on too few bytes, panics. So may planning a type that's nested many thousands deep. Nothing checks that a Field came from the plan that it's used with, or tells apart the Replies of two calls whose result buffers are the same size.
 
 ## Speed
 bench/main.stet times all four steps of a call together. On one x86-64 machine they took 18 ns for three scalars, 34 ns for eight small records and 0.7 ms for 100,000. Making those plans took 0.3 µs, 0.9 µs and 18 ms.

@@ -4,7 +4,10 @@ part of plans
 
 // What the receiver has to remember in order to send its result. By then, other calls may have
 // overwritten the register that held the result's address.
-pub type Reply { result_address: u64? }
+pub type Reply { buffer: ResultBuffer? }
+
+// The room that the caller has made for a result that goes by address.
+data ResultBuffer { address: u64, size: Size }
 
 // Returns zeroed bytes that can hold the arguments of one call, and be used again for the next.
 pub fn Plan.new_arguments(self) -> List<u8> { List.filled(@argument_moves.values_size, u8(0)) }
@@ -61,9 +64,11 @@ pub fn Plan.receive_arguments(self, machine: Machine, edit arguments: [u8]) -> R
   }
 
   claim if succeeds {
-    result.result_address
+    result.buffer?.address
       == if @result.buffer is none { none } else { some(@result_route().address_in(machine)) }
   }
+
+  claim if succeeds { result.buffer?.size == @result.buffer?.size }
 
   @argument_moves.check_room(arguments, machine)
   machine.check_stack(@stack_size)
@@ -72,10 +77,12 @@ pub fn Plan.receive_arguments(self, machine: Machine, edit arguments: [u8]) -> R
     at >= @arguments.size or not route.is_address_only()
   }
 
-  Reply { result_address: @argument_moves.read_result_address(machine) }
+  address = @argument_moves.read_result_address(machine) else return Reply { buffer: none }
+  Reply { buffer: ResultBuffer { address, size: @result_layout.size } }
 }
 
-// The receiver's last step. `reply` has to be from this call's `receive_arguments`.
+// The receiver's last step. `reply` has to be from this call's `receive_arguments`. One that
+// doesn't have just the buffer that this plan's result needs is refused.
 pub fn Plan.send_result(self, value: [u8], reply: Reply, edit machine: Machine) fails CallError {
   claim never allocates
   claim never panics
@@ -84,17 +91,15 @@ pub fn Plan.send_result(self, value: [u8], reply: Reply, edit machine: Machine) 
   claim if succeeds { @result_was_sent(value, reply, old machine, machine) }
 
   @result_moves.check_room(value, machine)
-  if @result.buffer is some(buffer) {
-    address = reply.result_address else wrong_reply()
-    at = machine.locate(address, buffer.size)
+  if reply.buffer?.size != @result.buffer?.size { fail :wrong_reply }
+  if reply.buffer is some(buffer) {
+    at = machine.locate(buffer.address, buffer.size)
     machine.memory[at..at + buffer.size].copy_from(value[..buffer.size])
   } else {
     machine.check_stack(0)
     @result_moves.write(value, edit machine)
   }
 }
-
-fn wrong_reply() -> never { panic("the reply is from a call with another result type") }
 
 // The caller's last step, even if there's no result. It copies the result out, and pops the frame.
 // The stack pointer has to be where `send_arguments` left it.
@@ -134,8 +139,13 @@ spec fn Plan.can_push_frame(self, machine: Machine) -> Bool {
 }
 
 spec fn Plan.can_answer(self, reply: Reply, machine: Machine) -> Bool {
-  if @result.buffer is none { return machine.stack_pointer <= machine.memory.size }
-  reply.result_address is some(address) and address + @result_layout.size <= machine.memory.size
+  if @result.buffer is none {
+    return reply.buffer is none and machine.stack_pointer <= machine.memory.size
+  }
+
+  reply.buffer is some(buffer)
+    and buffer.size == @result_layout.size
+    and buffer.address + buffer.size <= machine.memory.size
 }
 
 // The result is in its registers or at the caller's address, and nothing else has changed.
@@ -151,7 +161,7 @@ spec fn Plan.result_was_sent(
       and after.stack_pointer == before.stack_pointer
   }
 
-  address = reply.result_address else return false
+  address = reply.buffer?.address else return false
   after == Machine { ..before, memory: after.memory }
     and after.memory.size == before.memory.size
     and every at, byte in after.memory {

@@ -38,6 +38,7 @@ pub type CallError =
   | bad_stack_pointer(Size)
   | stack_overflow
   | bad_address(u64)
+  | wrong_reply
 
 CallError is Shown {
   fn text(self) -> Text {
@@ -47,6 +48,7 @@ CallError is Shown {
       :bad_stack_pointer(at) => "the stack pointer {at} is misaligned, or reaches outside memory"
       :stack_overflow => "the stack has no room for the call"
       :bad_address(address) => "the value at address {address} reaches outside memory"
+      :wrong_reply => "the reply is from a call with another result type"
     }
   }
 }

@@ -76,7 +76,7 @@ pub fn result_returns(
   reply = plan.receive_arguments(machine, edit arguments)
   prove if plan.result.buffer is some(buffer) {
     routes[plan.arguments.size].has_arrived(at_first, machine)
-      and reply.result_address is some(address)
+      and reply.buffer?.address is some(address)
       and address == machine.stack_pointer + buffer.offset
   }
 

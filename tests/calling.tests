@@ -275,8 +275,24 @@ test "a Reply is refused by a plan whose result needs another buffer, or none" {
 
   before = machine
   other = plan_returning(results[answered])
-  expect other.send_result(noise(96, 1), reply, edit machine) fails _
+  expect other.send_result(noise(96, 1), reply, edit machine) fails :wrong_reply
   expect machine == before
+}
+
+test "a variadic function can answer by its shorter plan or its longer one" (sample: Sample) {
+  planner = Planner(sample.convention())
+  signature = sample.signature()
+  plans = [planner.plan(signature), planner.plan(Signature { ..signature, trailing: [] })]
+  sent = values_of([signature.result], sample)
+  for (receiving, answering) in [(0, 1), (1, 0), (1, 1)] {
+    var machine = sample.machine(plans[0].frame_size)
+    var arguments = plans[0].new_arguments(), received = plans[0].new_result()
+    plans[0].send_arguments(arguments, edit machine)
+    reply = plans[receiving].receive_arguments(machine, edit arguments)
+    plans[answering].send_result(sent, reply, edit machine)
+    plans[0].receive_result(edit machine, edit received)
+    expect received == sent
+  }
 }
 
 test "a call with thousands of arguments and a record of a megabyte arrives whole" {
