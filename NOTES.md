@@ -4,6 +4,7 @@
 - **Are "optional trailing arguments" those of a variadic function, or parameters with defaults?** They're taken as variadic, like C's `...`: each call chooses their number and types. They aren't promoted as C's are, since the receiver has to get exactly what was sent.
 - **May later arguments use the registers that a spilled record left free?** Real conventions differ, so the convention says. By default they may.
 - **What does splitting allow?** A record's leading pieces take registers until one finds none, and the rest of the record lies on the stack in one run.
+- **Should `set_float` refuse a number that's too large for an f32?** It rounds as C does, so 1e300 is sent as an infinity with no failure, though `set_int` refuses what doesn't fit.
 
 ## Rules that must always hold
 1. The receiver gets exactly the values that I sent, and I get exactly the result that it sent back.
@@ -16,6 +17,7 @@
 ## Other rules that a user would notice
 - A lone integer that's narrower than a word fills its register or stack slot with its sign, or with zeros if it's unsigned. Anything else is filled with zeros. The receiver ignores those spare bits.
 - A record's padding travels with it. In the bytes that are sent and received, each value is padded to whole words, and receiving zeroes that gap.
+- `Field.float` and `set_float` may change the bits of a NaN. `bits` and `set_bits` keep them.
 - A scalar is never passed by address. With 4-byte words, an 8-byte scalar is two pieces, and is split or spilled as a record is.
 - An empty record or array takes no register and no stack.
 - A result is never split, and a scalar result that has no register goes by address too.

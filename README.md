@@ -89,7 +89,7 @@ These hold for every convention, signature, value and machine.
 
 **Fields** (core/fields.stet)
 - A path gives a Field exactly when it leads to a scalar, and that has the scalar's offset, size and kind.
-- Setting a Field changes only its own bytes. `set_int` and `set_bits` accept exactly the numbers that fit, and `int` and `bits` give them back. Reading and writing never allocate.
+- Setting a Field changes only its own bytes. `set_int` and `set_bits` accept exactly the numbers that fit, and `int` and `bits` give them back. `float` reads the Field's bits at its own width. Reading and writing never allocate.
 
 ## What's only tested
 - That `plan` accepts every signature that fits in the address space. The proofs are about the plans that it returns.

@@ -116,12 +116,17 @@ pub fn Field.set_int(self, edit values: [u8], number: Int) fails FieldError {
 pub fn Field.float(self, values: [u8]) -> F64 {
   require @kind == :float, @is_inside(values)
   claim never allocates
+  claim if @size == 4 {
+    identical(result, F64(F32.from_bits(u32.wrap(@bits(values)))))
+  }
+
+  claim if @size == 8 { identical(result, F64.from_bits(@bits(values))) }
 
   bits = @bits(values)
   if @size == 4 { F32.from_bits(u32(bits)) } else { F64.from_bits(bits) }
 }
 
-// An f32 gets the nearest value that it can hold.
+// An f32 is rounded as in C, so a number that's too large for it becomes an infinity.
 pub fn Field.set_float(self, edit values: [u8], number: F64) {
   require @kind == :float, @is_inside(values)
   claim never allocates

@@ -62,6 +62,22 @@ test "floats are stored at their own width" {
   expect lone(:f64).float(values) == 0.1
 }
 
+test "a float is read back as it was set" (narrow: F32, wide: F64) {
+  var values = List.filled(8, u8(0))
+  for (type, number) in [(Type.f32, F64(narrow)), (Type.f64, wide)] {
+    lone(type).set_float(edit values, number)
+    read = lone(type).float(values)
+    expect if number.is_nan() { read.is_nan() } else { read.bits() == number.bits() }
+  }
+}
+
+test "a number that's too large for an f32 becomes an infinity" {
+  var values = List.filled(8, u8(0))
+  sign = each(1.0, -1.0)
+  lone(:f32).set_float(edit values, sign * 1e300)
+  expect lone(:f32).float(values) == sign * F64.infinity()
+}
+
 test "a field knows when the bytes are too few for it" {
   field = plan_for([:i8, :f32]).argument_field(1)
   expect field.is_inside(List.filled(12, u8(0)))
