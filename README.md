@@ -85,6 +85,7 @@ These hold for every convention, signature, value and machine.
 - Sending puts each value's bytes in its own registers, stack bytes or buffer, and fills the rest of a word with the sign or with zeros. It changes no other register or byte. A result that goes by address changes just its own bytes there.
 - Receiving reads each value from those places, even if other code filled them, and ignores spare bits. It writes nothing past the plan's values, and changes nothing in the machine but for popping the frame.
 - A step fails exactly when it's given too few bytes, the machine lacks a register that the step's values name, the stack pointer is misaligned for a call or leaves too little room, an address reaches outside memory, or the Reply and the plan disagree about whether the result has a buffer or about its size. A step that fails changes nothing.
+- `new_arguments` and `new_result` return enough bytes for the steps, all zero.
 - The steps never allocate, and never panic.
 
 **Fields** (core/fields.stet)
@@ -94,7 +95,7 @@ These hold for every convention, signature, value and machine.
 ## What's only tested
 - That `plan` accepts every signature that fits in the address space. The proofs are about the plans that it returns.
 - The order and alignment of the buffers in the frame, that the frame is no larger than it has to be, and that a receiver asks for no more of it than the stack arguments.
-- That `new_arguments` and `new_result` return enough bytes, and which CallError a failed step gives.
+- Which CallError a failed step gives.
 - That a variadic function which receives by a shorter plan gets its values, and that `Field.float` gives back what was set.
 - That the rules, as the claims state them, are those of real compiled code. They're compared with a separate plain version on generated conventions and signatures, and tried on 400 functions that gcc compiled for x86-64.
 

@@ -10,9 +10,17 @@ pub type Reply { buffer: ResultBuffer? }
 data ResultBuffer { address: u64, size: Size }
 
 // Returns zeroed bytes that can hold the arguments of one call, and be used again for the next.
-pub fn Plan.new_arguments(self) -> List<u8> { List.filled(@argument_moves.values_size, u8(0)) }
+pub fn Plan.new_arguments(self) -> List<u8> {
+  claim result.size == @argument_moves.values_size and result.all(byte => byte == 0)
 
-pub fn Plan.new_result(self) -> List<u8> { List.filled(@result_moves.values_size, u8(0)) }
+  List.filled(@argument_moves.values_size, u8(0))
+}
+
+pub fn Plan.new_result(self) -> List<u8> {
+  claim result.size == @result_moves.values_size and result.all(byte => byte == 0)
+
+  List.filled(@result_moves.values_size, u8(0))
+}
 
 // The caller's first step. It pushes the call's frame, and puts each argument in its place.
 pub fn Plan.send_arguments(self, arguments: [u8], edit machine: Machine) fails CallError {
