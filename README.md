@@ -95,7 +95,7 @@ These hold for every convention, signature, value and machine.
 ## What's only tested
 - That `plan` accepts every signature that fits in the address space. The proofs are about the plans that it returns.
 - The order and alignment of the buffers in the frame, that the frame is no larger than it has to be, and that a receiver asks for no more of it than the stack arguments.
-- Which CallError a failed step gives.
+- A Convention's defaults, and which CallError a failed step gives.
 - That a variadic function which receives by a shorter plan gets its values, and that `Field.float` gives back what was set.
 - That the rules, as the claims state them, are those of real compiled code. They're compared with a separate plain version on generated conventions and signatures, and tried on 400 functions that gcc compiled for x86-64.
 

@@ -14,6 +14,13 @@ fn banks(convention: Convention, type: Type) -> List<Bank> {
   plan.arguments[0].registers.map(register => register.bank)
 }
 
+test "a convention's defaults are those that README.md lists" {
+  expect roomy.word_size == 8 and roomy.largest_direct_record == 16
+  expect not roomy.splits and roomy.backfills and not roomy.floats_as_integers
+  expect roomy.trailing == :like_fixed and roomy.result_address_register is none
+  expect roomy.reserved_stack_bytes == 0 and roomy.stack_alignment == 16
+}
+
 test "a piece is a float only if it holds no integer" {
   expect banks(roomy, :record([:f32, :f32, :f32])) == [:float, :float]
   expect banks(roomy, :record([:f32, :u8, :f64])) == [:integer, :float]
