@@ -3,6 +3,7 @@
 ## Open questions about the spec
 - **Are "optional trailing arguments" those of a variadic function, or parameters with defaults?** They're taken as variadic, like C's `...`: each call chooses their number and types. They aren't promoted as C's are, since the receiver has to get exactly what was sent.
 - **May later arguments use the registers that a spilled record left free?** Real conventions differ, so the convention says. By default they may.
+- **Without backfilling, should a record that's short of both banks close both?** It closes only the first to run out, so the order of its fields decides. With one register left in each, a later f64 still gets one after `{i64, i64, f64, f64}`, but not after `{f64, f64, i64, i64}`. Closing both would move such arguments to the stack.
 - **What does splitting allow?** A record's leading pieces take registers until one finds none, and the rest of the record lies on the stack in one run.
 - **Should `set_float` refuse a number that's too large for an f32?** It rounds as C does, so 1e300 is sent as an infinity with no failure, though `set_int` refuses what doesn't fit.
 

@@ -54,7 +54,7 @@ A type is `:i8` to `:i64`, `:u8` to `:u64`, `:f32`, `:f64`, `:pointer`, `:record
 | `word_size` | 8 | The bytes in a register, an address and a stack slot, 4 or 8 |
 | `largest_direct_record` | 16 | A record or an array of more bytes is large |
 | `splits` | false | A value may begin in registers and end on the stack |
-| `backfills` | true | Later arguments may use a bank's leftover registers after a value has found too few |
+| `backfills` | true | Later arguments may use a bank's leftover registers after a value has found too few. If false, just one bank closes: that of the value's first piece to find no register |
 | `floats_as_integers` | false | Floats use integer registers |
 | `trailing` | `:like_fixed` | How a Signature's `trailing` arguments travel. The others are `:as_integers` and `:on_stack` |
 | `result_address_register` | none | A register for the result's address. With none, it's a hidden first argument |

@@ -18,6 +18,7 @@ pub data Convention {
   // Whether a value may begin in the last registers and end on the stack.
   splits: Bool = false,
   // Whether later arguments may use a bank's leftover registers once a value has found too few.
+  // If not, just one bank is closed: that of the value's first piece to find no register.
   backfills: Bool = true,
   // Whether floats travel in integer registers, as on a processor that has no others.
   floats_as_integers: Bool = false,

@@ -38,6 +38,16 @@ test "without backfilling, only the bank that ran out is closed" {
     == [([7], 0, 0), ([], 0, 16), ([], 16, 8), ([3], 24, 0)]
 }
 
+test "without backfilling, a value that's short of both banks closes the first to run out" {
+  closing = Rules { ..rules, backfills: false }
+  integers: List<Bank> = [:integer, :integer, :integer]
+  floats: List<Bank> = [:float, :float]
+  expect placed([words(integers + floats), words([:integer]), words([:float])], closing)
+    == [([], 0, 40), ([], 40, 8), ([3], 48, 0)]
+  expect placed([words(floats + integers), words([:integer]), words([:float])], closing)
+    == [([], 0, 40), ([7], 40, 0), ([], 40, 8)]
+}
+
 test "a value that's short of one bank gives back what it took of the other" {
   demands = [words([:float]), words([:integer, :float]), words([:integer, :integer])]
   expect placed(demands, rules) == [([3], 0, 0), ([], 0, 16), ([7, 6], 16, 0)]
