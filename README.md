@@ -99,7 +99,9 @@ These hold for every convention, signature, value and machine.
 - That a variadic function which receives by a shorter plan gets its values, and that `Field.float` gives back what was set.
 - That the rules, as the claims state them, are those of real compiled code. They're compared with a separate plain version on generated conventions and signatures, and tried on 400 functions that gcc compiled for x86-64.
 
-In planning and in Fields, some indexes and sums are checked at run time. Using a Field as the wrong kind of number, or on too few bytes, panics. So may planning a type that's nested many thousands deep. Nothing checks that a Field came from the plan that it's used with, or tells apart the Replies of two calls whose result buffers are the same size.
+In planning and in Fields, some indexes and sums are checked at run time. Using a Field as the wrong kind of number, or on too few bytes, panics. So may planning a type that's nested many thousands deep.
+
+Three mistakes can give a wrong value with no failure: using a Field from another plan, answering with the Reply of another call whose result's buffer is the same size, and calling `receive_result` when the stack pointer isn't where `send_arguments` left it. Nor does anything check that both sides planned the same types.
 
 ## Speed
 bench/main.stet times all four steps of a call together. On one x86-64 machine they took 18 ns for three scalars, 34 ns for eight small records and 0.7 ms for 100,000. Making those plans took 0.3 µs, 0.9 µs and 18 ms.
