@@ -29,7 +29,6 @@ pub fn arguments_arrive(
     have_same_bytes(sent, received, plan.argument_offsets[index], size_of(type, plan.word_size))
   } by {
     spec route = routes[index]
-    prove plan.argument_layouts[index].describes(type, plan.word_size)
     prove route.start == plan.argument_offsets[index]
       and route.size == size_of(type, plan.word_size)
     prove route.has_arrived(sent, machine) and route.is_received(machine, received)
@@ -113,7 +112,6 @@ pub fn result_stays_in_its_buffer(
   }
 
   reply = called.receive_arguments(machine, edit arguments) catch _ { return proof_only(true) }
-  prove called.result.buffer is none or routes[called.arguments.size].has_arrived(at_first, machine)
 
   spec before = later.memory
   answering.send_result(sent, reply, edit later) catch _ {}

@@ -140,8 +140,6 @@ proof fn buffer_is_expected(source: Source, indirect: Indirect) {
   claim every at in block.value_at..end {
     source.expects(at, indirect.byte_in(at, word_size, source.machine))
   }
-
-  prove source.moves.has_sound_routes()
 }
 
 proof fn buffers_are_those_of_indirects(source: Source) {
@@ -154,7 +152,6 @@ proof fn buffers_are_those_of_indirects(source: Source) {
   claim has_buffers(machine, moves.routes)
     == every indirect in moves.indirects { indirect.is_in_memory(moves.word_size, machine) }
 
-  prove moves.has_sound_routes() and moves.follows_routes() and moves.covers_routes()
   prove every route in moves.routes {
     every indirect in moves.indirects {
       if indirect.fills(route) {

@@ -241,9 +241,6 @@ proof fn address_is_wanted(goal: Goal, indirect: Indirect, index: Int) {
     and 0 <= index < goal.moves.routes.size
     and indirect.carries(goal.moves.routes[index])
   claim goal.wants_address(indirect)
-
-  spec address = u64(goal.machine.stack_pointer + indirect.block.stack_at)
-  if indirect.carrier is :register(_) { register_has_one_piece(goal, index, 0, address) }
 }
 
 proof fn buffer_is_wanted(goal: Goal, indirect: Indirect) {
