@@ -1,33 +1,38 @@
 # Notes
 
-## Open questions about the spec
-- **Are "optional trailing arguments" those of a variadic function, or parameters with defaults?** They're taken as variadic, like C's `...`: each call chooses their number and types. They aren't promoted as C's are, since the receiver has to get exactly what was sent.
-- **May later arguments use the registers that a spilled record left free?** Real conventions differ, so the convention says. By default they may.
-- **Without backfilling, should a record that's short of both banks close both?** It closes only the first to run out, so the order of its fields decides. With one register left in each, and 32-byte records passed directly, a later f64 still gets one after `{i64, i64, f64, f64}`, but not after `{f64, f64, i64, i64}`. Closing both would move such arguments to the stack.
-- **What does splitting allow?** A record's leading pieces take registers until one finds none, and the rest of the record lies on the stack in one run.
-- **Should `set_float` refuse a number that's too large for an f32?** It rounds as C does, so 1e300 is sent as an infinity with no failure, though `set_int` refuses what doesn't fit.
-- **Should the steps check that they belong to the same call?** They don't. A recursive function that answers with its inner call's Reply, a receiver that leaves the stack pointer moved, and a second `receive_result` can each give the caller a wrong result with no failure. Checking would take a token from `send_arguments` to `receive_result`, and a receiver that pops its own stack before `send_result`.
-- **Should a Field be tied to its plan?** It works on any bytes that are long enough, so one from another plan silently reads or sets another value. Checking would take a type of their own for a call's values, in place of plain bytes.
-- **Should there be a limit on how deeply types nest?** There's none, so planning panics when the stack runs out. A native build planned 100,000 levels, but not a million. It matters only if types come from untrusted input.
-
 ## Rules that must always hold
-1. The receiver gets exactly the values that I sent, and I get exactly the result that it sent back.
+1. With any mix of a convention's choices, the receiver gets exactly the values that I sent, and I get exactly the result that it sent back.
 2. No two of my arguments share a register or a byte, with each other or with the room for the result.
 3. If my convention forbids splitting, a record that doesn't fit in the remaining registers goes entirely on the stack.
 4. Each argument is where my convention says, so that compiled code finds it, and adding trailing arguments doesn't move the earlier ones.
 5. Filling and reading the registers never allocates.
 6. A call changes only the registers and memory that its plan names, and one that's refused changes nothing.
+7. Under a ready-made convention, every value is where that platform's compiled code looks for it.
+8. Each of the eight choices for real conventions is off by default, and costs me nothing if I don't make it.
 
 ## Other rules that a user would notice
+- Trailing arguments are those of a variadic function: each call chooses their number and types. They aren't promoted as C's are.
 - A lone integer that's narrower than a word fills its register or stack slot with its sign, or with zeros if it's unsigned. Anything else is filled with zeros. The receiver ignores those spare bits.
 - A record's padding travels with it. In the bytes that are sent and received, each value is padded to whole words, and receiving zeroes that gap.
 - `Field.float` and `set_float` may change the bits of a NaN. `bits` and `set_bits` keep them.
+- `set_float` rounds as C does, so a number that's too large for an f32 is sent as an infinity, with no failure.
 - A scalar is never passed by address. With 4-byte words, an 8-byte scalar is two pieces, and is split or spilled as a record is.
-- An empty record or array takes no register and no stack.
+- An empty record or array takes no register, no position and no stack. It has no scalars, so it spoils a float record only if its alignment adds padding.
+- By default, later arguments may use the registers that a spilled record left free.
+- Without backfilling or shared positions, a record that's short of both banks closes only the first to run out, so the order of its fields decides.
+- With splitting, a record's leading pieces take registers until one finds none, and the rest of it lies on the stack in one run. A float record is never split.
+- With shared positions, each piece of a record takes a position of its own.
 - A result is never split, and a scalar result that has no register goes by address too.
+- Exact sizes, records as integers and float records apply to results as well as to arguments.
 - The frame holds the reserved bytes, the stack arguments, the result's buffer and the arguments' buffers, in that order from the stack pointer up. Each begins a whole number of words above the stack pointer, so its address may be misaligned if `stack_alignment` is less than a word.
+- A large argument that lies on the stack isn't a buffer, so the buffer alignment doesn't apply to it.
 - Adding trailing arguments may move an earlier argument's buffer, or the result's, but not the place that carries its address.
 - The receiver follows the addresses that it's given, wherever in memory they point. It fails on one that reaches outside memory, and for the result's address that happens when the result is sent.
-- The receiver doesn't hand the result's address back in a register.
-- A trailing argument that's sent `:on_stack` closes no bank of registers, and a large one still goes by address.
+- The receiver hands the result's address back only if the convention says so. Only `send_result` needs the machine to have that register.
+- The float count leaves out registers that were closed, or used up by a shared position. Only `send_arguments` needs the machine to have its register, which may also be a result register.
+- A trailing argument that's sent `:on_stack` closes no bank of registers. A large one still goes by address, unless large arguments go on the stack. A float record is never large, so it lies there whole.
+- A trailing argument that's sent `:as_integers` is never a float record, so it may be large.
 - A value or a frame can't be larger than 2^32 bytes with 4-byte words, or 2^48 with 8-byte ones.
+- The steps don't check that they belong to the same call. Another call's Reply with a buffer of the same size, a stack pointer that's left moved, and a second `receive_result` can each give a wrong result with no failure.
+- A Field isn't tied to its plan. It works on any bytes that are long enough, so one from another plan silently reads or sets another value.
+- There's no limit on how deeply types nest, so planning panics when the stack runs out. A native build planned 100,000 levels, but not a million.
