@@ -13,7 +13,7 @@ pub data Convention {
   result_registers: Registers,
   // The integer register that carries that address. With none, it's a hidden first argument.
   result_address_register: Size? = none,
-  // A record or an array of more bytes than this is copied, and passed by its address.
+  // A record or an array of more bytes than this is large. It's copied, and passed by its address.
   largest_direct_record: Size = 16,
   // Whether a value may begin in the last registers and end on the stack.
   splits: Bool = false,
@@ -27,6 +27,12 @@ pub data Convention {
   reserved_stack_bytes: Size = 0,
   // The stack pointer is a multiple of this at each call. It has to be a power of two.
   stack_alignment: Size = 16,
+  // Whether a large argument lies whole among the stack arguments, instead of going by address.
+  large_on_stack: Bool = false,
+  // Whether a record or an array is also large unless its size is zero or a power of two.
+  exact_sizes: Bool = false,
+  // Whether all the pieces of a record or an array are integer pieces.
+  records_as_integers: Bool = false,
 }
 
 pub type BadConvention = repeated_register(Register) | stack_alignment(Size)

@@ -8,7 +8,7 @@ import ./placing { Bank, Placement, Register, Registers, Rules }
 import ./plans { Signature }
 
 // What travels for one value: its size, and the bank of each piece that may go in a register.
-internal spec data Need { size: Int, banks: List<Bank> }
+internal spec data Need { size: Int, banks: List<Bank>, is_address: Bool = false }
 
 // How many registers of each bank are taken or closed, and where the stack arguments end.
 internal spec data Taken { integers: Int, floats: Int, stack: Int }
@@ -24,7 +24,7 @@ internal spec fn follows_convention(
   needs = argument_needs(signature, convention)
   arguments.size == types.size
     and (every index, argument in arguments {
-      (argument.buffer is not none) == is_large_type(types[index], convention)
+      (argument.buffer is not none) == needs[index].is_address
     })
     and if returns_in_registers(signature.result, convention) {
       returned.buffer is none
@@ -66,7 +66,10 @@ internal spec fn returns_in_registers(type: Type, convention: Convention) -> Boo
 }
 
 internal spec fn is_large_type(type: Type, convention: Convention) -> Bool {
-  kind_of(type) is none and size_of(type, convention.word_size) > convention.largest_direct_record
+  size = size_of(type, convention.word_size)
+  is_exact = size == 0 or size.is_power_of_two()
+  kind_of(type) is none
+    and (size > convention.largest_direct_record or (convention.exact_sizes and not is_exact))
 }
 
 internal spec fn argument_needs(signature: Signature, convention: Convention) -> List<Need> {
@@ -75,21 +78,23 @@ internal spec fn argument_needs(signature: Signature, convention: Convention) ->
 }
 
 internal spec fn argument_need(type: Type, rule: Trailing, convention: Convention) -> Need {
-  need = if is_large_type(type, convention) {
-    address_need(convention)
-  } else {
+  need = if not is_large_type(type, convention) {
     value_need(type, convention)
+  } else if convention.large_on_stack {
+    Need { size: size_of(type, convention.word_size), banks: [] }
+  } else {
+    address_need(convention)
   }
 
   match rule {
     :like_fixed => need
-    :as_integers => Need { size: need.size, banks: need.banks.map(_ => Bank.integer) }
-    :on_stack => Need { size: need.size, banks: [] }
+    :as_integers => Need { ..need, banks: need.banks.map(_ => Bank.integer) }
+    :on_stack => Need { ..need, banks: [] }
   }
 }
 
 internal spec fn address_need(convention: Convention) -> Need {
-  Need { size: convention.word_size, banks: [:integer] }
+  Need { size: convention.word_size, banks: [:integer], is_address: true }
 }
 
 internal spec fn value_need(type: Type, convention: Convention) -> Need {
@@ -100,6 +105,7 @@ internal spec fn value_need(type: Type, convention: Convention) -> Need {
 
 // The bank of one word-sized piece of a value.
 spec fn bank_of(type: Type, piece: Int, convention: Convention) -> Bank {
+  if convention.records_as_integers and kind_of(type) is none { return :integer }
   word_size = convention.word_size
   is_integer = has_integer_in(type, piece * word_size, (piece + 1) * word_size, word_size)
   if is_integer or convention.floats_as_integers { :integer } else { :float }

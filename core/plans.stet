@@ -11,8 +11,8 @@ import ./machines { CallError, Machine }
 import ./moves { Moves, copy_padded }
 import ./placing { Bank, Demand, Placement, Registers, Rules, are_apart, place_all }
 import ./placing_rules {
-  address_need, argument_needs, argument_rules, are_placed_at, follows_convention, is_large_type,
-  result_rules, returns_in_registers, value_need, argument_need,
+  address_need, argument_needs, argument_rules, are_placed_at, follows_convention, result_rules,
+  returns_in_registers, value_need, argument_need,
 }
 import ./routes {
   Route, address_route, byte_at, has_buffers, were_received, route_of, routes_are_apart,
@@ -323,7 +323,6 @@ fn argument_demands(
   convention: Convention,
   pool: Registers,
 ) -> List<Demand> {
-  spec types = signature.parameters + signature.trailing
   spec needs = argument_needs(signature, convention)
 
   proved require describe_arguments(layouts, signature, convention.word_size)
@@ -331,7 +330,7 @@ fn argument_demands(
   claim every index, demand in result {
     demand.is_for(layouts[index].size, convention.word_size)
       and demand.stands_for(needs[index], pool)
-      and (demand.buffer_size is not none) == is_large_type(types[index], convention)
+      and (demand.buffer_size is not none) == needs[index].is_address
   }
 
   List.filled_by(layouts.size, index => {
@@ -356,14 +355,16 @@ fn argument_demand(
   claim every type: Type {
     if layout.describes(type, convention.word_size) {
       result.stands_for(argument_need(type, rule, convention), pool)
-        and (result.buffer_size is not none) == is_large_type(type, convention)
+        and (result.buffer_size is not none) == argument_need(type, rule, convention).is_address
     }
   }
 
-  var demand = if is_large(layout, convention) {
-    address_of(layout, convention)
-  } else {
+  var demand = if not is_large(layout, convention) {
     classify(layout, convention, pool)
+  } else if convention.large_on_stack {
+    Demand { size: layout.size, banks: [] }
+  } else {
+    address_of(layout, convention)
   }
 
   match rule {
@@ -376,7 +377,9 @@ fn argument_demand(
 }
 
 fn is_large(layout: Layout, convention: Convention) -> Bool {
-  layout.shape is not :scalar(_) and layout.size > convention.largest_direct_record
+  if layout.shape is :scalar(_) { return false }
+  layout.size > convention.largest_direct_record
+    or (convention.exact_sizes and layout.size > 0 and not layout.size.is_power_of_two())
 }
 
 fn address_of(layout: Layout, convention: Convention) -> Demand {
@@ -396,12 +399,14 @@ fn classify(layout: Layout, convention: Convention, pool: Registers) -> Demand {
   }
 
   word_size = convention.word_size
+  is_all_integers = convention.floats_as_integers
+    or (convention.records_as_integers and layout.shape is not :scalar(_))
 
   // One piece more than there are registers is enough to find which bank runs out.
   count = min(layout.size.ceil_div(word_size), pool.integers.size + pool.floats.size + 1)
   banks = List<Bank>.filled_by(count, piece => {
     from = piece * word_size
-    is_integer = convention.floats_as_integers or layout.has_integer(from, from + word_size)
+    is_integer = is_all_integers or layout.has_integer(from, from + word_size)
     if is_integer { :integer } else { :float }
   })
 

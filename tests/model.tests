@@ -35,13 +35,17 @@ fn alignment_of(type: Type, word_size: Size) -> Int {
   }
 }
 
+fn is_record(type: Type) -> Bool { type is :record(_) | :array(_, _) }
+
 fn is_large(type: Type, convention: Convention) -> Bool {
-  type is :record(_) | :array(_, _)
-    and bytes_of(type, convention.word_size).size > convention.largest_direct_record
+  if not is_record(type) { return false }
+  size = bytes_of(type, convention.word_size).size
+  size > convention.largest_direct_record or (convention.exact_sizes and u64(size).count_ones() > 1)
 }
 
 fn pieces_of(type: Type, convention: Convention) -> List<Bank> {
   bytes_of(type, convention.word_size).chunks(convention.word_size).map(piece => {
+    if convention.records_as_integers and is_record(type) { return Bank.integer }
     if convention.floats_as_integers or piece.has(:integer) { Bank.integer } else { Bank.float }
   })
 }
@@ -81,7 +85,7 @@ fn placements(convention: Convention, signature: Signature, is_hidden: Bool) -> 
   var free = both_banks(pool.integers, pool.floats), out = List<Placement>()
   var stack: Size = convention.reserved_stack_bytes.round_up(word_size)
   var types = signature.parameters + signature.trailing
-  var by_address = types.map(type => is_large(type, convention))
+  var by_address = types.map(type => is_large(type, convention) and not convention.large_on_stack)
   if is_hidden {
     types.insert(0, signature.result)
     by_address.insert(0, true)
@@ -101,7 +105,8 @@ fn placements(convention: Convention, signature: Signature, is_hidden: Bool) -> 
     }
 
     var registers = leading_registers(pieces, free)
-    if is_trailing and convention.trailing == :on_stack {
+    lies_whole = is_large(type, convention) and not by_address[index]
+    if lies_whole or (is_trailing and convention.trailing == :on_stack) {
       registers = []
     } else if registers.size < pieces.size {
       if not convention.backfills { free.retain(each => each.bank != pieces[registers.size]) }

@@ -29,6 +29,8 @@ fn SampleType.type(self) -> Type {
   }
 }
 
+pub data Choices { large_on_stack: Bool, exact_sizes: Bool, records_as_integers: Bool }
+
 pub data Sample {
   is_wide: Bool,
   integers: Few,
@@ -43,6 +45,8 @@ pub data Sample {
   reserved_stack_bytes: Bytes40,
   alignment_bits: Few,
   trailing_rule: Trailing,
+  // It's optional so that many samples make no choice at all.
+  choices: Choices?,
   parameters: List<SampleType>,
   trailing: List<SampleType>,
   result: SampleType,
@@ -50,7 +54,7 @@ pub data Sample {
 }
 
 pub fn Sample.convention(self) -> Convention {
-  Convention {
+  plain = Convention {
     word_size: if @is_wide { 8 } else { 4 },
     argument_registers: registers([7, 6, 2, 1], @integers, [0, 5, 2, 3], @floats),
     result_registers: registers([0, 2, 7, 3], @result_integers, [0, 1, 2, 4], @result_floats),
@@ -62,6 +66,14 @@ pub fn Sample.convention(self) -> Convention {
     trailing: @trailing_rule,
     reserved_stack_bytes: @reserved_stack_bytes,
     stack_alignment: 2 << @alignment_bits,
+  }
+
+  choices = @choices else return plain
+  Convention {
+    ..plain,
+    large_on_stack: choices.large_on_stack,
+    exact_sizes: choices.exact_sizes,
+    records_as_integers: choices.records_as_integers,
   }
 }
 

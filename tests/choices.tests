@@ -1,0 +1,47 @@
+// Each of the choices that real conventions need, alone and where it meets another rule.
+import argplan { Convention, Planner, Registers, Signature, Trailing, Type }
+
+const plain = Convention {
+  argument_registers: Registers { integers: [1, 2, 3], floats: [4, 5, 6] },
+  result_registers: Registers { integers: [0], floats: [0] },
+}
+
+const large: Type = :array(:i64, 3)
+
+// Where each argument goes, and then the result.
+pub fn places(convention: Convention, signature: Signature) -> Text {
+  plan = Planner(convention).plan(signature)
+  "{plan.arguments.map(argument => "{argument}").join(" | ")} -> {plan.result}"
+}
+
+test "a large argument on the stack takes no register, and closes no bank" {
+  convention = Convention {
+    ..plain,
+    large_on_stack: true,
+    splits: each(false, true),
+    backfills: each(false, true),
+  }
+
+  expect places(convention, Signature { parameters: [:array(:u8, 17), :i32], result: large })
+    == "stack[0..24] | r2 -> stack[24..48], by its address in r1"
+}
+
+test "a large trailing argument lies on the stack too, whatever the rule for those" {
+  convention = Convention { ..plain, large_on_stack: true, trailing: each(Trailing.all) }
+  expect places(convention, Signature { parameters: [], trailing: [large] })
+    == "stack[0..24] -> nowhere"
+}
+
+test "with exact sizes, a record is large unless its size is zero or a power of two" {
+  convention = Convention { ..plain, exact_sizes: true }
+  size = each(0..=32)
+  bytes: Type = :array(:u8, size)
+  plan = Planner(convention).plan(Signature { parameters: [bytes], result: bytes })
+  expect (plan.arguments[0].buffer is none) == (size is 0 | 1 | 2 | 4 | 8 | 16)
+  expect (plan.result.buffer is none) == (size is 0 | 1 | 2 | 4 | 8)
+}
+
+test "records as integers leave a lone float in its own bank" {
+  signature = Signature { parameters: [:array(:f32, 3), :f64], result: :record([:f64]) }
+  expect places(Convention { ..plain, records_as_integers: true }, signature) == "r1, r2 | f4 -> r0"
+}
