@@ -46,20 +46,6 @@ BadConvention is Shown {
   }
 }
 
-// The registers for a call whose result goes by address. That address is always placed first, so
-// giving it a register of its own just means putting that one at the front.
-internal fn Convention.registers_with_result_address(self) -> Registers {
-  claim if @is_valid() { result.are_distinct() }
-  claim result.floats == @argument_registers.floats
-  claim match @result_address_register {
-    some(number) => result.integers == [number] + @argument_registers.integers
-    none => result.integers == @argument_registers.integers
-  }
-
-  number = @result_address_register else return @argument_registers
-  Registers { ..@argument_registers, integers: [number] + @argument_registers.integers }
-}
-
 internal spec fn Convention.is_valid(self) -> Bool {
   @argument_registers.are_distinct()
     and @result_registers.are_distinct()

@@ -33,22 +33,36 @@ internal spec fn follows_convention(
           [returned],
           result_rules(convention),
         )
-        and are_placed_at(
-          needs,
-          arguments,
-          argument_rules(convention, convention.argument_registers),
-        )
+        and are_placed_at(needs, arguments, argument_rules(convention))
     } else {
-      rules = argument_rules(convention, convention.registers_with_result_address())
       returned.buffer is not none
-        and are_placed_at([address_need(convention)] + needs, [returned] + arguments, rules)
+        and are_placed_at(
+          [hidden_result_need(convention)] + needs,
+          [among_arguments(returned, convention)] + arguments,
+          argument_rules(convention),
+        )
+        and if convention.result_address_register is some(number) {
+          returned.registers == [Register { bank: :integer, number }]
+        }
     }
 }
 
-internal spec fn argument_rules(convention: Convention, pool: Registers) -> Rules {
+// What a result's address needs from the arguments' places, which is nothing if it has a register.
+internal spec fn hidden_result_need(convention: Convention) -> Need {
+  if convention.result_address_register is none { return address_need(convention) }
+  Need { size: 0, banks: [] }
+}
+
+// A hidden result's placement, without any register of its own.
+spec fn among_arguments(returned: Placement, convention: Convention) -> Placement {
+  if convention.result_address_register is none { return returned }
+  Placement { ..returned, registers: [] }
+}
+
+internal spec fn argument_rules(convention: Convention) -> Rules {
   Rules {
     word_size: convention.word_size,
-    registers: pool,
+    registers: convention.argument_registers,
     splits: convention.splits,
     backfills: convention.backfills,
     reserved_stack_bytes: convention.reserved_stack_bytes,

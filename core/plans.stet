@@ -9,10 +9,10 @@ import ./layouts {
 }
 import ./machines { CallError, Machine }
 import ./moves { Moves, copy_padded }
-import ./placing { Bank, Demand, Placement, Registers, Rules, are_apart, place_all }
+import ./placing { Bank, Demand, Placement, Register, Registers, Rules, are_apart, place_all }
 import ./placing_rules {
-  address_need, argument_needs, argument_rules, are_placed_at, follows_convention, result_rules,
-  returns_in_registers, value_need, argument_need,
+  hidden_result_need, argument_needs, argument_rules, are_placed_at, follows_convention,
+  result_rules, returns_in_registers, value_need, argument_need,
 }
 import ./routes {
   Route, address_route, byte_at, has_buffers, were_received, route_of, routes_are_apart,
@@ -263,17 +263,14 @@ fn place_call(
   }
 
   returned = returned_in_registers(result_layout, signature, convention)
-  pool = if returned is none {
-    convention.registers_with_result_address()
-  } else {
-    convention.argument_registers
+  var demands = argument_demands(layouts, signature, convention)
+  if returned is none {
+    demands.insert(0, hidden_result_demand(result_layout, convention))
   }
 
-  var demands = argument_demands(layouts, signature, convention, pool)
-  if returned is none { demands.insert(0, address_of(result_layout, convention)) }
   rules = Rules {
     word_size: convention.word_size,
-    registers: pool,
+    registers: convention.argument_registers,
     splits: convention.splits,
     backfills: convention.backfills,
     reserved_stack_bytes: convention.reserved_stack_bytes,
@@ -281,11 +278,16 @@ fn place_call(
 
   frame = place_all(demands, rules)
   arguments = frame.placements.last_items(layouts.size)
-  result = returned else frame.placements[0]
 
   spec needs = argument_needs(signature, convention)
-  spec all_needs = if returned is none { [address_need(convention)] + needs } else { needs }
+  spec all_needs = if returned is none { [hidden_result_need(convention)] + needs } else { needs }
   proof placing.demands_are_placed_as_their_needs(demands, all_needs, frame.placements, rules)
+
+  var result = returned else frame.placements[0]
+  if result.buffer is not none and convention.result_address_register is some(number) {
+    result.registers = [Register { bank: :integer, number }]
+  }
+
   Call { arguments, result, stack_size: frame.stack_size, size: frame.size }
 }
 
@@ -321,7 +323,6 @@ fn argument_demands(
   layouts: [Layout],
   signature: Signature,
   convention: Convention,
-  pool: Registers,
 ) -> List<Demand> {
   spec needs = argument_needs(signature, convention)
 
@@ -329,7 +330,7 @@ fn argument_demands(
   claim result.size == layouts.size and needs.size == layouts.size
   claim every index, demand in result {
     demand.is_for(layouts[index].size, convention.word_size)
-      and demand.stands_for(needs[index], pool)
+      and demand.stands_for(needs[index], convention.argument_registers)
       and (demand.buffer_size is not none) == needs[index].is_address
   }
 
@@ -340,27 +341,22 @@ fn argument_demands(
       convention.trailing
     }
 
-    argument_demand(layouts[index], rule, convention, pool)
+    argument_demand(layouts[index], rule, convention)
   })
 }
 
-fn argument_demand(
-  layout: Layout,
-  rule: Trailing,
-  convention: Convention,
-  pool: Registers,
-) -> Demand {
+fn argument_demand(layout: Layout, rule: Trailing, convention: Convention) -> Demand {
   proved require layout.is_in_order()
   claim result.is_for(layout.size, convention.word_size)
   claim every type: Type {
     if layout.describes(type, convention.word_size) {
-      result.stands_for(argument_need(type, rule, convention), pool)
+      result.stands_for(argument_need(type, rule, convention), convention.argument_registers)
         and (result.buffer_size is not none) == argument_need(type, rule, convention).is_address
     }
   }
 
   var demand = if not is_large(layout, convention) {
-    classify(layout, convention, pool)
+    classify(layout, convention, convention.argument_registers)
   } else if convention.large_on_stack {
     Demand { size: layout.size, banks: [] }
   } else {
@@ -384,6 +380,12 @@ fn is_large(layout: Layout, convention: Convention) -> Bool {
 
 fn address_of(layout: Layout, convention: Convention) -> Demand {
   Demand { size: convention.word_size, banks: [:integer], buffer_size: layout.size }
+}
+
+// An address that has a register of its own takes nothing from the arguments, but needs its buffer.
+fn hidden_result_demand(layout: Layout, convention: Convention) -> Demand {
+  if convention.result_address_register is none { return address_of(layout, convention) }
+  Demand { size: 0, banks: [], buffer_size: layout.size }
 }
 
 // Cuts a value into word-sized pieces. A piece that holds only floats goes in a float register.

@@ -43,22 +43,15 @@ internal proof fn longer_call_begins_the_same(
       [second_result],
       result_rules(convention),
     )
-    same_needs_have_same_places(
-      fewer,
-      first,
-      more,
-      second,
-      argument_rules(convention, convention.argument_registers),
-    )
+    same_needs_have_same_places(fewer, first, more, second, argument_rules(convention))
   } else {
-    spec address = [address_need(convention)]
-    spec rules = argument_rules(convention, convention.registers_with_result_address())
+    spec address = [hidden_result_need(convention)]
     same_needs_have_same_places(
       address + fewer,
-      [first_result] + first,
+      [among_arguments(first_result, convention)] + first,
       address + more,
-      [second_result] + second,
-      rules,
+      [among_arguments(second_result, convention)] + second,
+      argument_rules(convention),
     )
   }
 }
