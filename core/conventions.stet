@@ -33,15 +33,19 @@ pub data Convention {
   exact_sizes: Bool = false,
   // Whether all the pieces of a record or an array are integer pieces.
   records_as_integers: Bool = false,
+  // Whether taking an argument register uses up the one at its position in the other bank's list,
+  // and closing a bank closes both. The two lists have to be equally long.
+  shared_positions: Bool = false,
 }
 
-pub type BadConvention = repeated_register(Register) | stack_alignment(Size)
+pub type BadConvention = repeated_register(Register) | stack_alignment(Size) | unequal_banks
 
 BadConvention is Shown {
   fn text(self) -> Text {
     match self {
       :repeated_register(register) => "register {register} is listed twice"
       :stack_alignment(bytes) => "a stack alignment of {bytes} isn't a power of two"
+      :unequal_banks => "shared positions need as many float argument registers as integer ones"
     }
   }
 }
@@ -50,6 +54,9 @@ internal spec fn Convention.is_valid(self) -> Bool {
   @argument_registers.are_distinct()
     and @result_registers.are_distinct()
     and @stack_alignment.is_power_of_two()
+    and (if @shared_positions {
+      @argument_registers.integers.size == @argument_registers.floats.size
+    })
     and if @result_address_register is some(number) { not @argument_registers.integers.has(number) }
 }
 
@@ -67,6 +74,9 @@ pub fn check(convention: Convention) fails BadConvention {
 
   alignment = convention.stack_alignment
   if not alignment.is_power_of_two() { fail :stack_alignment(alignment) }
+
+  pool = convention.argument_registers
+  if convention.shared_positions and pool.integers.size != pool.floats.size { fail :unequal_banks }
 }
 
 // A register that was listed twice would be given to two values.

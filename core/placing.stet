@@ -3,7 +3,7 @@
 part proofs/placing
 
 import ./layouts { TooLarge, WordSize, addressable, rounded_up }
-import ./placing_rules { Need, Taken, are_placed_at, taken_before }
+import ./placing_rules { Need, Taken, are_placed_at, taken_before, used_by }
 
 pub type Bank = integer | float
 pub data Register { bank: Bank, number: Size }
@@ -50,6 +50,7 @@ pub data Rules {
   registers: Registers,
   splits: Bool = false,
   backfills: Bool = true,
+  shared_positions: Bool = false,
   reserved_stack_bytes: Size = 0,
 }
 
@@ -60,7 +61,7 @@ data Used { integers: Size, floats: Size, stack: Size }
 pub data Frame { placements: List<Placement>, stack_size: Size, size: Size }
 
 pub fn place_all(demands: [Demand], rules: Rules) -> Frame fails TooLarge {
-  proved require rules.registers.are_distinct()
+  proved require rules.are_sound()
   proved require every demand in demands { demand.is_sound(rules.word_size) }
 
   claim if succeeds {
@@ -88,7 +89,7 @@ pub fn place_all(demands: [Demand], rules: Rules) -> Frame fails TooLarge {
   start = addressable(rules.reserved_stack_bytes.round_up(rules.word_size), rules.word_size)
   var used = Used { integers: 0, floats: 0, stack: start }, placements = List<Placement>()
   for done, demand in demands {
-    invariant placements.size == done and start <= used.stack and used.is_within(rules.registers)
+    invariant placements.size == done and start <= used.stack and used.is_within(rules)
 
     // All that's been placed is in `used`, and `place` only gives out what isn't.
     invariant every index, placement in placements {
@@ -137,7 +138,7 @@ pub fn place_all(demands: [Demand], rules: Rules) -> Frame fails TooLarge {
 }
 
 fn place(demand: Demand, rules: Rules, edit used: Used) -> Placement fails TooLarge {
-  proved require rules.registers.are_distinct() and used.is_within(rules.registers)
+  proved require rules.are_sound() and used.is_within(rules)
   proved require demand.is_sound(rules.word_size)
 
   claim if succeeds { result.meets(demand, rules) and result.buffer is none }
@@ -145,7 +146,7 @@ fn place(demand: Demand, rules: Rules, edit used: Used) -> Placement fails TooLa
     result.stack.offset == old used.stack and used.stack == result.stack.end()
   }
 
-  claim used.is_within(rules.registers)
+  claim used.is_within(rules)
   claim used.integers >= old used.integers and used.floats >= old used.floats
   claim if succeeds { has_no_repeats(result.registers) }
   claim if succeeds {
@@ -156,9 +157,8 @@ fn place(demand: Demand, rules: Rules, edit used: Used) -> Placement fails TooLa
   // A value goes entirely in registers if enough are left. If not, and it can't be split, it goes
   // entirely on the stack.
   spec fits = demand.banks.size * rules.word_size >= demand.size
-    and demand.banks.count(bank => bank == :integer)
-      <= rules.registers.integers.size - old used.integers
-    and demand.banks.count(bank => bank == :float) <= rules.registers.floats.size - old used.floats
+    and used_by(demand.banks, :integer, rules) <= rules.registers.integers.size - old used.integers
+    and used_by(demand.banks, :float, rules) <= rules.registers.floats.size - old used.floats
 
   claim if succeeds { (result.stack.size == 0) == fits }
   claim if succeeds and not fits and not rules.splits {
@@ -174,24 +174,24 @@ fn place(demand: Demand, rules: Rules, edit used: Used) -> Placement fails TooLa
   pool = rules.registers
   var registers = List<Register>(), trial = used
   for piece, bank in demand.banks {
-    invariant trial.integers
-      == used.integers + demand.banks[..piece].count(each => each == :integer)
-    invariant trial.floats == used.floats + demand.banks[..piece].count(each => each == :float)
+    invariant trial.integers == used.integers + used_by(demand.banks[..piece], :integer, rules)
+    invariant trial.floats == used.floats + used_by(demand.banks[..piece], :float, rules)
     invariant every register in registers {
       trial.has(register, pool) and not used.has(register, pool)
     }
 
-    invariant registers.size == piece and trial.is_within(pool) and trial.stack == used.stack
+    invariant registers.size == piece and trial.is_within(rules) and trial.stack == used.stack
     invariant every at, register in registers {
       register.bank == demand.banks[at]
-        and used.taken().plus(demand.banks[..at]).has_next(register, pool)
+        and used.taken().plus(demand.banks[..at], rules).has_next(register, pool)
     }
 
     registers.push(trial.take_register(bank, pool) else break)
+    if rules.shared_positions { trial.share_positions() }
   }
 
-  prove trial.taken() == used.taken().plus(demand.banks[..registers.size])
-  proof run_ends_at(used.taken(), demand.banks, registers.size, pool)
+  prove trial.taken() == used.taken().plus(demand.banks[..registers.size], rules)
+  proof run_ends_at(used.taken(), demand.banks, registers.size, rules)
   size = demand.size.round_up(rules.word_size)
   prove size == rounded_up(demand.size, rules.word_size)
   prove (registers.size * rules.word_size == size) == demand.need().fits(used.taken(), rules)
@@ -202,7 +202,10 @@ fn place(demand: Demand, rules: Rules, edit used: Used) -> Placement fails TooLa
     registers.clear()
   }
 
-  if not rules.backfills and exhausted is some(bank) { used.close(bank, pool) }
+  if not rules.backfills and exhausted is some(bank) {
+    used.close(bank, pool)
+    if rules.shared_positions { used.share_positions() }
+  }
 
   stack = Span { offset: used.stack, size: size - registers.size * rules.word_size }
   used.stack = addressable(stack.offset + stack.size, rules.word_size)
@@ -229,6 +232,12 @@ fn Used.close(edit self, bank: Bank, pool: Registers) {
     :integer => @integers = pool.integers.size
     :float => @floats = pool.floats.size
   }
+}
+
+// Each bank loses the positions that the other has used.
+fn Used.share_positions(edit self) {
+  @integers = max(@integers, @floats)
+  @floats = @integers
 }
 
 // The claims above are written in terms of these definitions.
@@ -332,8 +341,15 @@ internal spec fn has_no_repeats<T: Exact + Equal>(items: [T]) -> Bool {
   }
 }
 
-spec fn Used.is_within(self, pool: Registers) -> Bool {
-  @integers <= pool.integers.size and @floats <= pool.floats.size
+spec fn Rules.are_sound(self) -> Bool {
+  @registers.are_distinct()
+    and if @shared_positions { @registers.integers.size == @registers.floats.size }
+}
+
+spec fn Used.is_within(self, rules: Rules) -> Bool {
+  @integers <= rules.registers.integers.size
+    and @floats <= rules.registers.floats.size
+    and if rules.shared_positions { @integers == @floats }
 }
 
 spec fn Used.has(self, register: Register, pool: Registers) -> Bool {

@@ -65,6 +65,7 @@ internal spec fn argument_rules(convention: Convention) -> Rules {
     registers: convention.argument_registers,
     splits: convention.splits,
     backfills: convention.backfills,
+    shared_positions: convention.shared_positions,
     reserved_stack_bytes: convention.reserved_stack_bytes,
   }
 }
@@ -125,16 +126,22 @@ spec fn bank_of(type: Type, piece: Int, convention: Convention) -> Bank {
   if is_integer or convention.floats_as_integers { :integer } else { :float }
 }
 
-internal spec fn Taken.plus(self, banks: [Bank]) -> Taken {
+// How many of a bank's registers those pieces use up.
+internal spec fn used_by(banks: [Bank], bank: Bank, rules: Rules) -> Int {
+  if rules.shared_positions { banks.size } else { banks.count(each => each == bank) }
+}
+
+internal spec fn Taken.plus(self, banks: [Bank], rules: Rules) -> Taken {
   Taken {
-    integers: @integers + banks.count(bank => bank == :integer),
-    floats: @floats + banks.count(bank => bank == :float),
+    integers: @integers + used_by(banks, :integer, rules),
+    floats: @floats + used_by(banks, :float, rules),
     stack: @stack,
   }
 }
 
-internal spec fn Taken.leaves_room_for(self, banks: [Bank], pool: Registers) -> Bool {
-  @plus(banks).integers <= pool.integers.size and @plus(banks).floats <= pool.floats.size
+internal spec fn Taken.leaves_room_for(self, banks: [Bank], rules: Rules) -> Bool {
+  @plus(banks, rules).integers <= rules.registers.integers.size
+    and @plus(banks, rules).floats <= rules.registers.floats.size
 }
 
 // The first register of the bank that isn't taken.
@@ -146,16 +153,16 @@ internal spec fn Taken.has_next(self, register: Register, pool: Registers) -> Bo
 }
 
 // How many leading pieces find a register.
-internal spec fn Taken.longest_run(self, banks: [Bank], pool: Registers) -> Int {
+internal spec fn Taken.longest_run(self, banks: [Bank], rules: Rules) -> Int {
   claim 0 <= result <= banks.size
 
-  if banks.size == 0 or @leaves_room_for(banks, pool) { return banks.size }
-  @longest_run(banks[..banks.size - 1], pool)
+  if banks.size == 0 or @leaves_room_for(banks, rules) { return banks.size }
+  @longest_run(banks[..banks.size - 1], rules)
 }
 
 // Every piece may go in a register, and enough are left.
 internal spec fn Need.fits(self, taken: Taken, rules: Rules) -> Bool {
-  @banks.size * rules.word_size >= @size and taken.leaves_room_for(@banks, rules.registers)
+  @banks.size * rules.word_size >= @size and taken.leaves_room_for(@banks, rules)
 }
 
 internal spec fn Need.pieces_in_registers(self, taken: Taken, rules: Rules) -> Int {
@@ -164,7 +171,7 @@ internal spec fn Need.pieces_in_registers(self, taken: Taken, rules: Rules) -> I
   if @fits(taken, rules) {
     @banks.size
   } else if rules.splits {
-    taken.longest_run(@banks, rules.registers)
+    taken.longest_run(@banks, rules)
   } else {
     0
   }
@@ -179,7 +186,7 @@ internal spec fn Need.is_placed_at(self, placement: Placement, taken: Taken, rul
   placement.registers.size == @pieces_in_registers(taken, rules)
     and (every piece, register in placement.registers {
       register.bank == @banks[piece]
-        and taken.plus(@banks[..piece]).has_next(register, rules.registers)
+        and taken.plus(@banks[..piece], rules).has_next(register, rules.registers)
     })
     and placement.stack.offset == taken.stack
     and placement.stack.size == @bytes_on_stack(taken, rules)
@@ -189,11 +196,16 @@ internal spec fn Need.is_placed_at(self, placement: Placement, taken: Taken, rul
 // Without backfilling, the bank of the first piece that finds no register is closed.
 internal spec fn Taken.after(self, need: Need, rules: Rules) -> Taken {
   pool = rules.registers
-  taken = @plus(need.banks[..need.pieces_in_registers(self, rules)])
-  closed = if rules.backfills { none } else { need.banks.get(@longest_run(need.banks, pool)) }
+  taken = @plus(need.banks[..need.pieces_in_registers(self, rules)], rules)
+  closed = if rules.backfills { none } else { need.banks.get(@longest_run(need.banks, rules)) }
+  closes_both = rules.shared_positions and closed is not none
   Taken {
-    integers: if closed is some(:integer) { pool.integers.size } else { taken.integers },
-    floats: if closed is some(:float) { pool.floats.size } else { taken.floats },
+    integers: if closes_both or closed is some(:integer) {
+      pool.integers.size
+    } else {
+      taken.integers
+    },
+    floats: if closes_both or closed is some(:float) { pool.floats.size } else { taken.floats },
     stack: @stack + need.bytes_on_stack(self, rules),
   }
 }

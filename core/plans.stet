@@ -273,6 +273,7 @@ fn place_call(
     registers: convention.argument_registers,
     splits: convention.splits,
     backfills: convention.backfills,
+    shared_positions: convention.shared_positions,
     reserved_stack_bytes: convention.reserved_stack_bytes,
   }
 

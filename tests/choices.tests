@@ -45,3 +45,35 @@ test "records as integers leave a lone float in its own bank" {
   signature = Signature { parameters: [:array(:f32, 3), :f64], result: :record([:f64]) }
   expect places(Convention { ..plain, records_as_integers: true }, signature) == "r1, r2 | f4 -> r0"
 }
+
+const sharing = Convention { ..plain, shared_positions: true }
+
+test "with shared positions, each piece uses up a register of both banks" {
+  expect places(sharing, Signature { parameters: [:f32, :record([:i64, :f64]), :i8] })
+    == "f4 | r2, f6 | stack[0..8] -> nowhere"
+}
+
+test "with shared positions, closing a bank closes both" {
+  signature = Signature { parameters: [:i8, :i8, :array(:i64, 2), :f64] }
+  expect places(sharing, signature) == "r1 | r2 | stack[0..16] | f6 -> nowhere"
+  expect places(Convention { ..sharing, backfills: false }, signature)
+    == "r1 | r2 | stack[0..16] | stack[16..24] -> nowhere"
+}
+
+test "a hidden first argument takes a position, but the result address's own register doesn't" {
+  signature = Signature { parameters: [:f64, :i8], result: large }
+  expect places(sharing, signature) == "f5 | r3 -> stack[0..24], by its address in r1"
+  expect places(Convention { ..sharing, result_address_register: 9 }, signature)
+    == "f4 | r2 -> stack[0..24], by its address in r9"
+}
+
+test "result registers don't share positions" {
+  expect places(sharing, Signature { parameters: [], result: :record([:i64, :f64]) })
+    == " -> r0, f0"
+}
+
+test "shared positions need argument lists of equal length" {
+  pool = each(Registers { integers: [1] }, Registers { floats: [1] })
+  expect Planner(Convention { ..sharing, argument_registers: pool }) fails :unequal_banks
+  expect Planner(Convention { ..sharing, result_registers: pool }) succeeds
+}

@@ -1,6 +1,6 @@
 // A slow and plain version of the rules, which works a byte at a time and calls none of the
 // package's code.
-import argplan { Bank, Convention, Machine, Placement, Register, Signature, Span, Type }
+import argplan { Bank, Convention, Machine, Placement, Register, Registers, Signature, Span, Type }
 
 pub type Byte = padding | integer | float
 
@@ -50,16 +50,25 @@ fn pieces_of(type: Type, convention: Convention) -> List<Bank> {
   })
 }
 
-fn both_banks(integers: [Size], floats: [Size]) -> List<Register> {
-  integers.map(number => Register { bank: :integer, number })
-    + floats.map(number => Register { bank: :float, number })
+// Registers that are used up together.
+type Slot = List<Register>
+
+fn slots_of(pool: Registers, are_shared: Bool) -> List<Slot> {
+  integers = pool.integers.map(number => Register { bank: :integer, number })
+  floats = pool.floats.map(number => Register { bank: :float, number })
+  if are_shared {
+    return List<Slot>.filled_by(integers.size, at => [integers[at], floats[at]])
+  }
+
+  (integers + floats).map(register => List.filled(1, register))
 }
 
 // The free registers that the pieces would take, up to the first piece that finds none.
-fn leading_registers(pieces: [Bank], free: [Register]) -> List<Register> {
+fn leading_registers(pieces: [Bank], free: [Slot]) -> List<Register> {
   var taken = List<Register>()
   for bank in pieces {
-    taken.push(free.first_where(each => each.bank == bank and not taken.has(each)) else break)
+    left = free.filter(slot => not slot.any(each => taken.has(each))).flatten()
+    taken.push(left.first_where(each => each.bank == bank) else break)
   }
 
   taken
@@ -67,8 +76,7 @@ fn leading_registers(pieces: [Bank], free: [Register]) -> List<Register> {
 
 pub fn plan(convention: Convention, signature: Signature) -> (List<Placement>, Placement) {
   pieces = pieces_of(signature.result, convention)
-  pool = convention.result_registers
-  registers = leading_registers(pieces, both_banks(pool.integers, pool.floats))
+  registers = leading_registers(pieces, slots_of(convention.result_registers, are_shared: false))
   if registers.size == pieces.size and not is_large(signature.result, convention) {
     returned = Placement { registers, stack: Span { offset: 0, size: 0 } }
     return (placements(convention, signature, is_hidden: false), returned)
@@ -81,8 +89,8 @@ pub fn plan(convention: Convention, signature: Signature) -> (List<Placement>, P
 // If the result's address is hidden among the arguments, its placement comes first.
 fn placements(convention: Convention, signature: Signature, is_hidden: Bool) -> List<Placement> {
   word_size = convention.word_size
-  pool = convention.argument_registers
-  var free = both_banks(pool.integers, pool.floats), out = List<Placement>()
+  var free = slots_of(convention.argument_registers, convention.shared_positions)
+  var out = List<Placement>()
   var stack: Size = convention.reserved_stack_bytes.round_up(word_size)
   var types = signature.parameters + signature.trailing
   var by_address = types.map(type => is_large(type, convention) and not convention.large_on_stack)
@@ -109,11 +117,14 @@ fn placements(convention: Convention, signature: Signature, is_hidden: Bool) -> 
     if lies_whole or (is_trailing and convention.trailing == :on_stack) {
       registers = []
     } else if registers.size < pieces.size {
-      if not convention.backfills { free.retain(each => each.bank != pieces[registers.size]) }
+      if not convention.backfills {
+        free.retain(slot => slot.all(each => each.bank != pieces[registers.size]))
+      }
+
       if not convention.splits { registers = [] }
     }
 
-    free.retain(each => not registers.has(each))
+    free.retain(slot => not slot.any(each => registers.has(each)))
     size = (pieces.size - registers.size) * word_size
     out.push(Placement { registers, stack: Span { offset: stack, size } })
     stack += size

@@ -29,7 +29,12 @@ fn SampleType.type(self) -> Type {
   }
 }
 
-pub data Choices { large_on_stack: Bool, exact_sizes: Bool, records_as_integers: Bool }
+pub data Choices {
+  large_on_stack: Bool,
+  exact_sizes: Bool,
+  records_as_integers: Bool,
+  shared_positions: Bool,
+}
 
 pub data Sample {
   is_wide: Bool,
@@ -56,7 +61,7 @@ pub data Sample {
 pub fn Sample.convention(self) -> Convention {
   plain = Convention {
     word_size: if @is_wide { 8 } else { 4 },
-    argument_registers: registers([7, 6, 2, 1], @integers, [0, 5, 2, 3], @floats),
+    argument_registers: argument_registers(@integers, @floats),
     result_registers: registers([0, 2, 7, 3], @result_integers, [0, 1, 2, 4], @result_floats),
     result_address_register: if @has_address_register { 8 } else { none },
     largest_direct_record: @largest_direct_record,
@@ -69,12 +74,19 @@ pub fn Sample.convention(self) -> Convention {
   }
 
   choices = @choices else return plain
+  floats = if choices.shared_positions { @integers } else { @floats }
   Convention {
     ..plain,
+    argument_registers: argument_registers(@integers, floats),
     large_on_stack: choices.large_on_stack,
     exact_sizes: choices.exact_sizes,
     records_as_integers: choices.records_as_integers,
+    shared_positions: choices.shared_positions,
   }
+}
+
+fn argument_registers(integer_count: Few, float_count: Few) -> Registers {
+  registers([7, 6, 2, 1], integer_count, [0, 5, 2, 3], float_count)
 }
 
 fn registers(integers: [Size], integer_count: Few, floats: [Size], float_count: Few) -> Registers {

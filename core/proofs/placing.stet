@@ -3,29 +3,29 @@
 part of placing
 
 // The longest run ends at the first piece that finds no register.
-proof fn run_ends_at(taken: Taken, banks: [Bank], end: Int, pool: Registers) {
-  require 0 <= end <= banks.size and taken.leaves_room_for(banks[..end], pool)
-  require end == banks.size or not taken.leaves_room_for(banks[..end + 1], pool)
+proof fn run_ends_at(taken: Taken, banks: [Bank], end: Int, rules: Rules) {
+  require 0 <= end <= banks.size and taken.leaves_room_for(banks[..end], rules)
+  require end == banks.size or not taken.leaves_room_for(banks[..end + 1], rules)
   decreases banks.size
-  claim taken.longest_run(banks, pool) == end
-  claim taken.leaves_room_for(banks, pool) == (end == banks.size)
+  claim taken.longest_run(banks, rules) == end
+  claim taken.leaves_room_for(banks, rules) == (end == banks.size)
 
   if end < banks.size {
     spec shorter = banks[..banks.size - 1]
-    run_ends_at(taken, shorter, end, pool)
+    run_ends_at(taken, shorter, end, rules)
   }
 }
 
-proof fn later_pieces_dont_matter(taken: Taken, banks: [Bank], listed: Int, pool: Registers) {
-  require 0 < listed <= banks.size and not taken.leaves_room_for(banks[..listed], pool)
+proof fn later_pieces_dont_matter(taken: Taken, banks: [Bank], listed: Int, rules: Rules) {
+  require 0 < listed <= banks.size and not taken.leaves_room_for(banks[..listed], rules)
   decreases banks.size
-  claim not taken.leaves_room_for(banks, pool)
-  claim taken.longest_run(banks, pool) == taken.longest_run(banks[..listed], pool)
-  claim taken.longest_run(banks, pool) < listed
+  claim not taken.leaves_room_for(banks, rules)
+  claim taken.longest_run(banks, rules) == taken.longest_run(banks[..listed], rules)
+  claim taken.longest_run(banks, rules) < listed
 
   if listed < banks.size {
     spec shorter = banks[..banks.size - 1]
-    later_pieces_dont_matter(taken, shorter, listed, pool)
+    later_pieces_dont_matter(taken, shorter, listed, rules)
   }
 }
 
@@ -43,8 +43,8 @@ proof fn demand_is_placed_as_its_need(
 
   if demand.banks.size < need.banks.size {
     // It lists more pieces than there are registers, so a bank runs out among those that it lists.
-    prove not taken.leaves_room_for(demand.banks, rules.registers)
-    later_pieces_dont_matter(taken, need.banks, demand.banks.size, rules.registers)
+    prove not taken.leaves_room_for(demand.banks, rules)
+    later_pieces_dont_matter(taken, need.banks, demand.banks.size, rules)
   }
 }
 
