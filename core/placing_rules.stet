@@ -82,7 +82,9 @@ internal spec fn returns_in_registers(type: Type, convention: Convention) -> Boo
 
 internal spec fn is_large_type(type: Type, convention: Convention) -> Bool {
   size = size_of(type, convention.word_size)
-  is_exact = size == 0 or size.is_power_of_two()
+
+  // A type's size has no limit here, but one that isn't a Size is large anyway.
+  is_exact = size == 0 or (Size.of(size) is some(bytes) and bytes.is_power_of_two())
   kind_of(type) is none
     and (size > convention.largest_direct_record or (convention.exact_sizes and not is_exact))
 }
