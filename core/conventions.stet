@@ -36,9 +36,16 @@ pub data Convention {
   // Whether taking an argument register uses up the one at its position in the other bank's list,
   // and closing a bank closes both. The two lists have to be equally long.
   shared_positions: Bool = false,
+  // Every buffer begins at a multiple of this. It has to be a power of two, and no more than
+  // `stack_alignment`.
+  buffer_alignment: Size = 1,
 }
 
-pub type BadConvention = repeated_register(Register) | stack_alignment(Size) | unequal_banks
+pub type BadConvention =
+  | repeated_register(Register)
+  | stack_alignment(Size)
+  | unequal_banks
+  | buffer_alignment(Size)
 
 BadConvention is Shown {
   fn text(self) -> Text {
@@ -46,6 +53,8 @@ BadConvention is Shown {
       :repeated_register(register) => "register {register} is listed twice"
       :stack_alignment(bytes) => "a stack alignment of {bytes} isn't a power of two"
       :unequal_banks => "shared positions need as many float argument registers as integer ones"
+      :buffer_alignment(bytes) =>
+        "a buffer alignment of {bytes} isn't a power of two, or exceeds the stack alignment"
     }
   }
 }
@@ -54,6 +63,8 @@ internal spec fn Convention.is_valid(self) -> Bool {
   @argument_registers.are_distinct()
     and @result_registers.are_distinct()
     and @stack_alignment.is_power_of_two()
+    and @buffer_alignment.is_power_of_two()
+    and @buffer_alignment <= @stack_alignment
     and (if @shared_positions {
       @argument_registers.integers.size == @argument_registers.floats.size
     })
@@ -77,6 +88,11 @@ pub fn check(convention: Convention) fails BadConvention {
 
   pool = convention.argument_registers
   if convention.shared_positions and pool.integers.size != pool.floats.size { fail :unequal_banks }
+
+  // A buffer's address is only as aligned as the stack pointer that it's counted from.
+  if not convention.buffer_alignment.is_power_of_two() or convention.buffer_alignment > alignment {
+    fail :buffer_alignment(convention.buffer_alignment)
+  }
 }
 
 // A register that was listed twice would be given to two values.

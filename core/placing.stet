@@ -52,6 +52,7 @@ pub data Rules {
   backfills: Bool = true,
   shared_positions: Bool = false,
   reserved_stack_bytes: Size = 0,
+  buffer_alignment: Size = 1,
 }
 
 // What a call has used so far. Registers go in order, so a count says which ones those are.
@@ -78,6 +79,7 @@ pub fn place_all(demands: [Demand], rules: Rules) -> Frame fails TooLarge {
         and placement.lies_within(rules.reserved_stack_bytes, result.size)
         and placement.stack.end() <= result.stack_size
         and placement.buffer?.size == demands[index].buffer_size
+        and placement.aligns_buffer(rules.buffer_alignment)
     }
   }
 
@@ -115,6 +117,7 @@ pub fn place_all(demands: [Demand], rules: Rules) -> Frame fails TooLarge {
       placement.registers == direct[at].registers
         and placement.stack == direct[at].stack
         and placement.buffer?.size == (if at < index { demands[at].buffer_size } else { none })
+        and placement.aligns_buffer(rules.buffer_alignment)
         and if placement.buffer is some(buffer) {
           used.stack <= buffer.offset and buffer.end() <= end
         }
@@ -130,8 +133,9 @@ pub fn place_all(demands: [Demand], rules: Rules) -> Frame fails TooLarge {
     }
 
     size = demand.buffer_size else continue
-    placements[index].buffer = Span { offset: end, size }
-    end = addressable(end + size.round_up(rules.word_size), rules.word_size)
+    offset = addressable(end.round_up(rules.buffer_alignment), rules.word_size)
+    placements[index].buffer = Span { offset, size }
+    end = addressable(offset + size.round_up(rules.word_size), rules.word_size)
   }
 
   Frame { placements, stack_size: used.stack, size: end }
@@ -273,6 +277,10 @@ internal spec fn Placement.lies_within(self, low: Int, high: Int) -> Bool {
     and if @buffer is some(buffer) { low <= buffer.offset and buffer.end() <= high }
 }
 
+internal spec fn Placement.aligns_buffer(self, alignment: Int) -> Bool {
+  if @buffer is some(buffer) { alignment > 0 and buffer.offset % alignment == 0 }
+}
+
 internal spec fn Placement.travels_like(self, other: Placement) -> Bool {
   @registers == other.registers
     and @stack == other.stack
@@ -343,6 +351,7 @@ internal spec fn has_no_repeats<T: Exact + Equal>(items: [T]) -> Bool {
 
 spec fn Rules.are_sound(self) -> Bool {
   @registers.are_distinct()
+    and @buffer_alignment > 0
     and if @shared_positions { @registers.integers.size == @registers.floats.size }
 }
 

@@ -67,6 +67,7 @@ internal spec fn argument_rules(convention: Convention) -> Rules {
     backfills: convention.backfills,
     shared_positions: convention.shared_positions,
     reserved_stack_bytes: convention.reserved_stack_bytes,
+    buffer_alignment: convention.buffer_alignment,
   }
 }
 

@@ -116,6 +116,15 @@ pub fn Planner.plan(self, signature: Signature) -> Plan fails TooLarge {
       and result.frame_size >= @convention.reserved_stack_bytes
   }
 
+  // Each buffer is aligned in the frame, and so in memory, since the stack pointer is aligned too.
+  claim if succeeds {
+    result.stack_alignment % @convention.buffer_alignment == 0
+      and result.result.aligns_buffer(@convention.buffer_alignment)
+      and every argument in result.arguments {
+        argument.aligns_buffer(@convention.buffer_alignment)
+      }
+  }
+
   convention = @convention
   word_size = convention.word_size
   var layouts = signature.parameters.map(type => layout_of(type, word_size))
@@ -246,6 +255,7 @@ fn place_call(
       argument.holds(layouts[index].size, word_size)
         and argument.lies_within(reserved, result.size)
         and argument.stack.end() <= result.stack_size
+        and argument.aligns_buffer(convention.buffer_alignment)
         and (convention.splits or not argument.is_split())
         and (result.result.buffer is none or argument.is_apart_from(result.result))
     }
@@ -253,6 +263,7 @@ fn place_call(
 
   claim if succeeds {
     result.result.holds(result_layout.size, word_size)
+      and result.result.aligns_buffer(convention.buffer_alignment)
       and result.result.is_apart_from_itself()
       and if result.result.buffer is none {
         result.result.stack.size == 0
@@ -275,6 +286,7 @@ fn place_call(
     backfills: convention.backfills,
     shared_positions: convention.shared_positions,
     reserved_stack_bytes: convention.reserved_stack_bytes,
+    buffer_alignment: convention.buffer_alignment,
   }
 
   frame = place_all(demands, rules)

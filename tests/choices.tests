@@ -77,3 +77,19 @@ test "shared positions need argument lists of equal length" {
   expect Planner(Convention { ..sharing, argument_registers: pool }) fails :unequal_banks
   expect Planner(Convention { ..sharing, result_registers: pool }) succeeds
 }
+
+test "every buffer begins at a multiple of the buffer alignment, but a stack argument needn't" {
+  aligned = Convention { ..plain, buffer_alignment: 16, reserved_stack_bytes: 8 }
+  signature = Signature { parameters: [large], result: large }
+  expect places(aligned, signature)
+    == "stack[48..72], by its address in r2 -> stack[16..40], by its address in r1"
+  expect places(Convention { ..aligned, large_on_stack: true }, signature)
+    == "stack[8..32] -> stack[32..56], by its address in r1"
+}
+
+test "the buffer alignment has to be a power of two, and no more than the stack's" {
+  expect Planner(Convention { ..plain, buffer_alignment: each(1, 2, 16) }) succeeds
+  expect Planner(Convention { ..plain, buffer_alignment: each(0, 12, 32) }) fails :buffer_alignment(
+    _
+  )
+}

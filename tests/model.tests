@@ -133,6 +133,7 @@ fn placements(convention: Convention, signature: Signature, is_hidden: Bool) -> 
   for index, type in types {
     if not by_address[index] { continue }
     size = bytes_of(type, word_size).size
+    while stack % convention.buffer_alignment != 0 { stack += 1 }
     out[index].buffer = Span { offset: stack, size }
     stack += size.round_up(word_size)
   }

@@ -34,6 +34,7 @@ pub data Choices {
   exact_sizes: Bool,
   records_as_integers: Bool,
   shared_positions: Bool,
+  buffer_alignment_bits: Few,
 }
 
 pub data Sample {
@@ -82,6 +83,7 @@ pub fn Sample.convention(self) -> Convention {
     exact_sizes: choices.exact_sizes,
     records_as_integers: choices.records_as_integers,
     shared_positions: choices.shared_positions,
+    buffer_alignment: min(2 << choices.buffer_alignment_bits, plain.stack_alignment),
   }
 }
 
