@@ -102,6 +102,7 @@ pub fn Plan.send_result(self, value: [u8], reply: Reply, edit machine: Machine) 
   if reply.buffer?.size != @result.buffer?.size { fail :wrong_reply }
   if reply.buffer is some(buffer) {
     at = machine.locate(buffer.address, buffer.size)
+    if @handed_back_register is some(number) { machine.set_integer(number, buffer.address) }
     machine.memory[at..at + buffer.size].copy_from(value[..buffer.size])
   } else {
     machine.check_stack(0)
@@ -154,9 +155,11 @@ spec fn Plan.can_answer(self, reply: Reply, machine: Machine) -> Bool {
   reply.buffer is some(buffer)
     and buffer.size == @result_layout.size
     and buffer.address + buffer.size <= machine.memory.size
+    and machine.has_integer(@handed_back_register)
 }
 
-// The result is in its registers or at the caller's address, and nothing else has changed.
+// The result is in its registers or at the caller's address, which may have been handed back.
+// Nothing else has changed.
 spec fn Plan.result_was_sent(
   self,
   value: [u8],
@@ -170,7 +173,11 @@ spec fn Plan.result_was_sent(
   }
 
   address = reply.buffer?.address else return false
-  after == Machine { ..before, memory: after.memory }
+  after == Machine { ..before, integers: after.integers, memory: after.memory }
+    and after.integers.size == before.integers.size
+    and (every number, word in after.integers {
+      word == if @handed_back_register == number { address } else { before.integers[number] }
+    })
     and after.memory.size == before.memory.size
     and every at, byte in after.memory {
       byte

@@ -39,6 +39,9 @@ pub data Convention {
   // Every buffer begins at a multiple of this. It has to be a power of two, and no more than
   // `stack_alignment`.
   buffer_alignment: Size = 1,
+  // Whether sending a result by address also puts that address in the first integer result
+  // register.
+  hands_back_address: Bool = false,
 }
 
 pub type BadConvention =
@@ -46,6 +49,7 @@ pub type BadConvention =
   | stack_alignment(Size)
   | unequal_banks
   | buffer_alignment(Size)
+  | no_register_to_hand_back
 
 BadConvention is Shown {
   fn text(self) -> Text {
@@ -55,6 +59,7 @@ BadConvention is Shown {
       :unequal_banks => "shared positions need as many float argument registers as integer ones"
       :buffer_alignment(bytes) =>
         "a buffer alignment of {bytes} isn't a power of two, or exceeds the stack alignment"
+      :no_register_to_hand_back => "handing back an address needs an integer result register"
     }
   }
 }
@@ -65,6 +70,7 @@ internal spec fn Convention.is_valid(self) -> Bool {
     and @stack_alignment.is_power_of_two()
     and @buffer_alignment.is_power_of_two()
     and @buffer_alignment <= @stack_alignment
+    and (if @hands_back_address { @result_registers.integers.size > 0 })
     and (if @shared_positions {
       @argument_registers.integers.size == @argument_registers.floats.size
     })
@@ -92,6 +98,10 @@ pub fn check(convention: Convention) fails BadConvention {
   // A buffer's address is only as aligned as the stack pointer that it's counted from.
   if not convention.buffer_alignment.is_power_of_two() or convention.buffer_alignment > alignment {
     fail :buffer_alignment(convention.buffer_alignment)
+  }
+
+  if convention.hands_back_address and convention.result_registers.integers.is_empty() {
+    fail :no_register_to_hand_back
   }
 }
 

@@ -32,6 +32,17 @@ internal inline fn Machine.check_stack(self, size: Size) fails CallError {
   if @stack_pointer + size > @memory.size { fail :bad_stack_pointer(@stack_pointer) }
 }
 
+// Fails, changing nothing, if there's no such register.
+internal inline fn Machine.set_integer(edit self, number: Size, word: u64) fails CallError {
+  if number >= @integers.size { fail :too_few_registers }
+  @integers[number] = word
+}
+
+// It has that integer register, if one is named.
+internal spec fn Machine.has_integer(self, register: Size?) -> Bool {
+  if register is some(number) { number < @integers.size }
+}
+
 pub type CallError =
   | too_few_bytes(Size)
   | too_few_registers

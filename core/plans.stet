@@ -34,6 +34,9 @@ pub type Plan {
   // If this has a buffer, it says where the hidden address travels, among the arguments. If not, it
   // lists result registers.
   pub readonly result: Placement,
+  // The integer register in which the receiver hands back the address of the result's buffer. It's
+  // none if there's no such buffer, or the convention doesn't ask for that.
+  pub readonly handed_back_register: Size?,
   // How many bytes of stack a call takes, including its buffers.
   pub readonly frame_size: Size,
   // Where each argument begins in the bytes that are sent and received.
@@ -125,6 +128,14 @@ pub fn Planner.plan(self, signature: Signature) -> Plan fails TooLarge {
       }
   }
 
+  claim if succeeds {
+    if @convention.hands_back_address and result.result.buffer is not none {
+      result.handed_back_register == @convention.result_registers.integers[0]
+    } else {
+      result.handed_back_register is none
+    }
+  }
+
   convention = @convention
   word_size = convention.word_size
   var layouts = signature.parameters.map(type => layout_of(type, word_size))
@@ -148,9 +159,11 @@ pub fn Planner.plan(self, signature: Signature) -> Plan fails TooLarge {
   }
 
   prove result_moves.routes == [route_of(0, result_layout, result, word_size)]
+  hands_back = convention.hands_back_address and result.buffer is not none
   Plan {
     arguments,
     result,
+    handed_back_register: if hands_back { convention.result_registers.integers[0] } else { none },
     frame_size: addressable(size.round_up(convention.stack_alignment), word_size),
     argument_offsets,
     argument_layouts: layouts,

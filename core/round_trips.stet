@@ -81,6 +81,10 @@ pub fn result_returns(
 
   later.stack_pointer = machine.stack_pointer
   plan.result_moves.check_room(sent, later) catch _ { return proof_only(true) }
+  if plan.handed_back_register is some(number) and number >= later.integers.size {
+    return proof_only(true)
+  }
+
   plan.send_result(sent, reply, edit later)
   prove if plan.result.buffer is none { plan.result_route().has_arrived(sent, later) } by {
     sent_bytes_arrive(plan.result_route(), sent, later)

@@ -52,6 +52,7 @@ test "sending changes just what the plain version does" (sample: Sample) {
   plan.send_result(returned, reply, edit machine)
   value = returned[..model.bytes_of(signature.result, word_size).size]
   model.put(signature.result, value, plan.result, word_size, edit expected)
+  model.hand_back(sample.convention(), plan.result, edit expected)
   expect machine == expected
 }
 

@@ -1,5 +1,5 @@
 // Each of the choices that real conventions need, alone and where it meets another rule.
-import argplan { Convention, Planner, Registers, Signature, Trailing, Type }
+import argplan { Convention, Machine, Planner, Registers, Signature, Trailing, Type }
 
 const plain = Convention {
   argument_registers: Registers { integers: [1, 2, 3], floats: [4, 5, 6] },
@@ -92,4 +92,53 @@ test "the buffer alignment has to be a power of two, and no more than the stack'
   expect Planner(Convention { ..plain, buffer_alignment: each(0, 12, 32) }) fails :buffer_alignment(
     _
   )
+}
+
+const handing_back = Convention {
+  ..plain,
+  result_registers: Registers { integers: [7, 0] },
+  hands_back_address: true,
+}
+
+test "a plan shows the register that hands an address back, only if there's one to hand back" {
+  returning_large = Signature { parameters: [], result: large }
+  planner = Planner(handing_back)
+  expect planner.plan(returning_large).handed_back_register == 7
+  expect planner.plan(Signature { parameters: [large], result: :i8 }).handed_back_register is none
+  expect Planner(plain).plan(returning_large).handed_back_register is none
+}
+
+test "the address that's handed back is the one that the receiver was given" {
+  plan = Planner(handing_back).plan(Signature { parameters: [], result: large })
+  var machine = Machine(8, 64), arguments = plan.new_arguments()
+  machine.integers[1] = 5
+  reply = plan.receive_arguments(machine, edit arguments)
+  machine.integers[1] = 9
+  plan.send_result(plan.new_result(), reply, edit machine)
+  expect machine.integers == [0, 9, 0, 0, 0, 0, 0, 5]
+}
+
+test "only sending the result needs the register that hands its address back" {
+  plan = Planner(handing_back).plan(Signature { parameters: [], result: large })
+  var machine = Machine(7, 64), arguments = plan.new_arguments(), value = List.filled(24, u8(1))
+  plan.send_arguments(arguments, edit machine)
+  reply = plan.receive_arguments(machine, edit arguments)
+  before = machine
+  expect plan.send_result(value, reply, edit machine) fails :too_few_registers
+  expect machine == before
+  expect plan.receive_result(edit machine, edit value) succeeds
+}
+
+test "an address that reaches outside memory isn't handed back" {
+  plan = Planner(handing_back).plan(Signature { parameters: [], result: large })
+  var machine = Machine(8, 64), arguments = plan.new_arguments()
+  machine.integers[1] = 41
+  reply = plan.receive_arguments(machine, edit arguments)
+  expect plan.send_result(plan.new_result(), reply, edit machine) fails :bad_address(41)
+  expect machine.integers[7] == 0
+}
+
+test "handing an address back needs an integer result register" {
+  floats_only = Convention { ..handing_back, result_registers: Registers { floats: [0] } }
+  expect Planner(floats_only) fails :no_register_to_hand_back
 }

@@ -166,6 +166,13 @@ pub fn put_address(placement: Placement, word_size: Size, edit machine: Machine)
   put_words(address.le_bytes()[..word_size], placement, word_size, edit machine)
 }
 
+pub fn hand_back(convention: Convention, result: Placement, edit machine: Machine) {
+  if convention.hands_back_address and result.buffer is some(buffer) {
+    first = convention.result_registers.integers[0]
+    machine.integers[first] = u64(machine.stack_pointer + buffer.offset)
+  }
+}
+
 fn put_words(bytes: [u8], placement: Placement, word_size: Size, edit machine: Machine) {
   for piece, register in placement.registers {
     var word = u64(0)

@@ -35,6 +35,7 @@ pub data Choices {
   records_as_integers: Bool,
   shared_positions: Bool,
   buffer_alignment_bits: Few,
+  hands_back_address: Bool,
 }
 
 pub data Sample {
@@ -84,6 +85,7 @@ pub fn Sample.convention(self) -> Convention {
     records_as_integers: choices.records_as_integers,
     shared_positions: choices.shared_positions,
     buffer_alignment: min(2 << choices.buffer_alignment_bits, plain.stack_alignment),
+    hands_back_address: choices.hands_back_address and @result_integers > 0,
   }
 }
 
