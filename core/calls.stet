@@ -27,12 +27,19 @@ pub fn Plan.send_arguments(self, arguments: [u8], edit machine: Machine) fails C
   claim never allocates
   claim never panics
   claim succeeds
-    == (@argument_moves.has_room(arguments, old machine) and @can_push_frame(old machine))
+    == (@argument_moves.has_room(arguments, old machine)
+      and @can_push_frame(old machine)
+      and (old machine).has_integer(@float_count?.register))
   claim if fails { machine == old machine }
   claim if succeeds {
-    were_sent(@argument_moves.routes, arguments, old machine, machine)
+    were_sent(@argument_moves.routes, arguments, @with_float_count(old machine), machine)
       and machine.stack_pointer == old machine.stack_pointer - @frame_size
       and machine.stack_pointer % @stack_alignment == 0
+  }
+
+  // No argument overwrites the float count.
+  claim if succeeds and @float_count is some(floats) {
+    machine.integers.get(floats.register) == u64(floats.count)
   }
 
   @argument_moves.check_room(arguments, machine)
@@ -44,6 +51,7 @@ pub fn Plan.send_arguments(self, arguments: [u8], edit machine: Machine) fails C
 
   if top - @frame_size < machine.stack_limit { fail :stack_overflow }
 
+  if @float_count is some(floats) { machine.set_integer(floats.register, u64(floats.count)) }
   machine.stack_pointer = top - @frame_size
   @argument_moves.write(arguments, edit machine)
 }
@@ -145,6 +153,14 @@ spec fn Plan.can_push_frame(self, machine: Machine) -> Bool {
     and top % @stack_alignment == 0
     and top <= min(machine.memory.size, address_space(@word_size))
     and top - @frame_size >= machine.stack_limit
+}
+
+spec fn Plan.with_float_count(self, machine: Machine) -> Machine {
+  floats = @float_count else return machine
+  if floats.register >= machine.integers.size { return machine }
+  var counted = machine
+  counted.integers[floats.register] = u64(floats.count)
+  counted
 }
 
 spec fn Plan.can_answer(self, reply: Reply, machine: Machine) -> Bool {

@@ -42,6 +42,8 @@ pub data Convention {
   // Whether sending a result by address also puts that address in the first integer result
   // register.
   hands_back_address: Bool = false,
+  // An integer register in which every caller says how many float registers its arguments take.
+  float_count_register: Size? = none,
 }
 
 pub type BadConvention =
@@ -74,6 +76,9 @@ internal spec fn Convention.is_valid(self) -> Bool {
     and (if @shared_positions {
       @argument_registers.integers.size == @argument_registers.floats.size
     })
+    and (if @float_count_register is some(number) {
+      not @argument_registers.integers.has(number) and @result_address_register != number
+    })
     and if @result_address_register is some(number) { not @argument_registers.integers.has(number) }
 }
 
@@ -102,6 +107,11 @@ pub fn check(convention: Convention) fails BadConvention {
 
   if convention.hands_back_address and convention.result_registers.integers.is_empty() {
     fail :no_register_to_hand_back
+  }
+
+  if convention.float_count_register is some(number)
+      and (pool.integers.has(number) or convention.result_address_register == number) {
+    fail :repeated_register(Register { bank: :integer, number })
   }
 }
 

@@ -27,6 +27,10 @@ pub data Signature { parameters: List<Type>, trailing: List<Type> = [], result: 
 pub type Planner { convention: Convention }
   claim @convention.is_valid()
 
+// The caller puts `count`, the number of float registers that its arguments take, in the integer
+// register `register`.
+pub data FloatCount { register: Size, count: Size }
+
 // Where a call's values go. It can be used for any number of calls with the same signature.
 pub type Plan {
   // One for each parameter, and then one for each trailing argument.
@@ -37,6 +41,8 @@ pub type Plan {
   // The integer register in which the receiver hands back the address of the result's buffer. It's
   // none if there's no such buffer, or the convention doesn't ask for that.
   pub readonly handed_back_register: Size?,
+  // It's none unless the convention names a register for it.
+  pub readonly float_count: FloatCount?,
   // How many bytes of stack a call takes, including its buffers.
   pub readonly frame_size: Size,
   // Where each argument begins in the bytes that are sent and received.
@@ -136,6 +142,14 @@ pub fn Planner.plan(self, signature: Signature) -> Plan fails TooLarge {
     }
   }
 
+  claim if succeeds {
+    result.float_count?.register == @convention.float_count_register
+      and if result.float_count is some(floats) {
+        floats.count
+          == result.arguments.sum(argument => argument.registers.count(each => each.bank == :float))
+      }
+  }
+
   convention = @convention
   word_size = convention.word_size
   var layouts = signature.parameters.map(type => layout_of(type, word_size))
@@ -160,10 +174,12 @@ pub fn Planner.plan(self, signature: Signature) -> Plan fails TooLarge {
 
   prove result_moves.routes == [route_of(0, result_layout, result, word_size)]
   hands_back = convention.hands_back_address and result.buffer is not none
+  float_count = count_floats(arguments, convention)
   Plan {
     arguments,
     result,
     handed_back_register: if hands_back { convention.result_registers.integers[0] } else { none },
+    float_count,
     frame_size: addressable(size.round_up(convention.stack_alignment), word_size),
     argument_offsets,
     argument_layouts: layouts,
@@ -208,6 +224,12 @@ pub fn Plan.result_field(self, path: [Int] = []) -> Field fails FieldError {
   }
 
   fields.find(@result_layout, 0, path)
+}
+
+fn count_floats(arguments: [Placement], convention: Convention) -> FloatCount? {
+  register = try convention.float_count_register
+  count = arguments.sum(argument => argument.registers.count(each => each.bank == :float))
+  FloatCount { register, count }
 }
 
 // Returns the moves, and where each argument begins among the values.
@@ -487,6 +509,9 @@ spec fn Plan.is_sound(self) -> Bool {
     and routes_are_apart(@argument_moves.routes)
     and (every route in @argument_moves.routes {
       route.placement.lies_within(0, @frame_size) and route.placement.stack.end() <= @stack_size
+    })
+    and (if @float_count is some(floats) {
+      every route in @argument_moves.routes { not route.names_register(:integer, floats.register) }
     })
     and @result_moves.is_sound()
     and @result_moves.word_size == @word_size

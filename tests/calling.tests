@@ -44,6 +44,7 @@ test "sending changes just what the plain version does" (sample: Sample) {
   }
 
   if plan.result.buffer is not none { model.put_address(plan.result, word_size, edit expected) }
+  model.put_float_count(sample.convention(), plan.arguments, edit expected)
   expect machine == expected
 
   var received = plan.new_arguments()

@@ -1,5 +1,5 @@
 // Each of the choices that real conventions need, alone and where it meets another rule.
-import argplan { Convention, Machine, Planner, Registers, Signature, Trailing, Type }
+import argplan { Convention, FloatCount, Machine, Planner, Registers, Signature, Trailing, Type }
 
 const plain = Convention {
   argument_registers: Registers { integers: [1, 2, 3], floats: [4, 5, 6] },
@@ -141,4 +141,46 @@ test "an address that reaches outside memory isn't handed back" {
 test "handing an address back needs an integer result register" {
   floats_only = Convention { ..handing_back, result_registers: Registers { floats: [0] } }
   expect Planner(floats_only) fails :no_register_to_hand_back
+}
+
+const counting = Convention { ..plain, float_count_register: 7 }
+
+test "the float count leaves out the result, and registers that were closed or only used up" {
+  planner =
+    Planner(Convention { ..counting, backfills: false, shared_positions: each(false, true) })
+  closing = Signature { parameters: [:f32, :f32, :array(:f64, 2)], result: :f64 }
+  expect planner.plan(closing).float_count == FloatCount { register: 7, count: 2 }
+  expect planner.plan(Signature { parameters: [:i8, :f32] }).float_count?.count == 1
+  expect Planner(plain).plan(closing).float_count is none
+}
+
+test "every call sends the float count, and only sending the arguments needs its register" {
+  plan = Planner(counting).plan(Signature { parameters: [] })
+  var machine = Machine(8, 0), arguments = plan.new_arguments(), value = plan.new_result()
+  machine.integers.fill(u64.max_value())
+  plan.send_arguments(arguments, edit machine)
+  expect machine.integers[7] == 0
+
+  machine.integers.truncate(7)
+  plan.send_result(value, plan.receive_arguments(machine, edit arguments), edit machine)
+  expect plan.receive_result(edit machine, edit value) succeeds
+}
+
+test "a call that's refused leaves no float count, and one with no register for it sends nothing" {
+  plan = Planner(counting).plan(Signature { parameters: [:f64, large] })
+  var short = Machine(7, 64), full = Machine(8, 16)
+  expect plan.send_arguments(List.filled(32, u8(1)), edit short) fails :too_few_registers
+  expect plan.send_arguments(List.filled(32, u8(1)), edit full) fails :stack_overflow
+  expect short == Machine(7, 64) and full == Machine(8, 16)
+}
+
+test "the float count can't be in an argument's register, or the result address's" {
+  own_address = Convention { ..plain, result_address_register: 9 }
+  expect Planner(Convention {
+    ..own_address,
+    float_count_register: each(1, 3, 9),
+  }) fails :repeated_register(_)
+
+  // r0 is a result register, and f4 is in the other bank.
+  expect Planner(Convention { ..own_address, float_count_register: each(0, 4) }) succeeds
 }

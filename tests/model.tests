@@ -166,6 +166,17 @@ pub fn put_address(placement: Placement, word_size: Size, edit machine: Machine)
   put_words(address.le_bytes()[..word_size], placement, word_size, edit machine)
 }
 
+pub fn put_float_count(convention: Convention, arguments: [Placement], edit machine: Machine) {
+  number = convention.float_count_register else return
+  taken = arguments.flat_map(argument => argument.registers)
+  machine.integers[number] = u64(
+    convention.argument_registers.floats.count(float => taken.has(Register {
+      bank: :float,
+      number: float,
+    }))
+  )
+}
+
 pub fn hand_back(convention: Convention, result: Placement, edit machine: Machine) {
   if convention.hands_back_address and result.buffer is some(buffer) {
     first = convention.result_registers.integers[0]

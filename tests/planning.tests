@@ -21,7 +21,7 @@ test "a convention's defaults are those that README.md lists" {
   expect roomy.reserved_stack_bytes == 0 and roomy.stack_alignment == 16
   expect not roomy.large_on_stack and not roomy.exact_sizes and not roomy.records_as_integers
   expect not roomy.shared_positions and roomy.buffer_alignment == 1
-  expect not roomy.hands_back_address
+  expect not roomy.hands_back_address and roomy.float_count_register is none
 }
 
 test "a piece is a float only if it holds no integer" {

@@ -36,6 +36,7 @@ pub data Choices {
   shared_positions: Bool,
   buffer_alignment_bits: Few,
   hands_back_address: Bool,
+  counts_floats: Bool,
 }
 
 pub data Sample {
@@ -86,6 +87,7 @@ pub fn Sample.convention(self) -> Convention {
     shared_positions: choices.shared_positions,
     buffer_alignment: min(2 << choices.buffer_alignment_bits, plain.stack_alignment),
     hands_back_address: choices.hands_back_address and @result_integers > 0,
+    float_count_register: if choices.counts_floats { 0 } else { none },
   }
 }
 
