@@ -22,6 +22,9 @@ pub type Type =
 
 pub type ScalarKind = signed | unsigned | float
 
+// The size in bytes of an f32 or an f64.
+pub type FloatSize = Int where it == 4 or it == 8
+
 pub type Alignment = Int where 1 <= it <= 8
 pub data Layout { size: Size, alignment: Alignment, shape: Shape }
 pub type Shape = scalar(ScalarKind) | record(List<Member>) | array(Layout, Size)
@@ -147,6 +150,45 @@ pub fn Layout.has_integer(self, from: Int, to: Int) -> Bool {
   }
 }
 
+// If it's a float record, returns the size of its floats. That's a record or an array that one to
+// four floats of one type fill, so that it has no other scalar and no padding.
+pub fn Layout.float_record_size(self, word_size: WordSize) -> FloatSize? {
+  claim if result is some(size) {
+    size <= word_size and 0 < @size <= 4 * size and @size % size == 0
+  }
+
+  claim every type: Type {
+    if @describes(type, word_size) { result == float_record_size_of(type, word_size) }
+  } by {
+    layout_has_its_floats(self, type, 4, word_size)
+    layout_has_its_floats(self, type, 8, word_size)
+  }
+
+  if @shape is :scalar(_) or @size == 0 { return none }
+  if @size <= 4 * 4 and @count_floats(4) * 4 == @size { return 4 }
+  if word_size == 8 and @size <= 4 * 8 and @count_floats(8) * 8 == @size { return 8 }
+  none
+}
+
+fn Layout.count_floats(self, size: FloatSize) -> Int {
+  claim result == @floats_held(size)
+
+  match @shape {
+    :scalar(kind) => if kind == :float and @size == size { 1 } else { 0 }
+    :record(members) => {
+      var count = 0
+      for done, member in members {
+        invariant count == floats_held_by(members, done, size)
+
+        count += member.layout.count_floats(size)
+      }
+
+      count
+    }
+    :array(item, count) => item.count_floats(size) * count
+  }
+}
+
 // The claims are written in terms of these definitions, which follow C's rules.
 
 internal spec fn size_of(type: Type, word_size: WordSize) -> Int {
@@ -259,4 +301,31 @@ internal spec fn has_integer_in(type: Type, from: Int, to: Int, word_size: WordS
     }
     else => kind_of(type) != :float and max(from, 0) < min(to, size_of(type, word_size))
   }
+}
+
+// It's none unless the type is a float record, whose floats account for all of its bytes.
+internal spec fn float_record_size_of(type: Type, word_size: WordSize) -> FloatSize? {
+  if kind_of(type) is not none { return none }
+  size = size_of(type, word_size)
+  if 1 <= floats_in(type, 4) <= 4 and floats_in(type, 4) * 4 == size { return 4 }
+  if 1 <= floats_in(type, 8) <= 4 and floats_in(type, 8) * 8 == size and word_size == 8 { return 8 }
+  none
+}
+
+// How many floats of that size a value of this type has, at any depth.
+spec fn floats_in(type: Type, size: FloatSize) -> Int {
+  match type {
+    :f32 if size == 4 => 1
+    :f64 if size == 8 => 1
+    :record(fields) => floats_in_fields(fields, fields.size, size)
+    :array(item, count) => floats_in(item, size) * count
+    else => 0
+  }
+}
+
+spec fn floats_in_fields(fields: [Type], count: Int, size: FloatSize) -> Int {
+  require 0 <= count <= fields.size
+
+  if count == 0 { return 0 }
+  floats_in_fields(fields, count - 1, size) + floats_in(fields[count - 1], size)
 }

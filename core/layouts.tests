@@ -34,3 +34,27 @@ test "integers are found through nested records and arrays, but not in padding" 
   expect not layout.has_integer(last, last + 4)
   expect not layout.has_integer(last + 5, last + 100)
 }
+
+fn float_size(type: Type, word_size: WordSize = 8) -> FloatSize? {
+  layout_of(type, word_size).float_record_size(word_size)
+}
+
+test "a float record is one to four floats of one type, at any depth" {
+  expect float_size(:array(:f32, each(1..=4))) == 4
+  expect float_size(:record([:f64, :array(:record([:f64]), each(0..=3))])) == 8
+  expect float_size(:array(each(Type.f32, Type.f64), each(0, 5, 1 << 40))) is none
+  expect float_size(:record([:f32, :f32, :f64])) is none
+  expect float_size(:record([:f32, :i32])) is none
+  expect float_size(:f32) is none
+}
+
+test "a float record's floats are no wider than a word" {
+  expect float_size(:record([:f32, :f32]), word_size: 4) == 4
+  expect float_size(:record([:f64]), word_size: 4) is none
+}
+
+test "an empty member spoils a float record only if it adds padding" {
+  expect float_size(:record([:f32, :array(:record([]), 1 << 50), :array(:i32, 0)])) == 4
+  expect float_size(:record([:f32, :f32, :array(:f64, 0)])) == 4
+  expect float_size(:record([:f32, :array(:f64, 0)])) is none
+}

@@ -1,4 +1,5 @@
-// Why `has_integer` may skip the parts of a value that lie outside its range.
+// Why `has_integer` may skip the parts of a value that lie outside its range, and why a layout has
+// the floats of its type.
 
 part of layouts
 
@@ -145,4 +146,51 @@ proof fn layout_has_its_integers(
       )
     }
   }
+}
+
+// What `floats_in` says of a type, said of its layout.
+spec fn Layout.floats_held(self, size: FloatSize) -> Int {
+  match @shape {
+    :scalar(kind) => if kind == :float and @size == size { 1 } else { 0 }
+    :record(members) => floats_held_by(members, members.size, size)
+    :array(item, count) => item.floats_held(size) * count
+  }
+}
+
+spec fn floats_held_by(members: [Member], count: Int, size: FloatSize) -> Int {
+  require 0 <= count <= members.size
+
+  if count == 0 { return 0 }
+  floats_held_by(members, count - 1, size) + members[count - 1].layout.floats_held(size)
+}
+
+proof fn layout_has_its_floats(layout: Layout, type: Type, size: FloatSize, word_size: WordSize) {
+  require layout.describes(type, word_size)
+  claim layout.floats_held(size) == floats_in(type, size)
+
+  if type is :record(fields) and layout.shape is :record(members) {
+    prove every at, field in fields {
+      members[at].layout.floats_held(size) == floats_in(field, size)
+    } by {
+      layout_has_its_floats(members[at].layout, field, size, word_size)
+    }
+
+    members_have_their_floats(members, fields, fields.size, size)
+  }
+
+  if type is :array(item_type, _) and layout.shape is :array(item, _) {
+    layout_has_its_floats(item, item_type, size, word_size)
+  }
+}
+
+proof fn members_have_their_floats(members: [Member], fields: [Type], count: Int, size: FloatSize) {
+  require 0 <= count <= fields.size and members.size == fields.size
+  require every at, field in fields {
+    members[at].layout.floats_held(size) == floats_in(field, size)
+  }
+
+  decreases count
+  claim floats_held_by(members, count, size) == floats_in_fields(fields, count, size)
+
+  if count > 0 { members_have_their_floats(members, fields, count - 1, size) }
 }
