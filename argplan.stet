@@ -24,6 +24,7 @@ pub type Placement = placing.Placement
 pub type Register = placing.Register
 pub type Bank = placing.Bank
 pub type Span = placing.Span
+pub type FloatSize = layouts.FloatSize
 pub type FloatCount = plans.FloatCount
 
 // What a plan fills and reads.

@@ -33,6 +33,11 @@ pub data Convention {
   exact_sizes: Bool = false,
   // Whether all the pieces of a record or an array are integer pieces.
   records_as_integers: Bool = false,
+  // Whether each float of a float record takes a float register of its own. That's a record or an
+  // array of one to four floats of one type, no wider than a word and with no padding. It's never
+  // large or split. This has no effect on a value that travels as integers because of
+  // `floats_as_integers` or `trailing`.
+  float_records: Bool = false,
   // Whether taking an argument register uses up the one at its position in the other bank's list,
   // and closing a bank closes both. The two lists have to be equally long.
   shared_positions: Bool = false,

@@ -17,6 +17,10 @@ import ./routes {
 // value, and `sign` has the top one of those if it's to be extended.
 data WordMove { value_at: Size, machine_at: Size, mask: u64, sign: u64 }
 
+// An f32 of a float record, which is half of an 8-byte word but has a register of its own.
+// `has_gap` says that the word's other half is the gap after the record.
+data HalfMove { value_at: Size, number: Size, has_gap: Bool }
+
 data Block { value_at: Size, stack_at: Size, size: Size }
 
 // A value that's copied to a buffer, and the place that carries the buffer's address.
@@ -30,6 +34,7 @@ pub type Moves {
   pub readonly word_size: WordSize,
   integers: List<WordMove> = [],
   floats: List<WordMove> = [],
+  halves: List<HalfMove> = [],
   stack_words: List<WordMove> = [],
   blocks: List<Block> = [],
   indirects: List<Indirect> = [],
@@ -64,6 +69,8 @@ pub fn Moves.add(edit self, layout: Layout, placement: Placement) -> Size {
   @values_size += layout.size.round_up(@word_size)
   if @indirect(start, placement) is some(indirect) {
     @indirects.push(indirect)
+  } else if placement.float_size is some(size) and size < @word_size {
+    @add_halves(start, layout, placement)
   } else {
     @add_to_registers(start, layout, placement)
     @add_to_stack(start, layout, placement)
@@ -102,7 +109,7 @@ fn Moves.indirect(edit self, value_at: Size, placement: Placement) -> Indirect? 
 fn Moves.add_to_registers(edit self, start: Size, layout: Layout, placement: Placement) {
   spec route = route_of(start, layout, placement, old @word_size)
 
-  proved require placement.buffer is none
+  proved require route_of(start, layout, placement, @word_size).is_in_words()
     and route_of(start, layout, placement, @word_size).is_sound()
   claim @adds_registers(old self, route, placement.registers.size)
 
@@ -124,10 +131,27 @@ fn Moves.add_to_registers(edit self, start: Size, layout: Layout, placement: Pla
   }
 }
 
+fn Moves.add_halves(edit self, start: Size, layout: Layout, placement: Placement) {
+  spec route = route_of(start, layout, placement, old @word_size)
+
+  proved require route_of(start, layout, placement, @word_size).is_in_halves()
+    and route_of(start, layout, placement, @word_size).is_sound()
+  claim @adds_halves(old self, route, placement.registers.size)
+
+  for piece, register in placement.registers {
+    invariant @adds_halves(old self, route, piece)
+
+    offset = 4 * piece
+    has_gap = offset + 4 == layout.size and layout.size % 8 != 0
+    @halves.push(HalfMove { value_at: start + offset, number: register.number, has_gap })
+    @float_count = max(@float_count, register.number + 1)
+  }
+}
+
 fn Moves.add_to_stack(edit self, start: Size, layout: Layout, placement: Placement) {
   spec route = route_of(start, layout, placement, old @word_size)
 
-  proved require placement.buffer is none
+  proved require route_of(start, layout, placement, @word_size).is_in_words()
     and route_of(start, layout, placement, @word_size).is_sound()
   claim @adds_stack_bytes(old self, route, placement.stack.size)
 
@@ -220,6 +244,15 @@ inline fn Moves.write_words(self, word_size: WordSize, values: [u8], edit machin
     floats[move.machine_at] = move.masked(word_size, values)
   }
 
+  spec floats_with_words = floats
+  for done, half in @halves {
+    invariant goal.improves_words(:float, floats_with_words, floats)
+    invariant every at in 0..done { goal.has_word(:float, floats, @halves[at].number) }
+
+    proof half_is_wanted(goal, half)
+    floats[half.number] = load(4, values, half.value_at)
+  }
+
   spec stack_at_first = stack
   for done, move in @stack_words {
     invariant goal.improves_bytes(stack_at_first, stack)
@@ -268,6 +301,7 @@ inline fn Moves.write_words(self, word_size: WordSize, values: [u8], edit machin
   prove goal.improves_words(:integer, integers_with_addresses, integers)
   prove goal.improves_bytes(stack_at_first, stack)
   prove goal.improves_words(:integer, (old machine).integers, integers)
+  prove goal.improves_words(:float, (old machine).floats, floats)
   prove every at: Size {
     if @writes_byte(at) { goal.has_byte(stack, at) }
   }
@@ -355,8 +389,19 @@ inline fn Moves.read_words(self, word_size: WordSize, machine: Machine, edit val
   }
 
   spec with_floats = values
-  for done, move in @stack_words {
+  for done, half in @halves {
     invariant source.improves(with_floats, values)
+    invariant every at in 0..done {
+      source.has_bytes(values, @halves[at].value_at, @halves[at].room())
+    }
+
+    proof half_is_expected(source, half)
+    half.keep(floats[half.number], edit values)
+  }
+
+  spec with_halves = values
+  for done, move in @stack_words {
+    invariant source.improves(with_halves, values)
     invariant every at in 0..done {
       source.has_bytes(values, @stack_words[at].value_at, word_size)
     }
@@ -446,6 +491,10 @@ inline fn Carrier.address(self, word_size: WordSize, machine: Machine) -> u64 {
 
 inline fn WordMove.keep(self, word_size: WordSize, word: u64, edit values: [u8]) {
   store(word_size, edit values, @value_at, word & @mask)
+}
+
+inline fn HalfMove.keep(self, word: u64, edit values: [u8]) {
+  store(if @has_gap { 8 } else { 4 }, edit values, @value_at, low_word(4, word))
 }
 
 // Fills the rest of the word with the sign, or with zeros. The subtraction wraps to do that.

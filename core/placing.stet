@@ -1,8 +1,8 @@
-// Hands out registers and stack bytes. It knows nothing of types, only of word-sized pieces.
+// Hands out registers and stack bytes. It knows nothing of types, only of pieces.
 
 part proofs/placing
 
-import ./layouts { TooLarge, WordSize, addressable, rounded_up }
+import ./layouts { FloatSize, TooLarge, WordSize, addressable, rounded_up }
 import ./placing_rules { Need, Taken, are_placed_at, taken_before, used_by }
 
 pub type Bank = integer | float
@@ -17,7 +17,14 @@ pub data Span { offset: Size, size: Size }
 // Where one value travels. Its leading pieces are in `registers`, one in each, and the rest are in
 // `stack`, whose size is 0 if there are none. If it has a `buffer`, the value lies there, and what
 // travels is the buffer's address.
-pub data Placement { registers: List<Register>, stack: Span, buffer: Span? = none }
+pub data Placement {
+  registers: List<Register>,
+  stack: Span,
+  buffer: Span? = none,
+  // For a float record in registers, register `n` carries this many bytes, from byte
+  // `n * float_size` on, with zeros above them. If it's none, each piece is a word.
+  float_size: FloatSize? = none,
+}
 
 Register is Shown {
   fn text(self) -> Text {
@@ -42,8 +49,14 @@ Placement is Shown {
 }
 
 // What one value needs. `banks` has the bank of each leading piece that may go in a register.
-// For an address, `buffer_size` is the size of the value that it points to.
-pub data Demand { size: Size, banks: List<Bank>, buffer_size: Size? = none }
+// For an address, `buffer_size` is the size of the value that it points to. A float record's pieces
+// are of `float_size` bytes, and any other value's are words.
+pub data Demand {
+  size: Size,
+  banks: List<Bank>,
+  buffer_size: Size? = none,
+  float_size: FloatSize? = none,
+}
 
 pub data Rules {
   word_size: WordSize,
@@ -116,6 +129,7 @@ pub fn place_all(demands: [Demand], rules: Rules) -> Frame fails TooLarge {
     invariant every at, placement in placements {
       placement.registers == direct[at].registers
         and placement.stack == direct[at].stack
+        and placement.float_size == direct[at].float_size
         and placement.buffer?.size == (if at < index { demands[at].buffer_size } else { none })
         and placement.aligns_buffer(rules.buffer_alignment)
         and if placement.buffer is some(buffer) {
@@ -160,12 +174,12 @@ fn place(demand: Demand, rules: Rules, edit used: Used) -> Placement fails TooLa
 
   // A value goes entirely in registers if enough are left. If not, and it can't be split, it goes
   // entirely on the stack.
-  spec fits = demand.banks.size * rules.word_size >= demand.size
+  spec fits = demand.banks.size * (demand.float_size else rules.word_size) >= demand.size
     and used_by(demand.banks, :integer, rules) <= rules.registers.integers.size - old used.integers
     and used_by(demand.banks, :float, rules) <= rules.registers.floats.size - old used.floats
 
   claim if succeeds { (result.stack.size == 0) == fits }
-  claim if succeeds and not fits and not rules.splits {
+  claim if succeeds and not fits and (not rules.splits or demand.float_size is not none) {
     result.registers.is_empty() and result.stack.size >= demand.size
   }
 
@@ -198,9 +212,10 @@ fn place(demand: Demand, rules: Rules, edit used: Used) -> Placement fails TooLa
   proof run_ends_at(used.taken(), demand.banks, registers.size, rules)
   size = demand.size.round_up(rules.word_size)
   prove size == rounded_up(demand.size, rules.word_size)
-  prove (registers.size * rules.word_size == size) == demand.need().fits(used.taken(), rules)
+  has_all = registers.size * (demand.float_size else rules.word_size) >= demand.size
+  prove has_all == demand.need().fits(used.taken(), rules)
   exhausted = demand.banks.get(registers.size)
-  if rules.splits or registers.size * rules.word_size == size {
+  if has_all or (rules.splits and demand.float_size is none) {
     used = trial
   } else {
     registers.clear()
@@ -211,9 +226,10 @@ fn place(demand: Demand, rules: Rules, edit used: Used) -> Placement fails TooLa
     if rules.shared_positions { used.share_positions() }
   }
 
-  stack = Span { offset: used.stack, size: size - registers.size * rules.word_size }
+  on_stack = if has_all { 0 } else { size - registers.size * rules.word_size }
+  stack = Span { offset: used.stack, size: on_stack }
   used.stack = addressable(stack.offset + stack.size, rules.word_size)
-  Placement { registers, stack }
+  Placement { registers, stack, float_size: if has_all { demand.float_size } else { none } }
 }
 
 fn Used.take_register(edit self, bank: Bank, pool: Registers) -> Register? {
@@ -284,14 +300,22 @@ internal spec fn Placement.aligns_buffer(self, alignment: Int) -> Bool {
 internal spec fn Placement.travels_like(self, other: Placement) -> Bool {
   @registers == other.registers
     and @stack == other.stack
+    and @float_size == other.float_size
     and (@buffer is none) == (other.buffer is none)
 }
 
 internal spec fn Placement.is_split(self) -> Bool { @registers.size > 0 and @stack.size > 0 }
 
-// Its registers and stack bytes hold that many bytes, rounded up to whole words.
+// Its registers and stack bytes hold that many bytes, rounded up to whole words. Or else its
+// float registers hold exactly that many, a float in each.
 internal spec fn Placement.carries(self, size: Int, word_size: WordSize) -> Bool {
-  @registers.size * word_size + @stack.size == rounded_up(size, word_size)
+  match @float_size {
+    none => @registers.size * word_size + @stack.size == rounded_up(size, word_size)
+    some(float_size) => float_size <= word_size
+      and @registers.size * float_size == size
+      and @stack.size == 0
+      and every register in @registers { register.bank == :float }
+  }
 }
 
 // It has room for a value of that size, or for its address and a copy of it.
@@ -299,6 +323,7 @@ internal spec fn Placement.holds(self, size: Int, word_size: WordSize) -> Bool {
   match @buffer {
     some(buffer) => buffer.size == size
       and size > 0
+      and @float_size is none
       and @carries(word_size, word_size)
       and every register in @registers { register.bank == :integer }
     none => @carries(size, word_size)
@@ -308,14 +333,18 @@ internal spec fn Placement.holds(self, size: Int, word_size: WordSize) -> Bool {
 internal spec fn Placement.meets(self, demand: Demand, rules: Rules) -> Bool {
   @carries(demand.size, rules.word_size)
     and (rules.splits or not @is_split())
+    and (@float_size is none or @float_size == demand.float_size)
     and every register in @registers { demand.banks.has(register.bank) }
 }
 
-internal spec fn Demand.need(self) -> Need { Need { size: @size, banks: @banks } }
+internal spec fn Demand.need(self) -> Need {
+  Need { size: @size, banks: @banks, float_size: @float_size }
+}
 
 // It's the need, but may leave out the banks of pieces that are beyond the last register.
 internal spec fn Demand.stands_for(self, need: Need, pool: Registers) -> Bool {
   @size == need.size
+    and @float_size == need.float_size
     and @banks.size <= need.banks.size
     and (every piece, bank in @banks { bank == need.banks[piece] })
     and (@banks.size == need.banks.size or @banks.size > pool.integers.size + pool.floats.size)
@@ -327,14 +356,23 @@ spec fn Used.taken(self) -> Taken {
 
 // It has no more banks than pieces.
 internal spec fn Demand.is_sound(self, word_size: Int) -> Bool {
-  @banks.size * word_size < @size + word_size
+  match @float_size {
+    none => @banks.size * word_size < @size + word_size
+    some(float_size) => float_size <= word_size
+      and @size > 0
+      and (@banks.is_empty() or @banks.size * float_size == @size)
+      and not @banks.has(:integer)
+  }
 }
 
 // It asks for room for a value of that size, or for its address and a copy of it.
 internal spec fn Demand.is_for(self, size: Int, word_size: Int) -> Bool {
   @is_sound(word_size) and match @buffer_size {
-    some(buffer_size) =>
-      buffer_size == size and size > 0 and @size == word_size and not @banks.has(:float)
+    some(buffer_size) => buffer_size == size
+      and size > 0
+      and @float_size is none
+      and @size == word_size
+      and not @banks.has(:float)
     none => @size == size
   }
 }

@@ -3,12 +3,20 @@
 part proofs/placing_rules
 
 import ./conventions { Convention, Trailing }
-import ./layouts { Type, has_integer_in, kind_of, rounded_up, size_of }
+import ./layouts {
+  FloatSize, Type, float_record_size_of, has_integer_in, kind_of, rounded_up, size_of,
+}
 import ./placing { Bank, Placement, Register, Registers, Rules }
 import ./plans { Signature }
 
-// What travels for one value: its size, and the bank of each piece that may go in a register.
-internal spec data Need { size: Int, banks: List<Bank>, is_address: Bool = false }
+// What travels for one value: its size, and the bank of each piece that may go in a register. The
+// pieces are words, unless it's a float record.
+internal spec data Need {
+  size: Int,
+  banks: List<Bank>,
+  is_address: Bool = false,
+  float_size: FloatSize? = none,
+}
 
 // How many registers of each bank are taken or closed, and where the stack arguments end.
 internal spec data Taken { integers: Int, floats: Int, stack: Int }
@@ -29,7 +37,7 @@ internal spec fn follows_convention(
     and if returns_in_registers(signature.result, convention) {
       returned.buffer is none
         and are_placed_at(
-          [value_need(signature.result, convention)],
+          [result_need(signature.result, convention)],
           [returned],
           result_rules(convention),
         )
@@ -77,8 +85,20 @@ internal spec fn result_rules(convention: Convention) -> Rules {
 
 internal spec fn returns_in_registers(type: Type, convention: Convention) -> Bool {
   nothing = Taken { integers: 0, floats: 0, stack: 0 }
-  not is_large_type(type, convention)
-    and value_need(type, convention).fits(nothing, result_rules(convention))
+  (float_record_need(type, convention) is not none or not is_large_type(type, convention))
+    and result_need(type, convention).fits(nothing, result_rules(convention))
+}
+
+internal spec fn result_need(type: Type, convention: Convention) -> Need {
+  float_record_need(type, convention) else value_need(type, convention)
+}
+
+// It's none unless the convention treats the type as a float record.
+internal spec fn float_record_need(type: Type, convention: Convention) -> Need? {
+  if not convention.float_records or convention.floats_as_integers { return none }
+  float_size = try float_record_size_of(type, convention.word_size)
+  size = size_of(type, convention.word_size)
+  Need { size, banks: range_list(0, size / float_size).map(_ => Bank.float), float_size }
 }
 
 internal spec fn is_large_type(type: Type, convention: Convention) -> Bool {
@@ -96,7 +116,9 @@ internal spec fn argument_needs(signature: Signature, convention: Convention) ->
 }
 
 internal spec fn argument_need(type: Type, rule: Trailing, convention: Convention) -> Need {
-  need = if not is_large_type(type, convention) {
+  need = if rule != :as_integers and float_record_need(type, convention) is some(floats) {
+    floats
+  } else if not is_large_type(type, convention) {
     value_need(type, convention)
   } else if convention.large_on_stack {
     Need { size: size_of(type, convention.word_size), banks: [] }
@@ -165,7 +187,7 @@ internal spec fn Taken.longest_run(self, banks: [Bank], rules: Rules) -> Int {
 
 // Every piece may go in a register, and enough are left.
 internal spec fn Need.fits(self, taken: Taken, rules: Rules) -> Bool {
-  @banks.size * rules.word_size >= @size and taken.leaves_room_for(@banks, rules)
+  @banks.size * (@float_size else rules.word_size) >= @size and taken.leaves_room_for(@banks, rules)
 }
 
 internal spec fn Need.pieces_in_registers(self, taken: Taken, rules: Rules) -> Int {
@@ -173,7 +195,7 @@ internal spec fn Need.pieces_in_registers(self, taken: Taken, rules: Rules) -> I
 
   if @fits(taken, rules) {
     @banks.size
-  } else if rules.splits {
+  } else if rules.splits and @float_size is none {
     taken.longest_run(@banks, rules)
   } else {
     0
@@ -181,6 +203,7 @@ internal spec fn Need.pieces_in_registers(self, taken: Taken, rules: Rules) -> I
 }
 
 internal spec fn Need.bytes_on_stack(self, taken: Taken, rules: Rules) -> Int {
+  if @fits(taken, rules) { return 0 }
   rounded_up(@size, rules.word_size) - @pieces_in_registers(taken, rules) * rules.word_size
 }
 
@@ -194,6 +217,7 @@ internal spec fn Need.is_placed_at(self, placement: Placement, taken: Taken, rul
     and placement.stack.offset == taken.stack
     and placement.stack.size == @bytes_on_stack(taken, rules)
     and (placement.stack.size == 0) == @fits(taken, rules)
+    and placement.float_size == if @fits(taken, rules) { @float_size } else { none }
 }
 
 // Without backfilling, the bank of the first piece that finds no register is closed.

@@ -12,7 +12,7 @@ import ./moves { Moves, copy_padded }
 import ./placing { Bank, Demand, Placement, Register, Registers, Rules, are_apart, place_all }
 import ./placing_rules {
   hidden_result_need, argument_needs, argument_rules, are_placed_at, follows_convention,
-  result_rules, returns_in_registers, value_need, argument_need,
+  result_need, result_rules, returns_in_registers, value_need, argument_need, float_record_need,
 }
 import ./routes {
   Route, address_route, byte_at, has_buffers, were_received, route_of, routes_are_apart,
@@ -342,7 +342,7 @@ fn place_call(
 // Returns none if the result has to go by address. A result is never split.
 fn returned_in_registers(layout: Layout, signature: Signature, convention: Convention) -> Placement?
     fails TooLarge {
-  spec need = value_need(signature.result, convention)
+  spec need = result_need(signature.result, convention)
 
   proved require convention.is_valid()
   proved require layout.describes(signature.result, convention.word_size) and layout.is_in_order()
@@ -359,9 +359,10 @@ fn returned_in_registers(layout: Layout, signature: Signature, convention: Conve
       and placement.is_apart_from_itself()
   }
 
-  if is_large(layout, convention) { return none }
+  floats = as_float_record(layout, convention)
+  if floats is none and is_large(layout, convention) { return none }
   rules = Rules { word_size: convention.word_size, registers: convention.result_registers }
-  demands = [classify(layout, convention, rules.registers)]
+  demands = [floats else classify(layout, convention, rules.registers)]
   placements = place_all(demands, rules).placements
   proof placing.demands_are_placed_as_their_needs(demands, [need], placements, rules)
   if placements[0].stack.size == 0 { placements[0] } else { none }
@@ -403,7 +404,9 @@ fn argument_demand(layout: Layout, rule: Trailing, convention: Convention) -> De
     }
   }
 
-  var demand = if not is_large(layout, convention) {
+  var demand = if rule != :as_integers and as_float_record(layout, convention) is some(floats) {
+    floats
+  } else if not is_large(layout, convention) {
     classify(layout, convention, convention.argument_registers)
   } else if convention.large_on_stack {
     Demand { size: layout.size, banks: [] }
@@ -418,6 +421,27 @@ fn argument_demand(layout: Layout, rule: Trailing, convention: Convention) -> De
   }
 
   demand
+}
+
+// Returns none unless the convention treats the value as a float record.
+fn as_float_record(layout: Layout, convention: Convention) -> Demand? {
+  claim if result is some(demand) {
+    demand.buffer_size is none and demand.is_for(layout.size, convention.word_size)
+  }
+
+  claim every type: Type {
+    if layout.describes(type, convention.word_size) {
+      if result is some(demand) {
+        float_record_need(type, convention) == demand.need()
+      } else {
+        float_record_need(type, convention) is none
+      }
+    }
+  }
+
+  if not convention.float_records or convention.floats_as_integers { return none }
+  float_size = try layout.float_record_size(convention.word_size)
+  Demand { size: layout.size, banks: List.filled(layout.size / float_size, Bank.float), float_size }
 }
 
 fn is_large(layout: Layout, convention: Convention) -> Bool {

@@ -42,7 +42,18 @@ internal spec fn Route.is_address_only(self) -> Bool {
 // Among the values, each is padded to whole words.
 internal spec fn Route.end(self) -> Int { @start + rounded_up(@size, @word_size) }
 
-internal spec fn Route.bytes_in_registers(self) -> Int { @placement.registers.size * @word_size }
+// How many of the value's bytes each of its registers carries.
+internal spec fn Route.piece_size(self) -> WordSize { @placement.float_size else @word_size }
+
+internal spec fn Route.is_in_words(self) -> Bool {
+  @placement.buffer is none and @piece_size() == @word_size
+}
+
+internal spec fn Route.is_in_halves(self) -> Bool {
+  @placement.buffer is none and @placement.float_size == 4 and @word_size == 8
+}
+
+internal spec fn Route.bytes_in_registers(self) -> Int { @placement.registers.size * @piece_size() }
 
 // Whether sending writes the byte that's `at` above the stack pointer.
 internal spec fn Route.names_byte(self, at: Int) -> Bool {
@@ -65,10 +76,10 @@ internal spec fn has_registers(machine: Machine, routes: [Route]) -> Bool {
 
 // Its registers and stack bytes have just the room for the value, or for its address.
 internal spec fn Route.is_sound(self) -> Bool {
-  room = @bytes_in_registers() + @placement.stack.size
   @start >= 0 and @size >= 0 and match @placement.buffer {
-    none => room == rounded_up(@size, @word_size)
-    some(buffer) => room == @word_size
+    none => @placement.carries(@size, @word_size)
+    some(buffer) => @placement.float_size is none
+      and @placement.carries(@word_size, @word_size)
       and buffer.size > 0
       and (@size == buffer.size or @size == 0)
       and every register in @placement.registers { register.bank == :integer }
@@ -157,8 +168,8 @@ internal spec fn Route.sends_word(
     some(buffer) => word == frame + buffer.offset
     none => every at in 0..8 {
       byte_of(word, at)
-        == if at < @word_size {
-          @padded_byte(piece * @word_size + at, values, bank == :integer)
+        == if at < @piece_size() {
+          @padded_byte(piece * @piece_size() + at, values, bank == :integer)
         } else {
           0
         }
@@ -206,8 +217,8 @@ internal spec fn Route.is_received(self, machine: Machine, values: [u8]) -> Bool
 internal spec fn Route.received_byte(self, at: Int, machine: Machine) -> u8 {
   if at < 0 or at >= @size { return 0 }
   if @placement.buffer is not none { return byte_at(machine.memory, @address_in(machine) + at) }
-  if @placement.registers.get(at / @word_size) is some(register) {
-    return byte_of(word_in(machine, register), at % @word_size)
+  if @placement.registers.get(at / @piece_size()) is some(register) {
+    return byte_of(word_in(machine, register), at % @piece_size())
   }
 
   byte_at(

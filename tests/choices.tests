@@ -46,6 +46,52 @@ test "records as integers leave a lone float in its own bank" {
   expect places(Convention { ..plain, records_as_integers: true }, signature) == "r1, r2 | f4 -> r0"
 }
 
+const floating = Convention { ..plain, float_records: true }
+const three_f32: Type = :array(:f32, 3)
+const three_f64: Type = :array(:f64, 3)
+
+test "a float record takes a register for each float, whatever the other choices about records" {
+  convention = Convention {
+    ..floating,
+    largest_direct_record: each(0, 16),
+    large_on_stack: each(false, true),
+    exact_sizes: each(false, true),
+    records_as_integers: each(false, true),
+  }
+
+  (record, float_size) = each((three_f32, 4), (three_f64, 8))
+  signature = Signature { parameters: [record], result: :record([:f32]) }
+  expect places(convention, signature) == "f4, f5, f6 -> f0"
+  expect Planner(convention).plan(signature).arguments[0].float_size == float_size
+}
+
+test "with too few registers, a float record lies whole on the stack, or is returned by address" {
+  splitting = Convention { ..floating, splits: true }
+  signature = Signature { parameters: [:f32, three_f32, :f32], result: :array(:f32, 2) }
+  expect places(splitting, signature)
+    == "f4 | stack[0..16] | f5 -> stack[16..24], by its address in r1"
+  expect places(Convention { ..splitting, backfills: false }, signature)
+    == "f4 | stack[0..16] | stack[16..24] -> stack[24..32], by its address in r1"
+  expect Planner(splitting).plan(signature).arguments[1].float_size is none
+}
+
+test "what travels as integers isn't a float record, and so may be large" {
+  expected = "r1, r2 | stack[0..24], by its address in r3 -> nowhere"
+  signature = Signature { parameters: [], trailing: [three_f32, three_f64] }
+  expect places(Convention { ..floating, floats_as_integers: true }, signature) == expected
+  expect places(Convention { ..floating, trailing: :as_integers }, signature) == expected
+  expect places(Convention { ..floating, trailing: :on_stack }, signature)
+    == "stack[0..16] | stack[16..40] -> nowhere"
+}
+
+test "the receiver of a float record ignores what's above each float, and zeroes the gap" {
+  plan = Planner(floating).plan(Signature { parameters: [three_f32] })
+  var machine = Machine(7, 0), received = List.filled(16, u8(0xff))
+  for number in 4..=6 { machine.floats[number] = 0xdead_beef_0000_0000 + u64(number) }
+  _ = plan.receive_arguments(machine, edit received)
+  expect received.load_le32s(word => word) == [4, 5, 6, 0]
+}
+
 const sharing = Convention { ..plain, shared_positions: true }
 
 test "with shared positions, each piece uses up a register of both banks" {

@@ -1,6 +1,8 @@
 // A slow and plain version of the rules, which works a byte at a time and calls none of the
 // package's code.
-import argplan { Bank, Convention, Machine, Placement, Register, Registers, Signature, Span, Type }
+import argplan {
+  Bank, Convention, FloatSize, Machine, Placement, Register, Registers, Signature, Span, Type,
+}
 
 pub type Byte = padding | integer | float
 
@@ -37,13 +39,34 @@ fn alignment_of(type: Type, word_size: Size) -> Int {
 
 fn is_record(type: Type) -> Bool { type is :record(_) | :array(_, _) }
 
+fn scalars_of(type: Type) -> List<Type> {
+  match type {
+    :array(item, count) => scalars_of(item).repeat(count)
+    :record(fields) => fields.flat_map(field => scalars_of(field))
+    else => [type]
+  }
+}
+
+// It's none unless the type travels as a float record.
+fn float_size_of(type: Type, convention: Convention) -> FloatSize? {
+  if not convention.float_records or convention.floats_as_integers or not is_record(type) {
+    return none
+  }
+
+  scalars = scalars_of(type)
+  if scalars.size is not 1..=4 or bytes_of(type, convention.word_size).has(:padding) { return none }
+  if scalars.all(scalar => scalar == :f32) { return 4 }
+  if scalars.all(scalar => scalar == :f64) and convention.word_size == 8 { 8 } else { none }
+}
+
 fn is_large(type: Type, convention: Convention) -> Bool {
-  if not is_record(type) { return false }
+  if not is_record(type) or float_size_of(type, convention) is not none { return false }
   size = bytes_of(type, convention.word_size).size
   size > convention.largest_direct_record or (convention.exact_sizes and u64(size).count_ones() > 1)
 }
 
 fn pieces_of(type: Type, convention: Convention) -> List<Bank> {
+  if float_size_of(type, convention) is not none { return scalars_of(type).map(_ => Bank.float) }
   bytes_of(type, convention.word_size).chunks(convention.word_size).map(piece => {
     if convention.records_as_integers and is_record(type) { return Bank.integer }
     if convention.floats_as_integers or piece.has(:integer) { Bank.integer } else { Bank.float }
@@ -78,7 +101,8 @@ pub fn plan(convention: Convention, signature: Signature) -> (List<Placement>, P
   pieces = pieces_of(signature.result, convention)
   registers = leading_registers(pieces, slots_of(convention.result_registers, are_shared: false))
   if registers.size == pieces.size and not is_large(signature.result, convention) {
-    returned = Placement { registers, stack: Span { offset: 0, size: 0 } }
+    float_size = float_size_of(signature.result, convention)
+    returned = Placement { registers, stack: Span { offset: 0, size: 0 }, float_size }
     return (placements(convention, signature, is_hidden: false), returned)
   }
 
@@ -93,9 +117,20 @@ fn placements(convention: Convention, signature: Signature, is_hidden: Bool) -> 
   var out = List<Placement>()
   var stack: Size = convention.reserved_stack_bytes.round_up(word_size)
   var types = signature.parameters + signature.trailing
-  var by_address = types.map(type => is_large(type, convention) and not convention.large_on_stack)
+  as_integers = convention.trailing == :as_integers
+  for_trailing = Convention {
+    ..convention,
+    floats_as_integers: convention.floats_as_integers or as_integers,
+  }
+
+  var rules = signature.parameters.map(_ => convention) + signature.trailing.map(_ => for_trailing)
+  var by_address = List.filled_by(
+    types.size,
+    at => is_large(types[at], rules[at]) and not convention.large_on_stack,
+  )
   if is_hidden {
     types.insert(0, signature.result)
+    rules.insert(0, convention)
     by_address.insert(0, true)
   }
 
@@ -107,13 +142,11 @@ fn placements(convention: Convention, signature: Signature, is_hidden: Bool) -> 
     }
 
     is_trailing = index >= types.size - signature.trailing.size
-    var pieces = pieces_of(if by_address[index] { :pointer } else { type }, convention)
-    if is_trailing and convention.trailing == :as_integers {
-      pieces = pieces.map(_ => Bank.integer)
-    }
-
+    sent: Type = if by_address[index] { :pointer } else { type }
+    pieces = pieces_of(sent, rules[index])
+    float_size = float_size_of(sent, rules[index])
     var registers = leading_registers(pieces, free)
-    lies_whole = is_large(type, convention) and not by_address[index]
+    lies_whole = is_large(type, rules[index]) and not by_address[index]
     if lies_whole or (is_trailing and convention.trailing == :on_stack) {
       registers = []
     } else if registers.size < pieces.size {
@@ -121,11 +154,16 @@ fn placements(convention: Convention, signature: Signature, is_hidden: Bool) -> 
         free.retain(slot => slot.all(each => each.bank != pieces[registers.size]))
       }
 
-      if not convention.splits { registers = [] }
+      if not convention.splits or float_size is not none { registers = [] }
     }
 
     free.retain(slot => not slot.any(each => registers.has(each)))
-    size = (pieces.size - registers.size) * word_size
+    if float_size is not none and not registers.is_empty() {
+      out.push(Placement { registers, stack: Span { offset: stack, size: 0 }, float_size })
+      continue
+    }
+
+    size = (bytes_of(sent, word_size).chunks(word_size).count() - registers.size) * word_size
     out.push(Placement { registers, stack: Span { offset: stack, size } })
     stack += size
   }
@@ -150,6 +188,8 @@ pub fn put(type: Type, value: [u8], placement: Placement, word_size: Size, edit 
 
     return put_address(placement, word_size, edit machine)
   }
+
+  if placement.float_size is some(size) { return put_words(value, placement, size, edit machine) }
 
   is_negative = type is :i8 | :i16 | :i32 | :i64 and value[value.size - 1] >= 0x80
   var bytes = copy value

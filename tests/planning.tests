@@ -20,7 +20,7 @@ test "a convention's defaults are those that README.md lists" {
   expect roomy.trailing == :like_fixed and roomy.result_address_register is none
   expect roomy.reserved_stack_bytes == 0 and roomy.stack_alignment == 16
   expect not roomy.large_on_stack and not roomy.exact_sizes and not roomy.records_as_integers
-  expect not roomy.shared_positions and roomy.buffer_alignment == 1
+  expect not roomy.float_records and not roomy.shared_positions and roomy.buffer_alignment == 1
   expect not roomy.hands_back_address and roomy.float_count_register is none
 }
 

@@ -9,7 +9,13 @@ type Bytes40 = Int where 0 <= it <= 40
 
 const scalars: List<Type> = [:i8, :i16, :i32, :i64, :u8, :u16, :u32, :u64, :f32, :f64, :pointer]
 
-pub type SampleField = scalar(Pick) | float(Bool) | pair(Pick, Pick) | array(Pick, Few)
+pub type SampleField =
+  | scalar(Pick)
+  | float(Bool)
+  | pair(Pick, Pick)
+  | array(Pick, Few)
+  | floats(Bool, Few)
+
 pub type SampleType = one(SampleField) | record(List<SampleField>) | rows(List<SampleField>, Few)
 
 fn SampleField.type(self) -> Type {
@@ -18,6 +24,7 @@ fn SampleField.type(self) -> Type {
     :float(is_wide) => if is_wide { :f64 } else { :f32 }
     :pair(a, b) => :record([scalars[a], scalars[b]])
     :array(pick, count) => :array(scalars[pick], count)
+    :floats(is_wide, count) => :array(if is_wide { :f64 } else { :f32 }, count)
   }
 }
 
@@ -33,6 +40,7 @@ pub data Choices {
   large_on_stack: Bool,
   exact_sizes: Bool,
   records_as_integers: Bool,
+  float_records: Bool,
   shared_positions: Bool,
   buffer_alignment_bits: Few,
   hands_back_address: Bool,
@@ -84,6 +92,7 @@ pub fn Sample.convention(self) -> Convention {
     large_on_stack: choices.large_on_stack,
     exact_sizes: choices.exact_sizes,
     records_as_integers: choices.records_as_integers,
+    float_records: choices.float_records,
     shared_positions: choices.shared_positions,
     buffer_alignment: min(2 << choices.buffer_alignment_bits, plain.stack_alignment),
     hands_back_address: choices.hands_back_address and @result_integers > 0,

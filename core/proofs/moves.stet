@@ -23,6 +23,7 @@ spec fn Moves.has_sound_routes(self) -> Bool {
 spec fn Moves.follows_routes(self) -> Bool {
   (every move in @integers { move.is_for_register(:integer, @routes) })
     and (every move in @floats { move.is_for_register(:float, @routes) })
+    and (every half in @halves { half.is_for_register(@routes) })
     and (every move in @stack_words { move.is_for_stack(@routes) })
     and (every block in @blocks { block.is_for_stack(@routes) })
     and (every indirect in @indirects { indirect.is_for_buffer(@routes) })
@@ -31,6 +32,10 @@ spec fn Moves.follows_routes(self) -> Bool {
 
 spec fn WordMove.is_for_register(self, bank: Bank, routes: [Route]) -> Bool {
   any route in routes { @is_in_register(bank, route) }
+}
+
+spec fn HalfMove.is_for_register(self, routes: [Route]) -> Bool {
+  any route in routes { @is_in_register(route) }
 }
 
 spec fn WordMove.is_for_stack(self, routes: [Route]) -> Bool {
@@ -51,7 +56,7 @@ spec fn Indirect.is_for_address(self, routes: [Route]) -> Bool {
 
 // It moves a word that begins inside the value, and masks what's past the value's end.
 spec fn WordMove.is_piece_of(self, route: Route) -> Bool {
-  route.placement.buffer is none
+  route.is_in_words()
     and route.start <= @value_at < route.start + route.size
     and @value_at + route.word_size <= route.end()
     and @keeps(min(route.start + route.size - @value_at, route.word_size), route.is_signed)
@@ -73,6 +78,19 @@ spec fn WordMove.is_in_register(self, bank: Bank, route: Route) -> Bool {
   }
 }
 
+spec fn HalfMove.is_in_register(self, route: Route) -> Bool {
+  route.is_in_halves()
+    and @has_gap == (@value_at + 4 == route.start + route.size and route.size % 8 != 0)
+    and any piece, register in route.placement.registers {
+      register.number == @number and @value_at == route.start + piece * 4
+    }
+}
+
+// How many bytes of the values it fills.
+spec fn HalfMove.room(self) -> Int {
+  if @has_gap { 8 } else { 4 }
+}
+
 spec fn WordMove.is_on_stack(self, route: Route) -> Bool {
   @is_piece_of(route)
     and route.placement.stack.offset <= @machine_at
@@ -81,7 +99,7 @@ spec fn WordMove.is_on_stack(self, route: Route) -> Bool {
 }
 
 spec fn Block.is_on_stack(self, route: Route) -> Bool {
-  route.placement.buffer is none
+  route.is_in_words()
     and @value_at == route.start + route.bytes_in_registers()
     and @stack_at == route.placement.stack.offset
     and @size > 0
@@ -122,7 +140,8 @@ spec fn Moves.writes_register(self, bank: Bank, number: Int) -> Bool {
     :integer => @integers.any(move => move.machine_at == number)
       or @indirects.any(indirect => indirect.carrier.is_register(number))
       or (@hidden_result is some(hidden) and hidden.carrier.is_register(number))
-    :float => @floats.any(move => move.machine_at == number)
+    :float =>
+      @floats.any(move => move.machine_at == number) or @halves.any(half => half.number == number)
   }
 }
 
@@ -138,6 +157,7 @@ spec fn Moves.writes_byte(self, at: Int) -> Bool {
 spec fn Moves.reads_byte(self, at: Int) -> Bool {
   @integers.any(move => move.reads_byte(at, @word_size))
     or @floats.any(move => move.reads_byte(at, @word_size))
+    or @halves.any(half => half.value_at <= at < half.value_at + half.room())
     or @stack_words.any(move => move.reads_byte(at, @word_size))
     or @blocks.any(block => block.value_at <= at < block.value_at + block.size)
     or @indirects.any(indirect => indirect.reads_byte(at, @word_size))
@@ -193,6 +213,18 @@ spec fn Moves.adds_registers(self, before: Moves, route: Route, count: Int) -> B
     and raises_count(before.float_count, @float_count, :float, route, count)
 }
 
+// It has all of the earlier moves, and new ones for the first `count` floats of a float record.
+spec fn Moves.adds_halves(self, before: Moves, route: Route, count: Int) -> Bool {
+  registers = route.placement.registers
+  end = if count == registers.size { route.end() } else { route.start + count * 4 }
+  0 <= count <= registers.size
+    and self == Moves { ..before, halves: @halves, float_count: @float_count }
+    and adds_half_moves(before.halves, @halves, route)
+    and (every piece in 0..count { @writes_register(:float, registers[piece].number) })
+    and (every at in route.start..end { @reads_byte(at) })
+    and raises_count(before.float_count, @float_count, :float, route, count)
+}
+
 // It has all of the earlier moves, and new ones for the route's first `count` bytes on the stack.
 spec fn Moves.adds_stack_bytes(self, before: Moves, route: Route, count: Int) -> Bool {
   offset = route.placement.stack.offset
@@ -212,6 +244,11 @@ spec fn adds_register_moves(
 ) -> Bool {
   before.is_prefix_of(after)
     and every at in before.size..after.size { after[at].is_in_register(bank, route) }
+}
+
+spec fn adds_half_moves(before: [HalfMove], after: [HalfMove], route: Route) -> Bool {
+  before.is_prefix_of(after)
+    and every at in before.size..after.size { after[at].is_in_register(route) }
 }
 
 spec fn adds_stack_words(before: [WordMove], after: [WordMove], route: Route) -> Bool {
@@ -240,6 +277,7 @@ spec fn Moves.adds_route(self, before: Moves, route: Route) -> Bool {
     and @values_size == route.end()
     and adds_register_moves(before.integers, @integers, :integer, route)
     and adds_register_moves(before.floats, @floats, :float, route)
+    and adds_half_moves(before.halves, @halves, route)
     and adds_stack_words(before.stack_words, @stack_words, route)
     and adds_blocks(before.blocks, @blocks, route)
     and before.indirects.is_prefix_of(@indirects)

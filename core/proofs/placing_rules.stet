@@ -12,7 +12,9 @@ proof fn same_needs_have_same_places(
   require shorter.is_prefix_of(longer)
   require are_placed_at(shorter, first, rules) and are_placed_at(longer, second, rules)
   claim every index, placement in first {
-    placement.registers == second[index].registers and placement.stack == second[index].stack
+    placement.registers == second[index].registers
+      and placement.stack == second[index].stack
+      and placement.float_size == second[index].float_size
   }
 }
 
@@ -35,7 +37,7 @@ internal proof fn longer_call_begins_the_same(
   spec fewer = argument_needs(shorter, convention)
   spec more = argument_needs(longer, convention)
   if returns_in_registers(shorter.result, convention) {
-    spec result_needs = [value_need(shorter.result, convention)]
+    spec result_needs = [result_need(shorter.result, convention)]
     same_needs_have_same_places(
       result_needs,
       [first_result],

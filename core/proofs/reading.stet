@@ -101,6 +101,17 @@ proof fn register_is_expected(source: Source, move: WordMove, bank: Bank) {
   }
 }
 
+proof fn half_is_expected(source: Source, half: HalfMove) {
+  spec floats = source.machine.floats
+
+  require source.is_sound() and half.is_for_register(source.moves.routes)
+
+  claim half.number < floats.size and half.value_at + half.room() <= source.moves.values_size
+  claim every at in half.value_at..half.value_at + half.room() {
+    source.expects(at, byte_of(low_word(4, floats[half.number]), at - half.value_at))
+  }
+}
+
 proof fn stack_word_is_expected(source: Source, move: WordMove, stack: [u8]) {
   spec word_size = source.moves.word_size
 

@@ -182,6 +182,22 @@ proof fn word_is_wanted(goal: Goal, move: WordMove, bank: Bank) {
   }
 }
 
+proof fn half_is_wanted(goal: Goal, half: HalfMove) {
+  require goal.is_sound()
+    and half.is_for_register(goal.moves.routes)
+    and goal.values.size <= 1 << 48
+
+  claim half.value_at + 4 <= goal.values.size and half.number < goal.machine.floats.size
+  claim goal.wants_word(:float, half.number, load(4, goal.values, half.value_at))
+
+  prove goal.moves.has_sound_routes()
+
+  if goal.moves.routes.find_where(route => half.is_in_register(route)) is some(index) {
+    spec piece = (half.value_at - goal.moves.routes[index].start) / 4
+    register_has_one_piece(goal, index, piece, load(4, goal.values, half.value_at))
+  }
+}
+
 proof fn stack_word_is_wanted(goal: Goal, move: WordMove) {
   spec word_size = goal.moves.word_size
 
