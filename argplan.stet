@@ -8,6 +8,7 @@ import ./core/layouts
 import ./core/machines
 import ./core/placing
 import ./core/plans
+import ./core/platforms
 
 // What the caller describes.
 pub type Convention = conventions.Convention
@@ -16,6 +17,11 @@ pub type Trailing = conventions.Trailing
 pub type WordSize = layouts.WordSize
 pub type Signature = plans.Signature
 pub type Type = layouts.Type
+
+// Ready-made conventions.
+pub const system_v_x86_64: Convention = platforms.system_v_x86_64
+pub const windows_x64: Convention = platforms.windows_x64
+pub const aarch64_linux: Convention = platforms.aarch64_linux
 
 // What the package decides.
 pub type Planner = plans.Planner

@@ -94,6 +94,25 @@ test "the receiver of a float record ignores what's above each float, and zeroes
 
 const sharing = Convention { ..plain, shared_positions: true }
 
+test "a float record that finds too few shared positions gives them back, or closes both banks" {
+  convention = Convention {
+    ..sharing,
+    float_records: true,
+    splits: true,
+    result_address_register: 9,
+  }
+
+  signature = Signature {
+    parameters: [:i32, :record([:f32, :f32, :f32]), :i32],
+    result: :record([:f32, :f32]),
+  }
+
+  expect places(convention, signature)
+    == "r1 | stack[0..16] | r2 -> stack[16..24], by its address in r9"
+  expect places(Convention { ..convention, backfills: false }, signature)
+    == "r1 | stack[0..16] | stack[16..24] -> stack[24..32], by its address in r9"
+}
+
 test "with shared positions, each piece uses up a register of both banks" {
   expect places(sharing, Signature { parameters: [:f32, :record([:i64, :f64]), :i8] })
     == "f4 | r2, f6 | stack[0..8] -> nowhere"

@@ -1,0 +1,140 @@
+// Worked cases for the ready-made conventions.
+import argplan {
+  Convention, FloatCount, Machine, Plan, Planner, Registers, Signature, Type, aarch64_linux,
+  system_v_x86_64, windows_x64,
+}
+import ./choices { places }
+
+const three_i64: Type = :record([:i64, :i64, :i64])
+const three_f32: Type = :record([:f32, :f32, :f32])
+
+// A machine whose registers were all ones before the arguments were sent.
+fn called_with(plan: Plan, arguments: [u8]) -> Machine {
+  var machine = Machine(10, 256)
+  machine.integers.fill(u64.max_value())
+  machine.floats.fill(u64.max_value())
+  plan.send_arguments(arguments, edit machine)
+  machine
+}
+
+fn answered(plan: Plan, take machine: Machine) -> Machine {
+  var arguments = plan.new_arguments()
+  plan.send_result(plan.new_result(), plan.receive_arguments(machine, edit arguments), edit machine)
+  machine
+}
+
+test "System V puts a large argument on the stack, and hands a result's address back" {
+  signature = Signature { parameters: [:i32, three_i64, :i64], result: three_i64 }
+  expect places(system_v_x86_64, signature)
+    == "r6 | stack[0..24] | r2 -> stack[24..48], by its address in r7"
+
+  plan = Planner(system_v_x86_64).plan(signature)
+  expect plan.frame_size == 48 and plan.handed_back_register == 0
+  machine = called_with(plan, plan.new_arguments())
+  expect machine.integers[0] == 0
+  expect answered(plan, machine).integers[0] == u64(machine.stack_pointer + 24)
+}
+
+test "System V counts the float registers" {
+  signature = Signature {
+    parameters: [:pointer],
+    trailing: [:f64, :i32, :record([:f64, :f64])],
+    result: :i32,
+  }
+
+  expect places(system_v_x86_64, signature) == "r7 | f0 | r6 | f1, f2 -> r0"
+  plan = Planner(system_v_x86_64).plan(signature)
+  expect plan.float_count == FloatCount { register: 0, count: 3 }
+  expect called_with(plan, plan.new_arguments()).integers[0] == 3
+}
+
+test "Windows goes by position, and passes small records as integers" {
+  signature = Signature {
+    parameters: [:i32, :f64, :record([:f32, :f32]), :f32, :i8],
+    result: :record([:f64]),
+  }
+
+  expect places(windows_x64, signature) == "r1 | f1 | r8 | f3 | stack[32..40] -> r0"
+  expect Planner(windows_x64).plan(signature).frame_size == 48
+}
+
+test "Windows passes records of other sizes in aligned buffers" {
+  signature = Signature {
+    parameters: [:record([:u8, :u8, :u8]), :f64],
+    trailing: [:f64, :i32],
+    result: :record([:i32, :i32, :i32]),
+  }
+
+  expect places(windows_x64, signature)
+    == "stack[64..67], by its address in r2 | f2 | r9 | stack[32..40] -> stack[48..60], by its address in r1"
+  expect Planner(windows_x64).plan(signature).frame_size == 80
+}
+
+test "AArch64 gives each float of a float record a register" {
+  signature = Signature {
+    parameters: [three_f32, :record([:i64, :f64]), :record([:f32, :f64]), :array(:f32, 5)],
+    result: :record([:f64, :array(:f64, 3)]),
+  }
+
+  expect places(aarch64_linux, signature)
+    == "f0, f1, f2 | r0, r1 | r2, r3 | stack[0..20], by its address in r4 -> f0, f1, f2, f3"
+
+  plan = Planner(aarch64_linux).plan(signature)
+  expect plan.arguments.map(each => each.float_size) == [4, none, none, none]
+  expect plan.result.float_size == 8
+  var arguments = plan.new_arguments()
+  for at in 0..3 {
+    plan.argument_field(0, [at]).set_float(edit arguments, F64(at + 1))
+  }
+
+  expect called_with(plan, arguments).floats[..3] == [0x3f800000, 0x40000000, 0x40400000]
+}
+
+test "AArch64 puts a float record that doesn't fit on the stack, and closes the bank" {
+  signature = Signature {
+    parameters: [:f64, :f64, :f64, :f64, :f64, :f64, three_f32, :f32, :i32],
+    result: three_i64,
+  }
+
+  expect places(aarch64_linux, signature)
+    == "f0 | f1 | f2 | f3 | f4 | f5 | stack[0..16] | stack[16..24] | r0 -> stack[24..48], by its address in r8"
+
+  plan = Planner(aarch64_linux).plan(signature)
+  var arguments = plan.new_arguments()
+  for at in 0..3 {
+    plan.argument_field(6, [at]).set_float(edit arguments, F64(at + 1))
+  }
+
+  machine = called_with(plan, arguments)
+  expect machine.memory[machine.stack_pointer..][..12].load_le32s(word => word)
+    == [0x3f800000, 0x40000000, 0x40400000]
+
+  later = answered(plan, machine)
+  expect later.integers == machine.integers and later.floats == machine.floats
+}
+
+test "an altered copy is checked like any other convention" {
+  var three_floats = copy windows_x64
+  three_floats.argument_registers.floats = [0, 1, 2]
+  expect Planner(three_floats) fails :unequal_banks
+
+  misaligned = Convention { ..windows_x64, buffer_alignment: each(0, 12, 32) }
+  expect Planner(misaligned) fails :buffer_alignment(_)
+
+  no_integers = Convention { ..system_v_x86_64, result_registers: Registers { floats: [0, 1] } }
+  expect Planner(no_integers) fails :no_register_to_hand_back
+
+  count_in_r7 = Convention { ..system_v_x86_64, float_count_register: 7 }
+  count_in_r8 = Convention { ..aarch64_linux, float_count_register: 8 }
+  expect Planner(count_in_r7) fails :repeated_register(_)
+  expect Planner(count_in_r8) fails :repeated_register(_)
+}
+
+test "AArch64 has eight registers in each bank, and closes the integers as it does the floats" {
+  pair: Type = :record([:i64, :i64])
+  eight = List.filled(8, Type.f64) + List.filled(8, Type.i8)
+  expect places(aarch64_linux, Signature { parameters: eight, trailing: [:f64, :i8], result: pair })
+    == "f0 | f1 | f2 | f3 | f4 | f5 | f6 | f7 | r0 | r1 | r2 | r3 | r4 | r5 | r6 | r7 | stack[0..8] | stack[8..16] -> r0, r1"
+  expect places(aarch64_linux, Signature { parameters: [:i8, pair, pair, pair, pair, :i8, :f32] })
+    == "r0 | r1, r2 | r3, r4 | r5, r6 | stack[0..16] | stack[16..24] | f0 -> nowhere"
+}
