@@ -1,14 +1,19 @@
-// Calls functions that gcc compiled, through plans for the System V convention of x86-64. That
-// checks layouts and placements against someone else's reading of the rules. System V copies large
-// records onto the stack, so the C functions take those as pointers.
-import argplan { Convention, Machine, Plan, Planner, Registers, Signature, Type }
+// Calls functions that gcc compiled, through the ready-made conventions for System V x86-64 and
+// Windows x64. That checks layouts and placements against someone else's reading of the rules.
+import argplan { Convention, Machine, Plan, Planner, Signature, Type, system_v_x86_64, windows_x64 }
 import exec
 import io
 import random { Rng }
 
-const system_v = Convention {
-  argument_registers: Registers { integers: [7, 6, 2, 1, 8, 9], floats: [0, 1, 2, 3, 4, 5, 6, 7] },
-  result_registers: Registers { integers: [0, 2], floats: [0, 1] },
+// gcc's attribute for the convention, and the prefix of its macros in processor.c.
+table Platform | attribute: Str | prefix: Str {
+  system_v     | "sysv_abi"     | "SYSV"
+  windows      | "ms_abi"       | "MS"
+}
+
+table convention_of(platform: Platform) -> Convention {
+  :system_v => system_v_x86_64
+  :windows  => windows_x64
 }
 
 const processor: [u8] = embed "processor.c"
@@ -52,12 +57,16 @@ fn main() {
     )
   }
 
-  planner = Planner(system_v)
+  for platform in Platform.all { try_calls(platform) }
+}
+
+fn try_calls(platform: Platform) {
+  planner = Planner(convention_of(platform))
   var rng = random.new(1), calls = List<Call>(), source = "", images = List<u8>()
   for number in 0..call_count {
     signature = random_signature(edit rng)
     plan = planner.plan(signature)
-    source.add(function(number, signature, plan))
+    source.add(function(platform, number, signature))
     calls.push(Call { signature, plan, hash: send(signature, plan, edit rng, edit images) })
   }
 
@@ -65,7 +74,7 @@ fn main() {
   output = compile_and_run("{source}void *functions[] = \{ {names.join(", ")} };\n", images)
   for number, call in calls {
     if not is_answered(call, output[number * image_size..][..image_size]) {
-      panic("gcc disagrees about {call.signature}")
+      panic("gcc disagrees about {call.signature} under {platform.name}")
     }
   }
 }
@@ -128,6 +137,11 @@ fn is_answered(call: Call, image: [u8]) -> Bool {
   machine.floats = words[16..24]
   machine.stack_pointer = Int(words[24])
   machine.memory[memory_size - stack_bytes..].copy_from(image[25 * 8..])
+  if call.plan.result.buffer is some(buffer) {
+    handed_back = words[call.plan.handed_back_register else return false]
+    if handed_back != u64(machine.stack_pointer + buffer.offset) { return false }
+  }
+
   call.plan.receive_result(edit machine, edit result)
 
   for leaf in leaves(call.signature.result) {
@@ -139,30 +153,27 @@ fn is_answered(call: Call, image: [u8]) -> Bool {
   words[15] == hash
 }
 
-fn function(number: Int, signature: Signature, plan: Plan) -> Text {
+fn function(platform: Platform, number: Int, signature: Signature) -> Text {
   var types = "typedef {declaration(signature.result, "R{number}")};\n"
   var parameters = List<Text>(), body = ""
   for index, type in signature.parameters + signature.trailing {
-    star = if plan.arguments[index].buffer is none { "" } else { "*" }
     name = "T{number}_{index}"
-    types.add("typedef {declaration(type, "{star}{name}")};\n")
+    types.add("typedef {declaration(type, name)};\n")
     if index < signature.parameters.size {
       parameters.push("{name} a{index}")
     } else {
-      if index == signature.parameters.size {
-        body.add("va_list rest; va_start(rest, a{index - 1});\n")
-      }
+      if index == signature.parameters.size { body.add("{platform.prefix}_START(a{index - 1});\n") }
 
-      body.add("{name} a{index} = va_arg(rest, {name});\n")
+      body.add("{name} a{index} = {platform.prefix}_NEXT({name});\n")
     }
 
-    for leaf in leaves(type) { body.add("MIX(({star}a{index}){leaf.in_c})\n") }
+    for leaf in leaves(type) { body.add("MIX(a{index}{leaf.in_c})\n") }
   }
 
   if not signature.trailing.is_empty() { parameters.push("...") }
   body.add("R{number} r;\n")
   for leaf in leaves(signature.result) { body.add("SET(r{leaf.in_c})\n") }
-  "{types}R{number} f{number}({parameters.join(", ")}) \{\n{body}return r;\n}\n"
+  "{types}__attribute__(({platform.attribute})) R{number} f{number}({parameters.join(", ")}) \{\n{body}return r;\n}\n"
 }
 
 fn declaration(type: Type, name: Str) -> Text {
