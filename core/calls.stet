@@ -114,7 +114,7 @@ pub fn Plan.send_result(self, value: [u8], reply: Reply, edit machine: Machine) 
     machine.memory[at..at + buffer.size].copy_from(value[..buffer.size])
   } else {
     machine.check_stack(0)
-    @result_moves.write(value, edit machine)
+    @result_moves.write(value, edit machine, only_registers: true)
   }
 }
 
@@ -139,7 +139,7 @@ pub fn Plan.receive_result(self, edit machine: Machine, edit value: [u8]) fails 
     at = machine.stack_pointer + buffer.offset
     copy_padded(@word_size, machine.memory[at..at + buffer.size], edit value)
   } else {
-    @result_moves.read(machine, edit value)
+    @result_moves.read(machine, edit value, only_registers: true)
   }
 
   machine.stack_pointer += @frame_size

@@ -5,6 +5,7 @@
 
 part proofs/moves, proofs/reading, proofs/writing
 
+import hint
 import ./layouts { Layout, WordSize, address_space, rounded_up }
 import ./machines { CallError, Machine }
 import ./placing { Bank, Placement, Register }
@@ -204,21 +205,30 @@ internal spec fn Moves.has_room(self, values: [u8], machine: Machine) -> Bool {
 }
 
 // Copies the values into the machine, whose stack pointer is already at the call's frame.
-pub inline fn Moves.write(self, values: [u8], edit machine: Machine) {
+// `only_registers` leaves out the loops for memory, which a result in registers doesn't need.
+pub inline fn Moves.write(self, values: [u8], edit machine: Machine, only_registers: Bool = false) {
   proved require @can_write(values, machine)
+  proved require if only_registers { @is_all_in_registers() }
   claim were_sent(@routes, values, old machine, machine)
     and machine.stack_pointer == old machine.stack_pointer
 
   // A literal gives each word size its own loops.
   if @word_size == 8 {
-    @write_words(8, values, edit machine)
+    @write_words(8, values, edit machine, only_registers)
   } else {
-    @write_words(4, values, edit machine)
+    @write_words(4, values, edit machine, only_registers)
   }
 }
 
-inline fn Moves.write_words(self, word_size: WordSize, values: [u8], edit machine: Machine) {
+inline fn Moves.write_words(
+  self,
+  word_size: WordSize,
+  values: [u8],
+  edit machine: Machine,
+  only_registers: Bool,
+) {
   proved require word_size == @word_size and @can_write(values, machine)
+  proved require if only_registers { @is_all_in_registers() }
   claim were_sent(@routes, values, old machine, machine)
     and machine.stack_pointer == old machine.stack_pointer
   claim never panics
@@ -244,13 +254,16 @@ inline fn Moves.write_words(self, word_size: WordSize, values: [u8], edit machin
     floats[move.machine_at] = move.masked(word_size, values)
   }
 
-  spec floats_with_words = floats
-  for done, half in @halves {
-    invariant goal.improves_words(:float, floats_with_words, floats)
-    invariant every at in 0..done { goal.has_word(:float, floats, @halves[at].number) }
+  if not @halves.is_empty() { @write_halves(values, edit floats, proof_only(goal)) }
+  prove goal.improves_words(:float, (old machine).floats, floats)
+  prove every number: Size {
+    if @writes_register(:float, number) { goal.has_word(:float, floats, number) }
+  }
 
-    proof half_is_wanted(goal, half)
-    floats[half.number] = load(4, values, half.value_at)
+  if only_registers {
+    proof nothing_goes_by_memory(self)
+    proof reaching_the_goal_sends(self, values, old machine, machine)
+    return
   }
 
   spec stack_at_first = stack
@@ -301,7 +314,6 @@ inline fn Moves.write_words(self, word_size: WordSize, values: [u8], edit machin
   prove goal.improves_words(:integer, integers_with_addresses, integers)
   prove goal.improves_bytes(stack_at_first, stack)
   prove goal.improves_words(:integer, (old machine).integers, integers)
-  prove goal.improves_words(:float, (old machine).floats, floats)
   prove every at: Size {
     if @writes_byte(at) { goal.has_byte(stack, at) }
   }
@@ -310,11 +322,25 @@ inline fn Moves.write_words(self, word_size: WordSize, values: [u8], edit machin
     if @writes_register(:integer, number) { goal.has_word(:integer, integers, number) }
   }
 
-  prove every number: Size {
-    if @writes_register(:float, number) { goal.has_word(:float, floats, number) }
-  }
-
   proof reaching_the_goal_sends(self, values, old machine, machine)
+}
+
+// This and `read_halves` aren't inlined, since that would slow the calls that have no halves.
+fn Moves.write_halves(self, values: [u8], edit floats: [u64], goal: ProofOnly<Goal>) {
+  proved require goal == @goal(values, goal.machine) and goal.is_sound()
+  proved require floats.size == goal.machine.floats.size
+  claim goal.improves_words(:float, old floats, floats)
+  claim every half in @halves { goal.has_word(:float, floats, half.number) }
+  claim never panics
+
+  hint.no_inline()
+  for done, half in @halves {
+    invariant goal.improves_words(:float, old floats, floats)
+    invariant every at in 0..done { goal.has_word(:float, floats, @halves[at].number) }
+
+    proof half_is_wanted(goal, half)
+    floats[half.number] = load(4, values, half.value_at)
+  }
 }
 
 inline fn Indirect.write_address(
@@ -333,8 +359,10 @@ inline fn Indirect.write_address(
 
 // Copies the values out of the machine, and zeroes the bytes between them. It follows the addresses
 // that it finds, since compiled code may keep its buffers anywhere.
-pub inline fn Moves.read(self, machine: Machine, edit values: [u8]) fails CallError {
+pub inline fn Moves.read(self, machine: Machine, edit values: [u8], only_registers: Bool = false)
+    fails CallError {
   proved require @can_read(values, machine)
+  proved require if only_registers { @is_all_in_registers() }
   claim succeeds == has_buffers(machine, @routes)
   claim if succeeds {
     were_received(@routes, @values_size, machine, old values, values)
@@ -343,15 +371,21 @@ pub inline fn Moves.read(self, machine: Machine, edit values: [u8]) fails CallEr
   }
 
   if @word_size == 8 {
-    @read_words(8, machine, edit values)
+    @read_words(8, machine, edit values, only_registers)
   } else {
-    @read_words(4, machine, edit values)
+    @read_words(4, machine, edit values, only_registers)
   }
 }
 
-inline fn Moves.read_words(self, word_size: WordSize, machine: Machine, edit values: [u8])
-    fails CallError {
+inline fn Moves.read_words(
+  self,
+  word_size: WordSize,
+  machine: Machine,
+  edit values: [u8],
+  only_registers: Bool,
+) fails CallError {
   proved require word_size == @word_size and @can_read(values, machine)
+  proved require if only_registers { @is_all_in_registers() }
   claim never panics
   claim succeeds == has_buffers(machine, @routes)
   claim if succeeds {
@@ -362,10 +396,14 @@ inline fn Moves.read_words(self, word_size: WordSize, machine: Machine, edit val
 
   spec source = @source(machine)
   proof buffers_are_those_of_indirects(source)
-  for done, indirect in @indirects {
-    invariant every at in 0..done { @indirects[at].is_in_memory(word_size, machine) }
+  if only_registers {
+    proof nothing_goes_by_memory(self)
+  } else {
+    for done, indirect in @indirects {
+      invariant every at in 0..done { @indirects[at].is_in_memory(word_size, machine) }
 
-    _ = machine.locate(indirect.carrier.address(word_size, machine), indirect.block.size)
+      _ = machine.locate(indirect.carrier.address(word_size, machine), indirect.block.size)
+    }
   }
 
   integers = machine.integers[..]
@@ -389,14 +427,11 @@ inline fn Moves.read_words(self, word_size: WordSize, machine: Machine, edit val
   }
 
   spec with_floats = values
-  for done, half in @halves {
-    invariant source.improves(with_floats, values)
-    invariant every at in 0..done {
-      source.has_bytes(values, @halves[at].value_at, @halves[at].room())
-    }
-
-    proof half_is_expected(source, half)
-    half.keep(floats[half.number], edit values)
+  if not @halves.is_empty() { @read_halves(floats, edit values, proof_only(source)) }
+  prove source.improves(with_floats, values)
+  if only_registers {
+    proof expected_bytes_are_received(source, old values, values)
+    return
   }
 
   spec with_halves = values
@@ -442,6 +477,25 @@ inline fn Moves.read_words(self, word_size: WordSize, machine: Machine, edit val
   }
 
   proof expected_bytes_are_received(source, old values, values)
+}
+
+fn Moves.read_halves(self, floats: [u64], edit values: [u8], source: ProofOnly<Source>) {
+  proved require source == @source(source.machine) and @can_read(values, source.machine)
+  proved require floats == source.machine.floats
+  claim source.improves(old values, values)
+  claim every half in @halves { source.has_bytes(values, half.value_at, half.room()) }
+  claim never panics
+
+  hint.no_inline()
+  for done, half in @halves {
+    invariant source.improves(old values, values)
+    invariant every at in 0..done {
+      source.has_bytes(values, @halves[at].value_at, @halves[at].room())
+    }
+
+    proof half_is_expected(source, half)
+    half.keep(floats[half.number], edit values)
+  }
 }
 
 inline fn Indirect.read(self, word_size: WordSize, machine: Machine, edit values: [u8]) {
