@@ -297,6 +297,11 @@ internal spec fn Placement.aligns_buffer(self, alignment: Int) -> Bool {
   if @buffer is some(buffer) { alignment > 0 and buffer.offset % alignment == 0 }
 }
 
+// It doesn't use that integer register, if one is named.
+internal spec fn Placement.leaves_free(self, number: Size?) -> Bool {
+  every register in @registers { register.bank != :integer or number != register.number }
+}
+
 internal spec fn Placement.travels_like(self, other: Placement) -> Bool {
   @registers == other.registers
     and @stack == other.stack
@@ -334,7 +339,9 @@ internal spec fn Placement.meets(self, demand: Demand, rules: Rules) -> Bool {
   @carries(demand.size, rules.word_size)
     and (rules.splits or not @is_split())
     and (@float_size is none or @float_size == demand.float_size)
-    and every register in @registers { demand.banks.has(register.bank) }
+    and every register in @registers {
+      demand.banks.has(register.bank) and rules.registers.has(register)
+    }
 }
 
 internal spec fn Demand.need(self) -> Need {
@@ -374,6 +381,13 @@ internal spec fn Demand.is_for(self, size: Int, word_size: Int) -> Bool {
       and @size == word_size
       and not @banks.has(:float)
     none => @size == size
+  }
+}
+
+spec fn Registers.has(self, register: Register) -> Bool {
+  match register.bank {
+    :integer => @integers.has(register.number)
+    :float => @floats.has(register.number)
   }
 }
 

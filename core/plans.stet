@@ -291,6 +291,7 @@ fn place_call(
         and argument.lies_within(reserved, result.size)
         and argument.stack.end() <= result.stack_size
         and argument.aligns_buffer(convention.buffer_alignment)
+        and argument.leaves_free(convention.float_count_register)
         and (convention.splits or not argument.is_split())
         and (result.result.buffer is none or argument.is_apart_from(result.result))
     }
@@ -305,6 +306,7 @@ fn place_call(
       } else {
         result.result.lies_within(reserved, result.size)
           and result.result.stack.end() <= result.stack_size
+          and result.result.leaves_free(convention.float_count_register)
       }
   }
 
@@ -534,8 +536,8 @@ spec fn Plan.is_sound(self) -> Bool {
     and (every route in @argument_moves.routes {
       route.placement.lies_within(0, @frame_size) and route.placement.stack.end() <= @stack_size
     })
-    and (if @float_count is some(floats) {
-      every route in @argument_moves.routes { not route.names_register(:integer, floats.register) }
+    and (every route in @argument_moves.routes {
+      route.placement.leaves_free(@float_count?.register)
     })
     and @result_moves.is_sound()
     and @result_moves.word_size == @word_size
