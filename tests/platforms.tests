@@ -4,6 +4,7 @@ import argplan {
   system_v_x86_64, windows_x64,
 }
 import ./choices { places }
+import ./samples { noise }
 
 const three_i64: Type = :record([:i64, :i64, :i64])
 const three_f32: Type = :record([:f32, :f32, :f32])
@@ -137,4 +138,21 @@ test "AArch64 has eight registers in each bank, and closes the integers as it do
     == "f0 | f1 | f2 | f3 | f4 | f5 | f6 | f7 | r0 | r1 | r2 | r3 | r4 | r5 | r6 | r7 | stack[0..8] | stack[8..16] -> r0, r1"
   expect places(aarch64_linux, Signature { parameters: [:i8, pair, pair, pair, pair, :i8, :f32] })
     == "r0 | r1, r2 | r3, r4 | r5, r6 | stack[0..16] | stack[16..24] | f0 -> nowhere"
+}
+
+test "thousands of arguments and a record of a megabyte arrive under each ready-made convention" {
+  mixed: List<Type> = [
+    :array(:f32, 4),
+    :i64,
+    :record([:f64, :i64]),
+    :array(:f64, 4),
+    :array(:i64, 7),
+  ]
+  signature = Signature { parameters: [:array(:u8, 1 << 20)], trailing: mixed.repeat(2000) }
+  plan = Planner(each(system_v_x86_64, windows_x64, aarch64_linux)).plan(signature)
+  sent = noise(plan.new_arguments().size, 1)
+  var machine = Machine(10, plan.frame_size), received = plan.new_arguments()
+  plan.send_arguments(sent, edit machine)
+  _ = plan.receive_arguments(machine, edit received)
+  expect received == sent
 }
