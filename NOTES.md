@@ -1,5 +1,8 @@
 # Notes
 
+## Open questions about the spec
+- **Should a ready-made convention follow one compiler for empty records and arrays of no items?** Standard C has neither, so here they take nothing, under every convention. gcc allows them, and differs: under Windows x64 an empty record takes a position, and under System V `{f32, array of 0 i32}` goes in an integer register. So rule 7 doesn't hold for those types, and nothing warns of it. Following gcc would take more choices.
+
 ## Rules that must always hold
 1. With any mix of a convention's choices, the receiver gets exactly the values that I sent, and I get exactly the result that it sent back.
 2. No two of my arguments share a register or a byte, with each other or with the room for the result.
@@ -7,7 +10,7 @@
 4. Each argument is where my convention says, so that compiled code finds it, and adding trailing arguments doesn't move the earlier ones.
 5. Filling and reading the registers never allocates.
 6. A call changes only the registers and memory that its plan names, and one that's refused changes nothing.
-7. Under a ready-made convention, every value is where that platform's compiled code looks for it.
+7. Under a ready-made convention, every value is where that platform's compiled code looks for it, if standard C has its type.
 8. Each of the eight choices for real conventions is off by default, and costs me nothing if I don't make it.
 
 ## Other rules that a user would notice
