@@ -160,6 +160,7 @@ pub fn Layout.float_record_size(self, word_size: WordSize) -> FloatSize? {
   claim every type: Type {
     if @describes(type, word_size) { result == float_record_size_of(type, word_size) }
   } by {
+    // The layout and the type agree on the count of each size of float.
     layout_has_its_floats(self, type, 4, word_size)
     layout_has_its_floats(self, type, 8, word_size)
   }
@@ -177,11 +178,7 @@ fn Layout.count_floats(self, size: FloatSize) -> Int {
     :scalar(kind) => if kind == :float and @size == size { 1 } else { 0 }
     :record(members) => {
       var count = 0
-      for done, member in members {
-        invariant count == floats_held_by(members, done, size)
-
-        count += member.layout.count_floats(size)
-      }
+      for member in members { count += member.layout.count_floats(size) }
 
       count
     }

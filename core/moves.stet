@@ -116,8 +116,6 @@ fn Moves.add_to_registers(edit self, start: Size, layout: Layout, placement: Pla
 
   word_size = @word_size
   for piece, register in placement.registers {
-    invariant @adds_registers(old self, route, piece)
-
     move = word_move(layout, start, piece * word_size, register.number, word_size)
     match register.bank {
       :integer => {
@@ -140,8 +138,6 @@ fn Moves.add_halves(edit self, start: Size, layout: Layout, placement: Placement
   claim @adds_halves(old self, route, placement.registers.size)
 
   for piece, register in placement.registers {
-    invariant @adds_halves(old self, route, piece)
-
     offset = 4 * piece
     has_gap = offset + 4 == layout.size and layout.size % 8 != 0
     @halves.push(HalfMove { value_at: start + offset, number: register.number, has_gap })
@@ -238,6 +234,8 @@ inline fn Moves.write_words(
   edit integers = machine.integers[..]
   edit floats = machine.floats[..]
   edit stack = machine.memory[frame..]
+
+  // Each loop spoils nothing that an earlier one wrote, and makes all of its own moves.
   for done, move in @integers {
     invariant goal.improves_words(:integer, (old machine).integers, integers)
     invariant every at in 0..done { goal.has_word(:integer, integers, @integers[at].machine_at) }
@@ -261,6 +259,7 @@ inline fn Moves.write_words(
   }
 
   if only_registers {
+    // The lists below are empty, so every move has been made.
     proof nothing_goes_by_memory(self)
     proof reaching_the_goal_sends(self, values, old machine, machine)
     return
@@ -303,15 +302,11 @@ inline fn Moves.write_words(
     indirect.write_address(word_size, frame, edit integers, edit stack)
   }
 
-  spec stack_with_buffers = stack
-  spec integers_with_addresses = integers
   if @hidden_result is some(hidden) {
     proof hidden_address_is_wanted(goal, hidden)
     hidden.write_address(word_size, frame, edit integers, edit stack)
   }
 
-  prove goal.improves_bytes(stack_with_buffers, stack)
-  prove goal.improves_words(:integer, integers_with_addresses, integers)
   prove goal.improves_bytes(stack_at_first, stack)
   prove goal.improves_words(:integer, (old machine).integers, integers)
   prove every at: Size {
@@ -334,10 +329,7 @@ fn Moves.write_halves(self, values: [u8], edit floats: [u64], goal: ProofOnly<Go
   claim never panics
 
   hint.no_inline()
-  for done, half in @halves {
-    invariant goal.improves_words(:float, old floats, floats)
-    invariant every at in 0..done { goal.has_word(:float, floats, @halves[at].number) }
-
+  for half in @halves {
     proof half_is_wanted(goal, half)
     floats[half.number] = load(4, values, half.value_at)
   }
@@ -487,12 +479,7 @@ fn Moves.read_halves(self, floats: [u64], edit values: [u8], source: ProofOnly<S
   claim never panics
 
   hint.no_inline()
-  for done, half in @halves {
-    invariant source.improves(old values, values)
-    invariant every at in 0..done {
-      source.has_bytes(values, @halves[at].value_at, @halves[at].room())
-    }
-
+  for half in @halves {
     proof half_is_expected(source, half)
     half.keep(floats[half.number], edit values)
   }

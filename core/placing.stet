@@ -194,9 +194,6 @@ fn place(demand: Demand, rules: Rules, edit used: Used) -> Placement fails TooLa
   for piece, bank in demand.banks {
     invariant trial.integers == used.integers + used_by(demand.banks[..piece], :integer, rules)
     invariant trial.floats == used.floats + used_by(demand.banks[..piece], :float, rules)
-    invariant every register in registers {
-      trial.has(register, pool) and not used.has(register, pool)
-    }
 
     invariant registers.size == piece and trial.is_within(rules) and trial.stack == used.stack
     invariant every at, register in registers {

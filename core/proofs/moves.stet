@@ -200,11 +200,6 @@ proof fn nothing_goes_by_memory(moves: Moves) {
   require moves.is_sound() and moves.is_all_in_registers()
   claim moves.stack_words.is_empty() and moves.blocks.is_empty() and moves.indirects.is_empty()
   claim moves.hidden_result is none
-
-  prove moves.has_sound_routes() and moves.follows_routes()
-  prove if moves.stack_words.first() is some(move) { move.is_for_stack(moves.routes) }
-  prove if moves.blocks.first() is some(block) { block.is_for_stack(moves.routes) }
-  prove if moves.indirects.first() is some(indirect) { indirect.is_for_buffer(moves.routes) }
 }
 
 // Adding a route.

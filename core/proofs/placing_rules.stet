@@ -37,14 +37,6 @@ internal proof fn longer_call_begins_the_same(
   spec fewer = argument_needs(shorter, convention)
   spec more = argument_needs(longer, convention)
   if returns_in_registers(shorter.result, convention) {
-    spec result_needs = [result_need(shorter.result, convention)]
-    same_needs_have_same_places(
-      result_needs,
-      [first_result],
-      result_needs,
-      [second_result],
-      result_rules(convention),
-    )
     same_needs_have_same_places(fewer, first, more, second, argument_rules(convention))
   } else {
     spec address = [hidden_result_need(convention)]
