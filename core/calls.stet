@@ -107,12 +107,13 @@ pub fn Plan.send_result(self, value: [u8], reply: Reply, edit machine: Machine) 
   claim if succeeds { @result_was_sent(value, reply, old machine, machine) }
 
   @result_moves.check_room(value, machine)
-  if reply.buffer?.size != @result.buffer?.size { fail :wrong_reply }
   if reply.buffer is some(buffer) {
+    if @result.buffer?.size != buffer.size { fail :wrong_reply }
     at = machine.locate(buffer.address, buffer.size)
     if @handed_back_register is some(number) { machine.set_integer(number, buffer.address) }
     machine.memory[at..at + buffer.size].copy_from(value[..buffer.size])
   } else {
+    if @result.buffer is not none { fail :wrong_reply }
     machine.check_stack(0)
     @result_moves.write(value, edit machine, only_registers: true)
   }

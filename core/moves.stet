@@ -5,7 +5,6 @@
 
 part proofs/moves, proofs/reading, proofs/writing
 
-import hint
 import ./layouts { Layout, WordSize, address_space, rounded_up }
 import ./machines { CallError, Machine }
 import ./placing { Bank, Placement, Register }
@@ -41,6 +40,8 @@ pub type Moves {
   indirects: List<Indirect> = [],
   // Only its address is moved with the arguments, since the receiver fills its buffer.
   hidden_result: Indirect? = none,
+  // Whether any value has stack bytes or a buffer. Most calls can skip those loops with one test.
+  uses_memory: Bool = false,
   // How many registers of each bank a machine has to have.
   integer_count: Int = 0,
   float_count: Int = 0,
@@ -77,6 +78,8 @@ pub fn Moves.add(edit self, layout: Layout, placement: Placement) -> Size {
     @add_to_stack(start, layout, placement)
   }
 
+  if placement.buffer is not none or placement.stack.size > 0 { @uses_memory = true }
+
   spec added = self
   @routes = proof_only(@routes + [route])
   proof adding_keeps_it_sound(before, added, self, route)
@@ -93,6 +96,7 @@ pub fn Moves.add_hidden_result(edit self, placement: Placement) {
   claim @routes == if placement.buffer is none { old @routes } else { old @routes + [route] }
 
   @hidden_result = @indirect(0, placement) else return
+  @uses_memory = true
   @routes = proof_only(@routes + [route])
 }
 
@@ -201,7 +205,8 @@ internal spec fn Moves.has_room(self, values: [u8], machine: Machine) -> Bool {
 }
 
 // Copies the values into the machine, whose stack pointer is already at the call's frame.
-// `only_registers` leaves out the loops for memory, which a result in registers doesn't need.
+// A literal `only_registers` leaves the code for memory out, which a result in registers never
+// needs.
 pub inline fn Moves.write(self, values: [u8], edit machine: Machine, only_registers: Bool = false) {
   proved require @can_write(values, machine)
   proved require if only_registers { @is_all_in_registers() }
@@ -252,13 +257,17 @@ inline fn Moves.write_words(
     floats[move.machine_at] = move.masked(word_size, values)
   }
 
-  if not @halves.is_empty() { @write_halves(values, edit floats, proof_only(goal)) }
+  // Testing the literal word size keeps this call out of the code for 4-byte words.
+  if word_size == 8 and not @halves.is_empty() {
+    @write_halves(values, edit floats, proof_only(goal))
+  }
+
   prove goal.improves_words(:float, (old machine).floats, floats)
   prove every number: Size {
     if @writes_register(:float, number) { goal.has_word(:float, floats, number) }
   }
 
-  if only_registers {
+  if only_registers or not @uses_memory {
     // The lists below are empty, so every move has been made.
     proof nothing_goes_by_memory(self)
     proof reaching_the_goal_sends(self, values, old machine, machine)
@@ -320,7 +329,6 @@ inline fn Moves.write_words(
   proof reaching_the_goal_sends(self, values, old machine, machine)
 }
 
-// This and `read_halves` aren't inlined, since that would slow the calls that have no halves.
 fn Moves.write_halves(self, values: [u8], edit floats: [u64], goal: ProofOnly<Goal>) {
   proved require goal == @goal(values, goal.machine) and goal.is_sound()
   proved require floats.size == goal.machine.floats.size
@@ -328,7 +336,6 @@ fn Moves.write_halves(self, values: [u8], edit floats: [u64], goal: ProofOnly<Go
   claim every half in @halves { goal.has_word(:float, floats, half.number) }
   claim never panics
 
-  hint.no_inline()
   for half in @halves {
     proof half_is_wanted(goal, half)
     floats[half.number] = load(4, values, half.value_at)
@@ -419,9 +426,13 @@ inline fn Moves.read_words(
   }
 
   spec with_floats = values
-  if not @halves.is_empty() { @read_halves(floats, edit values, proof_only(source)) }
+  if word_size == 8 and not @halves.is_empty() {
+    @read_halves(floats, edit values, proof_only(source))
+  }
+
   prove source.improves(with_floats, values)
-  if only_registers {
+  if only_registers or not @uses_memory {
+    proof nothing_goes_by_memory(self)
     proof expected_bytes_are_received(source, old values, values)
     return
   }
@@ -478,7 +489,6 @@ fn Moves.read_halves(self, floats: [u64], edit values: [u8], source: ProofOnly<S
   claim every half in @halves { source.has_bytes(values, half.value_at, half.room()) }
   claim never panics
 
-  hint.no_inline()
   for half in @halves {
     proof half_is_expected(source, half)
     half.keep(floats[half.number], edit values)

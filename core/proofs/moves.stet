@@ -6,7 +6,11 @@ part of moves
 internal spec fn Moves.is_sound(self) -> Bool {
   opaque
 
-  @has_sound_routes() and @follows_routes() and @covers_routes() and @counts_registers()
+  @has_sound_routes()
+    and @follows_routes()
+    and @covers_routes()
+    and @counts_registers()
+    and (@uses_memory or @is_all_in_registers())
 }
 
 internal spec fn Moves.has_hidden_result(self) -> Bool { @hidden_result is not none }
@@ -287,6 +291,10 @@ spec fn Moves.adds_route(self, before: Moves, route: Route) -> Bool {
   @word_size == before.word_size
     and route.start == before.values_size
     and @values_size == route.end()
+    and @uses_memory
+      == (before.uses_memory
+        or route.placement.buffer is not none
+        or route.placement.stack.size > 0)
     and adds_register_moves(before.integers, @integers, :integer, route)
     and adds_register_moves(before.floats, @floats, :float, route)
     and adds_half_moves(before.halves, @halves, route)
