@@ -1,17 +1,17 @@
 # Notes
 
 ## Open questions about the spec
-- **Should a ready-made convention follow one compiler for empty records and arrays of no items?** Standard C has neither, so here they take nothing, under every convention. gcc allows them, and differs: under Windows x64 an empty record takes a position, and under System V `{f32, array of 0 i32}` goes in an integer register. So rule 7 doesn't hold for those types, and nothing warns of it. Following gcc would take more choices.
+- **What should happen when a trailing float's copy would land on another argument?** Without shared positions, a fixed argument may already have that float register. With registers r4, r5 and f7, f3, `(f64, ... f64)` puts the fixed f64 in f7 and the trailing one in r4, whose copy would go to f7 too. That would break rules 1 and 2, so that one copy is left out, and the plan doesn't list it. It can't happen under Windows. The other answer would be to refuse such a signature.
 
 ## Rules that must always hold
 1. With any mix of a convention's choices, the receiver gets exactly the values that I sent, and I get exactly the result that it sent back.
-2. No two of my arguments share a register or a byte, with each other or with the room for the result.
+2. No two of my arguments share a register or a byte, with each other or with the room for the result. That includes their copies.
 3. If my convention forbids splitting, a record that doesn't fit in the remaining registers goes entirely on the stack.
 4. Each argument is where my convention says, so that compiled code finds it, and adding trailing arguments doesn't move the earlier ones.
 5. Filling and reading the registers never allocates.
 6. A call changes only the registers and memory that its plan names, and one that's refused changes nothing.
-7. Under a ready-made convention, every value is where that platform's compiled code looks for it, if standard C has its type.
-8. Each of the eight choices for real conventions is off by default, and costs me nothing if I don't make it.
+7. Under a ready-made convention, every value is where that platform's compiled code looks for it, if standard C has its type. Under Windows, it finds a trailing float whether it reads it as a trailing argument or as a fixed one.
+8. Each of the nine choices for real conventions is off by default, and costs me nothing if I don't make it.
 
 ## Other rules that a user would notice
 - Trailing arguments are those of a variadic function: each call chooses their number and types. They aren't promoted as C's are.
@@ -20,7 +20,7 @@
 - `Field.float` and `set_float` may change the bits of a NaN. `bits` and `set_bits` keep them.
 - `set_float` rounds as C does, so a number that's too large for an f32 is sent as an infinity, with no failure.
 - A scalar is never passed by address. With 4-byte words, an 8-byte scalar is two pieces, and is split or spilled as a record is.
-- An empty record or array takes no register, no position and no stack. It has no scalars, so it spoils a float record only if its alignment adds padding.
+- An empty record or array takes no register, no position and no stack, under every convention. That's an accepted limit: standard C has neither, gcc may place a call that has one differently, and nothing warns of it. It has no scalars, so it spoils a float record only if its alignment adds padding.
 - By default, later arguments may use the registers that a spilled record left free.
 - Without backfilling or shared positions, a record that's short of both banks closes only the first to run out, so the order of its fields decides.
 - With splitting, a record's leading pieces take registers until one finds none, and the rest of it lies on the stack in one run. A float record is never split.
@@ -32,7 +32,9 @@
 - Adding trailing arguments may move an earlier argument's buffer, or the result's, but not the place that carries its address.
 - The receiver follows the addresses that it's given, wherever in memory they point. It fails on one that reaches outside memory, and for the result's address that happens when the result is sent.
 - The receiver hands the result's address back only if the convention says so. Only `send_result` needs the machine to have that register.
-- The float count leaves out registers that were closed, or used up by a shared position. Only `send_arguments` needs the machine to have its register, which may also be a result register.
+- The float count leaves out registers that were closed, used up by a shared position, or given a copy. Only `send_arguments` needs the machine to have its register, which may also be a result register.
+- A trailing float is copied whether `trailing` or `floats_as_integers` put it in an integer register. A float register that was only closed, or used up by a shared position, can take the copy.
+- The receiver ignores the copies. Only `send_arguments` needs the machine to have their registers.
 - A trailing argument that's sent `:on_stack` closes no bank of registers. A large one still goes by address, unless large arguments go on the stack. A float record is never large, so it lies there whole.
 - A trailing argument that's sent `:as_integers` is never a float record, so it may be large.
 - A value or a frame can't be larger than 2^32 bytes with 4-byte words, or 2^48 with 8-byte ones.
