@@ -4,6 +4,7 @@ pub module
 
 import ./core/conventions
 import ./core/fields
+import ./core/float_copies
 import ./core/layouts
 import ./core/machines
 import ./core/placing
@@ -32,6 +33,7 @@ pub type Bank = placing.Bank
 pub type Span = placing.Span
 pub type FloatSize = layouts.FloatSize
 pub type FloatCount = plans.FloatCount
+pub type FloatCopy = float_copies.FloatCopy
 
 // What a plan fills and reads.
 pub type Machine = machines.Machine

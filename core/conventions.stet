@@ -49,6 +49,9 @@ pub data Convention {
   hands_back_address: Bool = false,
   // An integer register in which every caller says how many float registers its arguments take.
   float_count_register: Size? = none,
+  // Whether a trailing f32 or f64 that's wholly in one integer register is also sent in the float
+  // argument register at the same position, if there is one and no argument has it.
+  copies_trailing_floats: Bool = false,
 }
 
 pub type BadConvention =

@@ -4,6 +4,7 @@ part calls, round_trips
 
 import ./conventions { BadConvention, Convention, Trailing }
 import ./fields { Field, FieldError, leads_to_scalar }
+import ./float_copies { FloatCopy, find_copies }
 import ./layouts {
   Layout, TooLarge, Type, WordSize, address_space, addressable, layout_of, size_of,
 }
@@ -43,6 +44,8 @@ pub type Plan {
   pub readonly handed_back_register: Size?,
   // It's none unless the convention names a register for it.
   pub readonly float_count: FloatCount?,
+  // The trailing floats that the caller sends a second time, in the order of the arguments.
+  pub readonly float_copies: List<FloatCopy>,
   // How many bytes of stack a call takes, including its buffers.
   pub readonly frame_size: Size,
   // Where each argument begins in the bytes that are sent and received.
@@ -175,11 +178,13 @@ pub fn Planner.plan(self, signature: Signature) -> Plan fails TooLarge {
   prove result_moves.routes == [route_of(0, result_layout, result, word_size)]
   hands_back = convention.hands_back_address and result.buffer is not none
   float_count = count_floats(arguments, convention)
+  copies = find_copies(arguments, signature, convention)
   Plan {
     arguments,
     result,
     handed_back_register: if hands_back { convention.result_registers.integers[0] } else { none },
     float_count,
+    float_copies: copies,
     frame_size: addressable(size.round_up(convention.stack_alignment), word_size),
     argument_offsets,
     argument_layouts: layouts,

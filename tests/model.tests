@@ -1,7 +1,8 @@
 // A slow and plain version of the rules, which works a byte at a time and calls none of the
 // package's code.
 import argplan {
-  Bank, Convention, FloatSize, Machine, Placement, Register, Registers, Signature, Span, Type,
+  Bank, Convention, FloatCopy, FloatSize, Machine, Placement, Register, Registers, Signature, Span,
+  Type,
 }
 
 pub type Byte = padding | integer | float
@@ -177,6 +178,28 @@ fn placements(convention: Convention, signature: Signature, is_hidden: Bool) -> 
   }
 
   out
+}
+
+pub fn float_copies(convention: Convention, signature: Signature) -> List<FloatCopy> {
+  if not convention.copies_trailing_floats { return [] }
+  (arguments, _) = plan(convention, signature)
+  taken = arguments.flat_map(argument => argument.registers)
+  pool = convention.argument_registers
+  var copies = List<FloatCopy>()
+  for argument, type in signature.parameters + signature.trailing {
+    if argument < signature.parameters.size or is_record(type) { continue }
+    bytes = bytes_of(type, convention.word_size)
+    if bytes.has(:integer) or bytes.size > convention.word_size { continue }
+    for position, from in pool.integers {
+      to = pool.floats.get(position) else break
+      if arguments[argument].registers.has(Register { bank: :integer, number: from })
+          and not taken.has(Register { bank: :float, number: to }) {
+        copies.push(FloatCopy { argument, from, to })
+      }
+    }
+  }
+
+  copies
 }
 
 // Puts one value in its place, in a machine whose stack pointer is at the call's frame.

@@ -22,6 +22,7 @@ test "a convention's defaults are those that README.md lists" {
   expect not roomy.large_on_stack and not roomy.exact_sizes and not roomy.records_as_integers
   expect not roomy.float_records and not roomy.shared_positions and roomy.buffer_alignment == 1
   expect not roomy.hands_back_address and roomy.float_count_register is none
+  expect not roomy.copies_trailing_floats
 }
 
 test "a piece is a float only if it holds no integer" {
@@ -164,6 +165,7 @@ test "a register can't be listed twice" {
 test "a plan agrees with the plain version" (sample: Sample) {
   plan = Planner(sample.convention()).plan(sample.signature())
   expect (plan.arguments, plan.result) == model.plan(sample.convention(), sample.signature())
+  expect plan.float_copies == model.float_copies(sample.convention(), sample.signature())
 }
 
 test "the frame is aligned, and holds everything that's on the stack" (sample: Sample) {

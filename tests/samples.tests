@@ -45,6 +45,7 @@ pub data Choices {
   buffer_alignment_bits: Few,
   hands_back_address: Bool,
   counts_floats: Bool,
+  copies_trailing_floats: Bool,
 }
 
 pub data Sample {
@@ -97,6 +98,7 @@ pub fn Sample.convention(self) -> Convention {
     buffer_alignment: min(2 << choices.buffer_alignment_bits, plain.stack_alignment),
     hands_back_address: choices.hands_back_address and @result_integers > 0,
     float_count_register: if choices.counts_floats { 0 } else { none },
+    copies_trailing_floats: choices.copies_trailing_floats,
   }
 }
 
@@ -113,6 +115,25 @@ pub fn Sample.signature(self) -> Signature {
     parameters: @parameters.map(sample => sample.type()),
     trailing: @trailing.map(sample => sample.type()),
     result: @result.type(),
+  }
+}
+
+// Few samples have a trailing float in an integer register, so this makes one that often does.
+pub data CopyingSample {
+  sample: Sample,
+  choices: Choices,
+  parameter_count: Few,
+  floats: List<Bool>,
+}
+
+pub fn CopyingSample.sample_with_copies(self) -> Sample {
+  floats = @floats.map(is_wide => SampleType.one(:float(is_wide)))
+  Sample {
+    ..@sample,
+    trailing_rule: if @sample.floats_as_integers { :like_fixed } else { :as_integers },
+    choices: Choices { ..@choices, copies_trailing_floats: true },
+    parameters: @sample.parameters.first_items(@parameter_count),
+    trailing: @sample.trailing.first_items(1) + floats,
   }
 }
 
