@@ -51,9 +51,11 @@ pub fn Plan.send_arguments(self, arguments: [u8], edit machine: Machine) fails C
 
   if top - @frame_size < machine.stack_limit { fail :stack_overflow }
 
+  check_copies(@float_copies, machine)
   if @float_count is some(floats) { machine.set_integer(floats.register, u64(floats.count)) }
   machine.stack_pointer = top - @frame_size
   @argument_moves.write(arguments, edit machine)
+  write_copies(@float_copies, edit machine)
 }
 
 // The receiver's first step. It copies the arguments out of the machine.

@@ -1,6 +1,7 @@
 // The second copy of a trailing float, for a receiver that reads it as a fixed argument.
 
 import ./conventions { Convention }
+import ./machines { CallError, Machine }
 import ./placing { Placement, Register, Registers }
 import ./plans { Signature }
 
@@ -34,4 +35,13 @@ fn copy_of(index: Size, arguments: [Placement], pool: Registers) -> FloatCopy? {
   target = Register { bank: :float, number: to }
   if arguments.any(argument => argument.registers.has(target)) { return none }
   FloatCopy { argument: index, from: register.number, to }
+}
+
+pub inline fn check_copies(copies: [FloatCopy], machine: Machine) fails CallError {
+  if copies.any(each => each.to >= machine.floats.size) { fail :too_few_registers }
+}
+
+// The arguments have to be in their registers already, where an f32 has zeros above it.
+pub inline fn write_copies(copies: [FloatCopy], edit machine: Machine) {
+  for each in copies { machine.floats[each.to] = machine.integers[each.from] }
 }

@@ -4,7 +4,7 @@ part calls, round_trips
 
 import ./conventions { BadConvention, Convention, Trailing }
 import ./fields { Field, FieldError, leads_to_scalar }
-import ./float_copies { FloatCopy, find_copies }
+import ./float_copies { FloatCopy, check_copies, find_copies, write_copies }
 import ./layouts {
   Layout, TooLarge, Type, WordSize, address_space, addressable, layout_of, size_of,
 }

@@ -1,6 +1,6 @@
 import argplan { Bank, Convention, Machine, Placement, Plan, Planner, Registers, Signature, Type }
 import ./model
-import ./samples { Sample, noise }
+import ./samples { CopyingSample, Sample, noise }
 
 const small = Convention {
   argument_registers: Registers { integers: [2, 1], floats: [0] },
@@ -30,6 +30,14 @@ test "a narrow integer fills its word with its sign, or with zeros" {
 }
 
 test "sending changes just what the plain version does" (sample: Sample) {
+  send_like_the_plain_version(sample)
+}
+
+test "sending with copies changes just what the plain version does" (drawn: CopyingSample) {
+  send_like_the_plain_version(drawn.sample_with_copies())
+}
+
+fn send_like_the_plain_version(sample: Sample) {
   word_size = sample.convention().word_size
   signature = sample.signature()
   plan = Planner(sample.convention()).plan(signature)
@@ -38,9 +46,13 @@ test "sending changes just what the plain version does" (sample: Sample) {
   plan.send_arguments(arguments, edit machine)
 
   expected.stack_pointer -= plan.frame_size
+  copies = model.float_copies(sample.convention(), signature)
   for index, type in signature.parameters + signature.trailing {
     value = arguments[plan.argument_offsets[index]..][..model.bytes_of(type, word_size).size]
     model.put(type, value, plan.arguments[index], word_size, edit expected)
+    if copies.first_where(each => each.argument == index) is some(second) {
+      model.put_copy(value, second.to, edit expected)
+    }
   }
 
   if plan.result.buffer is not none { model.put_address(plan.result, word_size, edit expected) }
@@ -87,7 +99,9 @@ fn narrowed(take machine: Machine, placements: [Placement], bank: Bank, missing:
 }
 
 test "the arguments need each register that the plan names, and no other" (sample: Sample) {
-  plan = Planner(sample.convention()).plan(sample.signature())
+  // The next test is about the registers of copies, which only the caller needs.
+  convention = Convention { ..sample.convention(), copies_trailing_floats: false }
+  plan = Planner(convention).plan(sample.signature())
   placements = plan.arguments + [plan.result].filter(result => result.buffer is not none)
   var arguments = plan.new_arguments()
   for bank in Bank.all {
@@ -98,6 +112,32 @@ test "the arguments need each register that the plan names, and no other" (sampl
     plan.send_arguments(arguments, edit exact)
     _ = plan.receive_arguments(exact, edit arguments)
   }
+}
+
+test "the caller needs the registers of the copies, but the receiver doesn't" (
+  drawn: CopyingSample,
+) {
+  sample = drawn.sample_with_copies()
+  signature = sample.signature()
+  plan = Planner(sample.convention()).plan(signature)
+  floats = plan.arguments.flat_map(each => each.registers).filter(each => each.bank == :float)
+  for_receiver = floats.map(each => each.number + 1).max() else 0
+  for_caller = max(for_receiver, plan.float_copies.map(each => each.to + 1).max() else 0)
+
+  sent = values_of(signature.parameters + signature.trailing, sample)
+  var machine = sample.machine(plan.frame_size), received = noise(sent.size, 5)
+  for count in 0..for_caller {
+    before = Machine { ..machine, floats: machine.floats[..count] }
+    var short = copy before
+    expect plan.send_arguments(sent, edit short) fails :too_few_registers
+    expect short == before
+  }
+
+  machine.floats.truncate(for_caller)
+  plan.send_arguments(sent, edit machine)
+  machine.floats.truncate(for_receiver)
+  _ = plan.receive_arguments(machine, edit received)
+  expect received == sent
 }
 
 test "the result needs each register that the plan names, and no other" (sample: Sample) {

@@ -240,6 +240,15 @@ pub fn put_float_count(convention: Convention, arguments: [Placement], edit mach
   )
 }
 
+pub fn put_copy(value: [u8], to: Size, edit machine: Machine) {
+  place = Placement {
+    registers: [Register { bank: :float, number: to }],
+    stack: Span { offset: 0, size: 0 },
+  }
+
+  put_words(value, place, value.size, edit machine)
+}
+
 pub fn hand_back(convention: Convention, result: Placement, edit machine: Machine) {
   if convention.hands_back_address and result.buffer is some(buffer) {
     first = convention.result_registers.integers[0]
