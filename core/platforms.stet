@@ -25,6 +25,7 @@ pub const windows_x64 = Convention {
   shared_positions: true,
   buffer_alignment: 16,
   hands_back_address: true,
+  copies_trailing_floats: true,
 }
 
 // r0 is x0, and f0 is the low half of v0.

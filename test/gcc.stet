@@ -39,6 +39,9 @@ const scalars: List<Type> = [
   :u32,
 ]
 
+// How a function is defined, when it's called with trailing arguments.
+type Definition = variadic | fixed
+
 data Call { signature: Signature, plan: Plan, hash: u64 }
 data Leaf { path: List<Int>, in_c: Text }
 
@@ -57,16 +60,22 @@ fn main() {
     )
   }
 
-  for platform in Platform.all { try_calls(platform) }
+  for platform in Platform.all {
+    try_calls(platform, :variadic, (edit rng) => random_signature(edit rng))
+  }
+
+  // Only a fixed parameter can be an f32, since C promotes a trailing one.
+  try_calls(:windows, :variadic, (edit rng) => signature_with_floats([:f64], edit rng))
+  try_calls(:windows, :fixed, (edit rng) => signature_with_floats([:f32, :f64], edit rng))
 }
 
-fn try_calls(platform: Platform) {
+fn try_calls(platform: Platform, definition: Definition, draw: fn(edit Rng) -> Signature) {
   planner = Planner(convention_of(platform))
   var rng = random.new(1), calls = List<Call>(), source = "", images = List<u8>()
   for number in 0..call_count {
-    signature = random_signature(edit rng)
+    signature = draw(edit rng)
     plan = planner.plan(signature)
-    source.add(function(platform, number, signature))
+    source.add(function(platform, number, as_defined(signature, definition)))
     calls.push(Call { signature, plan, hash: send(signature, plan, edit rng, edit images) })
   }
 
@@ -74,7 +83,9 @@ fn try_calls(platform: Platform) {
   output = compile_and_run("{source}void *functions[] = \{ {names.join(", ")} };\n", images)
   for number, call in calls {
     if not is_answered(call, output[number * image_size..][..image_size]) {
-      panic("gcc disagrees about {call.signature} under {platform.name}")
+      panic(
+        "gcc disagrees about {call.signature} under {platform.name}, defined as {definition.name}"
+      )
     }
   }
 }
@@ -99,6 +110,25 @@ fn random_signature(edit rng: Rng) -> Signature {
   parameters = List.filled_by(1 + rng.below(12), _ => random_type(scalars, edit rng))
   trailing = List.filled_by(rng.below(2) * rng.below(6), _ => random_type(scalars[..5], edit rng))
   Signature { parameters, trailing, result: random_type(scalars, edit rng) }
+}
+
+// It has few parameters, so that its trailing floats often find a register.
+fn signature_with_floats(floats: [Type], edit rng: Rng) -> Signature {
+  parameters = List.filled_by(1 + rng.below(3), _ => random_type(scalars, edit rng))
+  trailing = List.filled_by(1 + rng.below(5), _ => {
+    if rng.below(3) == 0 {
+      random_type(scalars[..5], edit rng)
+    } else {
+      floats[rng.below(floats.size)]
+    }
+  })
+
+  Signature { parameters, trailing, result: random_type(scalars, edit rng) }
+}
+
+fn as_defined(signature: Signature, definition: Definition) -> Signature {
+  if definition == :variadic { return signature }
+  Signature { parameters: signature.parameters + signature.trailing, result: signature.result }
 }
 
 fn random_type(lone_scalars: [Type], edit rng: Rng) -> Type {

@@ -1,10 +1,10 @@
 // Worked cases for the ready-made conventions.
 import argplan {
-  Convention, FloatCount, Machine, Plan, Planner, Registers, Signature, Type, aarch64_linux,
-  system_v_x86_64, windows_x64,
+  Convention, FloatCopy, FloatCount, Machine, Plan, Planner, Registers, Signature, Type,
+  aarch64_linux, system_v_x86_64, windows_x64,
 }
 import ./choices { places }
-import ./samples { noise }
+import ./samples { CopyingSample, noise }
 
 const three_i64: Type = :record([:i64, :i64, :i64])
 const three_f32: Type = :record([:f32, :f32, :f32])
@@ -69,6 +69,106 @@ test "Windows passes records of other sizes in aligned buffers" {
   expect places(windows_x64, signature)
     == "stack[64..67], by its address in r2 | f2 | r9 | stack[32..40] -> stack[48..60], by its address in r1"
   expect Planner(windows_x64).plan(signature).frame_size == 80
+}
+
+const with_floats = Signature {
+  parameters: [:pointer],
+  trailing: [:f64, :i32, :f64, :f64],
+  result: :i32,
+}
+
+fn five_values(plan: Plan) -> List<u8> {
+  var arguments = plan.new_arguments()
+  plan.argument_field(0).set_int(edit arguments, 0x1000)
+  plan.argument_field(1).set_float(edit arguments, 2.5)
+  plan.argument_field(2).set_int(edit arguments, 7)
+  plan.argument_field(3).set_float(edit arguments, -1.0)
+  plan.argument_field(4).set_float(edit arguments, 4.0)
+  arguments
+}
+
+fn received_by(plan: Plan, machine: Machine) -> List<u8> {
+  var arguments = plan.new_arguments()
+  _ = plan.receive_arguments(machine, edit arguments)
+  arguments
+}
+
+fn all_fixed(signature: Signature) -> Signature {
+  Signature { parameters: signature.parameters + signature.trailing, result: signature.result }
+}
+
+test "Windows sends a trailing float in both banks" {
+  expect places(windows_x64, with_floats) == "r1 | r2 | r8 | r9 | stack[32..40] -> r0"
+  plan = Planner(windows_x64).plan(with_floats)
+  expect plan.frame_size == 48
+  expect plan.float_copies
+    == [FloatCopy { argument: 1, from: 2, to: 1 }, FloatCopy { argument: 3, from: 9, to: 3 }]
+
+  machine = called_with(plan, five_values(plan))
+  expect machine.integers[2] == 0x4004000000000000 and machine.floats[1] == 0x4004000000000000
+  expect machine.integers[9] == 0xbff0000000000000 and machine.floats[3] == 0xbff0000000000000
+  expect machine.floats[0] == u64.max_value() and machine.floats[2] == u64.max_value()
+
+  fixed = Planner(windows_x64).plan(all_fixed(with_floats))
+  expect received_by(fixed, machine) == five_values(fixed)
+}
+
+test "a Windows receiver ignores the copies, and needs no float registers for them" {
+  plan = Planner(windows_x64).plan(with_floats)
+  var machine = called_with(plan, five_values(plan))
+  machine.floats[1] = 1
+  machine.floats[3] = 3
+  expect received_by(plan, machine) == five_values(plan)
+  machine.floats.clear()
+  expect received_by(plan, machine) == five_values(plan)
+}
+
+test "a Windows call is refused if a copy has no register, unless the choice is turned off" {
+  before = Machine { ..Machine(10, 256), floats: [1, 2, 3] }
+  var machine = copy before
+  plan = Planner(windows_x64).plan(with_floats)
+  expect plan.send_arguments(five_values(plan), edit machine) fails :too_few_registers
+  expect machine == before
+
+  plain = Planner(Convention { ..windows_x64, copies_trailing_floats: false }).plan(with_floats)
+  plain.send_arguments(five_values(plain), edit machine)
+  expect plain.arguments == plan.arguments and machine.floats == before.floats
+}
+
+test "Windows copies a trailing f32 with zeros above, counting a hidden address's position" {
+  signature = Signature {
+    parameters: [:f64],
+    trailing: [:f32],
+    result: :record([:i32, :i32, :i32]),
+  }
+
+  expect places(windows_x64, signature) == "f1 | r8 -> stack[32..44], by its address in r1"
+  plan = Planner(windows_x64).plan(signature)
+  expect plan.float_copies == [FloatCopy { argument: 1, from: 8, to: 2 }]
+
+  var arguments = noise(16, 1)
+  plan.argument_field(1).set_float(edit arguments, 1.0)
+  machine = called_with(plan, arguments)
+  expect machine.integers[8] == 0x3f800000 and machine.floats[2] == 0x3f800000
+  expect machine.integers[2] == u64.max_value()
+}
+
+test "Windows doesn't copy a trailing record of one float" {
+  signature = Signature { parameters: [:i32], trailing: [:record([:f64]), :i64] }
+  expect places(windows_x64, signature) == "r1 | r2 | r8 -> nowhere"
+  plan = Planner(windows_x64).plan(signature)
+  expect plan.float_copies == []
+  expect called_with(plan, noise(24, 1)).floats.all(word => word == u64.max_value())
+}
+
+test "Windows trailing arguments can be received as fixed ones" (drawn: CopyingSample) {
+  signature = drawn.sample_with_copies().signature()
+  plan = Planner(windows_x64).plan(signature)
+  var machine = drawn.sample.machine(plan.frame_size)
+  machine.integers.grow_to(10, 0)
+  plan.send_arguments(noise(plan.new_arguments().size, drawn.sample.seed), edit machine)
+  fixed = Planner(windows_x64).plan(all_fixed(signature))
+  expect received_by(fixed, machine) == received_by(plan, machine)
 }
 
 test "AArch64 gives each float of a float record a register" {
