@@ -29,10 +29,11 @@ pub fn Plan.send_arguments(self, arguments: [u8], edit machine: Machine) fails C
   claim succeeds
     == (@argument_moves.has_room(arguments, old machine)
       and @can_push_frame(old machine)
-      and (old machine).has_integer(@float_count?.register))
+      and (old machine).has_integer(@float_count?.register)
+      and have_registers_in(@float_copies, old machine))
   claim if fails { machine == old machine }
   claim if succeeds {
-    were_sent(@argument_moves.routes, arguments, @with_float_count(old machine), machine)
+    @arguments_were_sent(arguments, old machine, machine)
       and machine.stack_pointer == old machine.stack_pointer - @frame_size
       and machine.stack_pointer % @stack_alignment == 0
   }
@@ -40,6 +41,10 @@ pub fn Plan.send_arguments(self, arguments: [u8], edit machine: Machine) fails C
   // No argument overwrites the float count.
   claim if succeeds and @float_count is some(floats) {
     machine.integers.get(floats.register) == u64(floats.count)
+  }
+
+  claim if succeeds {
+    every each in @float_copies { machine.floats[each.to] == machine.integers[each.from] }
   }
 
   @argument_moves.check_room(arguments, machine)
@@ -156,6 +161,19 @@ spec fn Plan.can_push_frame(self, machine: Machine) -> Bool {
     and top % @stack_alignment == 0
     and top <= min(machine.memory.size, address_space(@word_size))
     and top - @frame_size >= machine.stack_limit
+}
+
+// Each argument is in its place. Nothing else has changed but the stack pointer, the float count
+// and the copies' registers.
+spec fn Plan.arguments_were_sent(self, values: [u8], before: Machine, after: Machine) -> Bool {
+  routes = @argument_moves.routes
+  were_sent(routes, values, Machine { ..@with_float_count(before), floats: after.floats }, after)
+    and after.floats.size == before.floats.size
+    and every number, word in after.floats {
+      word == before.floats[number]
+        or (any route in routes { route.names_register(:float, number) })
+        or any each in @float_copies { each.to == number }
+    }
 }
 
 spec fn Plan.with_float_count(self, machine: Machine) -> Machine {

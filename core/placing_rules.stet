@@ -3,6 +3,7 @@
 part proofs/placing_rules
 
 import ./conventions { Convention, Trailing }
+import ./float_copies { FloatCopy }
 import ./layouts {
   FloatSize, Type, float_record_size_of, has_integer_in, kind_of, rounded_up, size_of,
 }
@@ -255,4 +256,46 @@ internal spec fn are_placed_at(needs: [Need], placements: [Placement], rules: Ru
   placements.size == needs.size and every index, placement in placements {
     needs[index].is_placed_at(placement, taken_before(needs, index, rules), rules)
   }
+}
+
+// The convention asks for that copy. It's of a trailing float that's wholly in one integer
+// register, and goes to the float register at the same position.
+internal spec fn asks_for_copy(
+  second: FloatCopy,
+  arguments: [Placement],
+  signature: Signature,
+  convention: Convention,
+) -> Bool {
+  pool = convention.argument_registers
+  convention.copies_trailing_floats
+    and signature.trailing.get(second.argument - signature.parameters.size) is some(:f32 | :f64)
+    and second.argument < arguments.size
+    and arguments[second.argument].registers == [Register { bank: :integer, number: second.from }]
+    and arguments[second.argument].stack.size == 0
+    and any position, number in pool.integers {
+      number == second.from and pool.floats.get(position) == second.to
+    }
+}
+
+internal spec fn is_free_float(number: Size, arguments: [Placement]) -> Bool {
+  every argument in arguments {
+    not argument.registers.has(Register { bank: :float, number })
+  }
+}
+
+// They're the copies that the convention asks for and whose registers are free, in order.
+internal spec fn are_the_copies(
+  copies: [FloatCopy],
+  arguments: [Placement],
+  signature: Signature,
+  convention: Convention,
+) -> Bool {
+  (every second: FloatCopy {
+    copies.has(second)
+      == (asks_for_copy(second, arguments, signature, convention)
+        and is_free_float(second.to, arguments))
+  })
+    and every at in 0..copies.size {
+      every earlier in 0..at { copies[earlier].argument < copies[at].argument }
+    }
 }

@@ -4,7 +4,9 @@ part calls, round_trips
 
 import ./conventions { BadConvention, Convention, Trailing }
 import ./fields { Field, FieldError, leads_to_scalar }
-import ./float_copies { FloatCopy, check_copies, find_copies, write_copies }
+import ./float_copies {
+  FloatCopy, check_copies, find_copies, have_own_registers, have_registers_in, write_copies,
+}
 import ./layouts {
   Layout, TooLarge, Type, WordSize, address_space, addressable, layout_of, size_of,
 }
@@ -14,6 +16,7 @@ import ./placing { Bank, Demand, Placement, Register, Registers, Rules, are_apar
 import ./placing_rules {
   hidden_result_need, argument_needs, argument_rules, are_placed_at, follows_convention,
   result_need, result_rules, returns_in_registers, value_need, argument_need, float_record_need,
+  are_the_copies,
 }
 import ./routes {
   Route, address_route, byte_at, has_buffers, were_received, route_of, routes_are_apart,
@@ -59,6 +62,8 @@ pub type Plan {
   result_moves: Moves,
 }
   claim @is_sound()
+  // No copy overwrites an argument, or another copy.
+  claim have_own_registers(@float_copies, @arguments)
 
 pub fn Planner.new(take convention: Convention) -> Planner fails BadConvention {
   claim succeeds == (old convention).is_valid()
@@ -151,6 +156,10 @@ pub fn Planner.plan(self, signature: Signature) -> Plan fails TooLarge {
         floats.count
           == result.arguments.sum(argument => argument.registers.count(each => each.bank == :float))
       }
+  }
+
+  claim if succeeds {
+    are_the_copies(result.float_copies, result.arguments, signature, @convention)
   }
 
   convention = @convention
@@ -543,6 +552,10 @@ spec fn Plan.is_sound(self) -> Bool {
     })
     and (every route in @argument_moves.routes {
       route.placement.leaves_free(@float_count?.register)
+    })
+    and (every each in @float_copies {
+      each.argument < @arguments.size
+        and @arguments[each.argument].registers == [Register { bank: :integer, number: each.from }]
     })
     and @result_moves.is_sound()
     and @result_moves.word_size == @word_size
