@@ -16,7 +16,7 @@ import ./placing { Bank, Demand, Placement, Register, Registers, Rules, are_apar
 import ./placing_rules {
   hidden_result_need, argument_needs, argument_rules, are_placed_at, follows_convention,
   result_need, result_rules, returns_in_registers, value_need, argument_need, float_record_need,
-  are_the_copies,
+  are_the_copies, asks_for_copy,
 }
 import ./routes {
   Route, address_route, byte_at, has_buffers, were_received, route_of, routes_are_apart,

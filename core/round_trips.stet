@@ -48,6 +48,60 @@ pub fn arguments_arrive(
   )
 }
 
+// With shared positions, as under Windows, no copy that the convention asks for is left out. Once
+// the arguments are sent, its register has every byte of the float, with zeros above.
+pub fn copies_arrive(
+  planner: Planner,
+  signature: Signature,
+  second: FloatCopy,
+  sent: [u8],
+  take machine: Machine,
+) -> ProofOnly<Bool> {
+  claim result
+
+  plan = planner.plan(signature) catch _ { return proof_only(true) }
+  plan.send_arguments(sent, edit machine) catch _ { return proof_only(true) }
+
+  spec convention = planner.convention
+  spec is_due = plan.float_copies.has(second)
+    or (convention.shared_positions
+      and asks_for_copy(second, plan.arguments, signature, convention))
+
+  prove if is_due { plan.float_copies.has(second) } by {
+    if convention.shared_positions {
+      placing_rules.shared_position_is_free(
+        second, plan.arguments, plan.result, signature, convention,
+      )
+    }
+  }
+
+  spec types = signature.parameters + signature.trailing
+  spec arrives = if is_due {
+    holds_bytes(
+      machine.floats[second.to],
+      sent,
+      plan.argument_offsets[second.argument],
+      size_of(types[second.argument], convention.word_size),
+    )
+  }
+
+  prove arrives by {
+    if is_due {
+      spec route = plan.argument_moves.routes[second.argument]
+      prove types[second.argument] is :f32 | :f64
+      prove route.placement == plan.arguments[second.argument] and route.is_sent(sent, machine)
+      prove route.placement.buffer is none and route.placement.float_size is none
+      prove not route.is_signed and route.size <= route.word_size
+      prove route.start == plan.argument_offsets[second.argument]
+        and route.size == size_of(types[second.argument], convention.word_size)
+      prove route.end() <= sent.size
+      prove route.sends_word(0, :integer, machine.floats[second.to], sent, machine.stack_pointer)
+    }
+  }
+
+  proof_only(arrives)
+}
+
 // The caller gets every byte of the result, and its stack pointer back. The receiver may leave
 // anything in the registers and in memory, which is what `later` stands for.
 pub fn result_returns(
@@ -159,4 +213,11 @@ spec fn have_same_bytes(sent: [u8], received: [u8], start: Int, size: Int) -> Bo
   0 <= start
     and start + size <= min(sent.size, received.size)
     and every at in start..start + size { received[at] == sent[at] }
+}
+
+// The word has those bytes of the values, with zeros above them.
+spec fn holds_bytes(word: u64, values: [u8], start: Int, size: Int) -> Bool {
+  0 <= start and start + size <= values.size and size <= 8 and every at in 0..8 {
+    byte_of(word, at) == if at < size { values[start + at] } else { 0 }
+  }
 }
