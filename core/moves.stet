@@ -242,6 +242,7 @@ inline fn Moves.write_words(
 
   // Each loop spoils nothing that an earlier one wrote, and makes all of its own moves.
   for done, move in @integers {
+    // Each register is as it was, or has the word that's wanted there.
     invariant goal.improves_words(:integer, (old machine).integers, integers)
     invariant every at in 0..done { goal.has_word(:integer, integers, @integers[at].machine_at) }
 
@@ -250,6 +251,7 @@ inline fn Moves.write_words(
   }
 
   for done, move in @floats {
+    // The same holds in this bank.
     invariant goal.improves_words(:float, (old machine).floats, floats)
     invariant every at in 0..done { goal.has_word(:float, floats, @floats[at].machine_at) }
 
@@ -276,6 +278,7 @@ inline fn Moves.write_words(
 
   spec stack_at_first = stack
   for done, move in @stack_words {
+    // Each byte is as it was, or is the one that's wanted there.
     invariant goal.improves_bytes(stack_at_first, stack)
     invariant every at in 0..done {
       goal.has_bytes(stack, @stack_words[at].machine_at, word_size)

@@ -263,7 +263,6 @@ fn compile_arguments(
 
   var moves = Moves(word_size), offsets = List<Size>()
   for index, layout in layouts {
-    invariant moves.is_sound() and moves.word_size == word_size and not moves.has_hidden_result()
     invariant offsets.size == index and moves.routes.size == index
 
     offsets.push(moves.add(layout, arguments[index]))

@@ -86,6 +86,8 @@ proof fn position_has_one_value(
   claim is_free_float(pool.floats[position], placements)
 
   positions_advance(needs, placements, index, rules)
+
+  // The earlier values' positions are below this one, and the later values' are above it.
   prove taken_before(needs, index, rules).integers == position
   prove every other, placement in placements {
     not placement.registers.has(Register { bank: :float, number: pool.floats[position] })
