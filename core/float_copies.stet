@@ -20,8 +20,9 @@ pub fn find_copies(
   claim are_the_copies(result, arguments, signature, convention)
   claim have_own_registers(result, arguments)
 
-  if not convention.copies_trailing_floats { return [] }
+  if not convention.copies_trailing_floats or signature.trailing.is_empty() { return [] }
 
+  taken = float_registers_of(arguments)
   var copies = List<FloatCopy>()
   for at, type in signature.trailing {
     invariant every second: FloatCopy {
@@ -37,21 +38,27 @@ pub fn find_copies(
 
     if type is not :f32 | :f64 { continue }
     index = signature.parameters.size + at
-    copies.push(copy_of(index, arguments, convention.argument_registers) else continue)
+    second = copy_of(index, arguments[index], convention.argument_registers) else continue
+
+    // Unless positions are shared, a fixed argument may have that register, and would be lost.
+    if not taken.has(second.to) { copies.push(second) }
   }
 
   copies
 }
 
-fn copy_of(index: Size, arguments: [Placement], pool: Registers) -> FloatCopy? {
-  [register] = arguments[index].registers[..] else return none
-  if register.bank != :integer or arguments[index].stack.size > 0 { return none }
-  to = try pool.floats.get(try pool.integers.find(register.number))
+fn copy_of(argument: Size, placement: Placement, pool: Registers) -> FloatCopy? {
+  [register] = placement.registers[..] else return none
+  if register.bank != :integer or placement.stack.size > 0 { return none }
+  position = try pool.integers.find(register.number)
+  FloatCopy { argument, from: register.number, to: try pool.floats.get(position) }
+}
 
-  // Unless positions are shared, a fixed argument may have that register, and would be lost.
-  target = Register { bank: :float, number: to }
-  if arguments.any(argument => argument.registers.has(target)) { return none }
-  FloatCopy { argument: index, from: register.number, to }
+fn float_registers_of(arguments: [Placement]) -> List<Size> {
+  claim every number: Size { result.has(number) == not is_free_float(number, arguments) }
+
+  registers = arguments.flat_map(argument => argument.registers)
+  registers.filter(each => each.bank == :float).map(each => each.number)
 }
 
 pub inline fn check_copies(copies: [FloatCopy], machine: Machine) fails CallError {

@@ -95,6 +95,20 @@ test "a call that's refused for another reason leaves no copy" {
   expect machine == Machine(register_count, memory_size)
 }
 
+test "thousands of registers take their copies, among many more arguments" {
+  numbers = List<Size>.filled_by(3000, at => at)
+  pool = Registers { integers: numbers, floats: numbers.reversed() }
+  signature = Signature {
+    parameters: List.filled(1000, Type.f32),
+    trailing: List.filled(20_000, Type.f64),
+  }
+
+  expect copies(
+    Convention { ..copying, argument_registers: pool, float_count_register: none },
+    signature,
+  ) == List.filled_by(2000, at => FloatCopy { argument: 2000 + at, from: 1000 + at, to: 1999 - at })
+}
+
 test "the copies agree with the plain version, and change nothing else in a plan" (
   drawn: CopyingSample,
 ) {
