@@ -46,10 +46,10 @@ Pass one to `Planner`, or copy and alter it, as in `Convention { ..windows_x64, 
 | Name | Tried against compiled code |
 |-|-|
 | `system_v_x86_64` | Yes. test/gcc.stet calls 400 functions that gcc compiled |
-| `windows_x64` | Yes. test/gcc.stet calls 400 functions that gcc compiled as `ms_abi`, on Linux. It hasn't met Microsoft's compiler, or run on Windows |
+| `windows_x64` | Yes. test/gcc.stet calls 1,200 functions that gcc compiled as `ms_abi`, on Linux. Of those, 400 are called as variadic but defined with fixed parameters. It hasn't met Microsoft's compiler, or run on Windows |
 | `aarch64_linux` | Once, by hand, and not on a real processor. The plans for 2,000 signatures matched the callers and receivers that rustc 1.95 compiled, which were run by a small interpreter. The tests have only worked cases |
 
-They leave out unions, packed records, vectors, and Windows's second copy of a trailing float, which is sent only as an integer. Trailing arguments aren't promoted, so give C an `:f64` for a float and an `:i32` for a narrower integer. Empty records and arrays of no items aren't standard C, and a compiler that allows them may place a call that has one differently.
+They leave out unions, packed records and vectors. Trailing arguments aren't promoted, so give C's `va_arg` an `:f64` for a float and an `:i32` for a narrower integer. Empty records and arrays of no items aren't standard C. They take nothing under every convention, and a compiler that allows them may place a call that has one differently.
 
 ## How values are placed
 A type is `:i8` to `:i64`, `:u8` to `:u64`, `:f32`, `:f64`, `:pointer`, `:record(fields)` or `:array(item, count)`. It's laid out as in C, little-endian, with nothing aligned to more than a word.
@@ -84,8 +84,9 @@ Real conventions also need these choices. Each is off by default, and any mix is
 | `buffer_alignment` | Every buffer begins at a multiple of this. It's 1 by default |
 | `hands_back_address` | Sending a result by address also puts that address in the first integer result register. The caller doesn't rely on it |
 | `float_count_register` | On every call, the caller puts in this integer register how many float registers the arguments take. The receiver ignores it |
+| `copies_trailing_floats` | When a trailing argument is a lone `:f32` or `:f64` that's wholly in one integer register, the caller also puts its bits, with zeros above, in the float argument register at the same position in the other list. There's no copy if that list is too short, or if a fixed argument has that register, which can't happen with `shared_positions`. Copies move no argument, and don't change the frame or the float count. The receiver ignores them, and doesn't need their registers |
 
-`plan.arguments` and `plan.result` give each value's registers, stack bytes and buffer, for a compiler that emits its own moves. Each register carries the value's next word, or for a float record its next `float_size` bytes. `plan.handed_back_register` and `plan.float_count` give the other registers that a call writes, if there are any. To copy a whole record in or out, use its bytes at `plan.argument_offsets[index]`.
+`plan.arguments` and `plan.result` give each value's registers, stack bytes and buffer, for a compiler that emits its own moves. Each register carries the value's next word, or for a float record its next `float_size` bytes. `plan.handed_back_register`, `plan.float_count` and `plan.float_copies` give the other registers that a call writes, if there are any. Each FloatCopy has the index of its `argument`, the integer register that it's copied `from`, and the float register that it's copied `to`. To copy a whole record in or out, use its bytes at `plan.argument_offsets[index]`.
 
 `Planner` fails with `BadConvention`, `plan` with `TooLarge`, a field with `FieldError`, and the four steps of a call with `CallError`.
 
@@ -94,6 +95,7 @@ These hold for every convention, signature, value and machine.
 
 **Values arrive** (core/round_trips.stet)
 - If `send_arguments` succeeds, so does `receive_arguments` by the same plan, into as many bytes as were sent, and it gives every byte of every argument as it was sent.
+- Once the arguments are sent, each copy's register has every byte of its float, with zeros above. With shared positions, as under Windows, no copy is left out because its register is taken.
 - The caller gets every byte of the result and its own stack pointer back, if the machine has the result's registers, whatever the receiver left in the registers and in memory before `send_result`. The receiver has to keep the stack pointer, and the machine its size.
 - Even by the wrong plan, `send_result` changes no memory but the result's buffer of the call that its Reply came from, provided that the arguments were received by the caller's plan.
 
@@ -104,10 +106,11 @@ These hold for every convention, signature, value and machine.
 - No two arguments are given the same register or stack byte, and none is given one that holds the result's address, its buffer or the float count.
 - Each argument and the result has room for all of its bytes, and what's on the stack is inside the call's frame and clear of the reserved bytes. Pushing the frame keeps the stack pointer aligned, and every buffer begins at a multiple of `buffer_alignment`.
 - The plan's float count is the number of its arguments' float registers. That and a handed-back address have the registers that the convention names.
+- The plan lists exactly the copies that `copies_trailing_floats` calls for, in argument order. No copy shares its register with an argument or another copy.
 - A convention is refused exactly when one of its lists repeats a register, its `result_address_register` is also an argument register, its `float_count_register` is either of those, an alignment isn't a power of two, its buffer alignment exceeds its stack alignment, it shares positions between lists of unequal length, or it hands back an address and has no integer result register.
 
 **Each step does what the plan says** (core/calls.stet, in the terms of core/routes.stet)
-- Sending puts each value's bytes in its own registers, stack bytes or buffer, and fills the rest of a word with the sign or with zeros. Sending the arguments also sets the float count, if the plan has one. It changes no other register or byte. A result that goes by address changes just its own bytes there, and any register that hands its address back.
+- Sending puts each value's bytes in its own registers, stack bytes or buffer, and fills the rest of a word with the sign or with zeros. Sending the arguments also sets the float count and the copies, if the plan has any. It changes no other register or byte. A result that goes by address changes just its own bytes there, and any register that hands its address back.
 - Receiving reads each value from those places, even if other code filled them, and ignores spare bits. It writes nothing past the plan's values, and changes nothing in the machine but for popping the frame.
 - A step fails exactly when it's given too few bytes, the machine lacks a register that the step's values name or that it would write, the stack pointer is misaligned for a call or leaves too little room, an address reaches outside memory, or the Reply and the plan disagree about whether the result has a buffer or about its size. A step that fails changes nothing.
 - `new_arguments` and `new_result` return enough bytes for the steps, all zero.
@@ -120,6 +123,7 @@ These hold for every convention, signature, value and machine.
 ## What's only tested
 - That `plan` accepts every signature that fits in the address space. The proofs are about the plans that it returns.
 - The order of the buffers in the frame, that each begins a whole number of words into it, that the frame is no larger than it has to be, and that a receiver asks for no more of it than the stack arguments.
+- That `copies_trailing_floats` leaves the frame's size alone, and that under Windows, trailing arguments can be received by a plan that has them as fixed ones.
 - A Convention's defaults, and which BadConvention or CallError a failure gives.
 - That a variadic function which receives by a shorter plan gets its values, and that `Field.float` gives back what was set.
 - That the rules, as the claims state them, are the intended ones. They're compared with a separate plain version on generated conventions and signatures.
@@ -130,4 +134,4 @@ In planning and in Fields, some indexes and sums are checked at run time. Using 
 Three mistakes can give a wrong value with no failure: using a Field from another plan, answering with the Reply of another call whose result's buffer is the same size, and calling `receive_result` when the stack pointer isn't where `send_arguments` left it. Nor does anything check that both sides planned the same types.
 
 ## Speed
-bench/main.stet times all four steps of a call together. On one x86-64 machine they took 18 ns for three scalars, 34 ns for eight small records and 0.7 ms for 100,000. Making those plans took 0.3 µs, 0.9 µs and 18 ms. Those are for a convention that makes none of the eight choices.
+bench/main.stet times all four steps of a call together. On one x86-64 machine they took 18 ns for three scalars, 34 ns for eight small records and 0.7 ms for 100,000. Making those plans took 0.3 µs, 0.9 µs and 18 ms. Those are for a convention that makes none of the nine choices.
