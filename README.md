@@ -96,13 +96,13 @@ These hold for every convention, signature, value and machine.
 **Values arrive** (core/round_trips.stet)
 - If `send_arguments` succeeds, so does `receive_arguments` by the same plan, into as many bytes as were sent, and it gives every byte of every argument as it was sent.
 - Once the arguments are sent, each copy's register has every byte of its float, with zeros above. With shared positions, as under Windows, no copy is left out because its register is taken.
-- The caller gets every byte of the result and its own stack pointer back, if the machine has the result's registers, whatever the receiver left in the registers and in memory before `send_result`. The receiver has to keep the stack pointer, and the machine its size.
-- Even by the wrong plan, `send_result` changes no memory but the result's buffer of the call that its Reply came from, provided that the arguments were received by the caller's plan.
+- If all four steps use one plan and the machine has the result's registers, the caller gets every byte of the result, and its own stack pointer back. Before `send_result`, the receiver may overwrite any register or byte, but has to put the stack pointer back and leave the memory's size alone.
+- If the arguments were received by the caller's plan, `send_result` with that Reply changes no memory outside that call's result buffer, even if it uses the wrong plan.
 
 **Values are where the convention says** (`Planner.plan`, in the terms of core/placing_rules.stet)
-- Each type has C's size, alignment and field offsets, and each piece has the bank that its contents call for.
-- Each argument and the result has exactly the registers and stack bytes that the four rules above and the convention's choices give it. So an argument is entirely in registers exactly when enough are left, unless `trailing` or `large_on_stack` sends it to the stack. If it doesn't fit, and it's a float record or the convention forbids splitting, it's entirely on the stack.
-- Adding trailing arguments changes the registers and stack bytes of no earlier argument, nor those of the result.
+- Each type has C's size, alignment and field offsets, with nothing aligned to more than a word. Each piece has the bank that its contents call for.
+- Each argument and the result has exactly the registers and stack bytes that the four rules above and the convention's choices give it. So an argument, or a large one's address, is entirely in registers exactly when enough are left, unless `trailing` or `large_on_stack` sends it to the stack. One that doesn't fit is entirely on the stack if it's a float record or the convention forbids splitting.
+- Adding trailing arguments leaves each earlier argument, and the result, in the same registers and stack bytes. For a value that goes by address, that's only true of the place that carries the address. Its buffer may move.
 - No two arguments are given the same register or stack byte, and none is given one that holds the result's address, its buffer or the float count.
 - Each argument and the result has room for all of its bytes, and what's on the stack is inside the call's frame and clear of the reserved bytes. Pushing the frame keeps the stack pointer aligned, and every buffer begins at a multiple of `buffer_alignment`.
 - The plan's float count is the number of its arguments' float registers. That and a handed-back address have the registers that the convention names.
@@ -112,17 +112,25 @@ These hold for every convention, signature, value and machine.
 **Each step does what the plan says** (core/calls.stet, in the terms of core/routes.stet)
 - Sending puts each value's bytes in its own registers, stack bytes or buffer, and fills the rest of a word with the sign or with zeros. Sending the arguments also sets the float count and the copies, if the plan has any. It changes no other register or byte. A result that goes by address changes just its own bytes there, and any register that hands its address back.
 - Receiving reads each value from those places, even if other code filled them, and ignores spare bits. It writes nothing past the plan's values, and changes nothing in the machine but for popping the frame.
-- A step fails exactly when it's given too few bytes, the machine lacks a register that the step's values name or that it would write, the stack pointer is misaligned for a call or leaves too little room, an address reaches outside memory, or the Reply and the plan disagree about whether the result has a buffer or about its size. A step that fails changes nothing.
+- A step that fails changes nothing. It fails exactly when:
+  - it's given too few bytes for the values
+  - the machine lacks a register that the step's values name, or that it would write
+  - the stack that it needs is outside memory
+  - it's `send_arguments`, and the stack pointer is misaligned or beyond the address space (4 GB with 4-byte words), or the frame would go below `stack_limit`
+  - an address that it follows reaches outside memory
+  - the Reply and the plan disagree about whether the result has a buffer, or about its size
 - `new_arguments` and `new_result` return enough bytes for the steps, all zero.
 - The steps never allocate, and never panic.
 
 **Fields** (core/fields.stet)
 - A path gives a Field exactly when it leads to a scalar, and that has the scalar's offset, size and kind.
-- Setting a Field changes only its own bytes. `set_int` and `set_bits` accept exactly the numbers that fit, and `int` and `bits` give them back. `float` reads the Field's bits at its own width. Reading and writing never allocate.
+- Setting a Field changes only its own bytes. Reading and writing never allocate.
+- `set_bits` accepts exactly the numbers that fit, and stores them little-endian. `bits` gives them back, and `float` reads those bits at the Field's own width.
+- `set_int` accepts exactly the numbers that fit, and `int` gives them back. They use two's complement, as compiled code does, but no proof or test covers that. It has only been checked by hand.
 
 ## What's only tested
 - That `plan` accepts every signature that fits in the address space. The proofs are about the plans that it returns.
-- The order of the buffers in the frame, that each begins a whole number of words into it, that the frame is no larger than it has to be, and that a receiver asks for no more of it than the stack arguments.
+- The order of the buffers in the frame, that each begins a whole number of words into it, that the frame is no larger than it has to be, and that a receiver asks for no more of it than the reserved bytes and the stack arguments.
 - That `copies_trailing_floats` leaves the frame's size alone, and that under Windows, trailing arguments can be received by a plan that has them as fixed ones.
 - A Convention's defaults, and which BadConvention or CallError a failure gives.
 - That a variadic function which receives by a shorter plan gets its values, and that `Field.float` gives back what was set.
@@ -131,7 +139,11 @@ These hold for every convention, signature, value and machine.
 
 In planning and in Fields, some indexes and sums are checked at run time. Using a Field as the wrong kind of number, or on too few bytes, panics. So may planning a type that's nested many thousands deep.
 
-Three mistakes can give a wrong value with no failure: using a Field from another plan, answering with the Reply of another call whose result's buffer is the same size, and calling `receive_result` when the stack pointer isn't where `send_arguments` left it. Nor does anything check that both sides planned the same types.
+These mistakes can give a wrong value with no failure:
+- Planning different types on the two sides, or using a Field from another plan.
+- Receiving the arguments or the result when the stack pointer isn't where the caller's frame begins. On x86-64, that's where it was before `call` pushed the return address.
+- Answering with the Reply of another call whose result's buffer is the same size.
+- Calling `receive_result` by another plan than the one that sent the arguments, even a shorter plan for the same variadic function.
 
 ## Speed
 bench/main.stet times all four steps of a call together. On one x86-64 machine they took 18 ns for three scalars, 34 ns for eight small records and 0.7 ms for 100,000. Making those plans took 0.3 µs, 0.9 µs and 18 ms. Those are for a convention that makes none of the nine choices.
