@@ -30,3 +30,21 @@ These are in README.md or NOTES.md already, and each does what's said there.
    - Answering 42 with an inner call's Reply gives the caller 0. So does a second `receive_result`, which also pops the frame twice.
    - An f64's Field from another plan reads an f32's bytes as a tiny number.
 7. **A type that's nested a million deep** ends the program with a panic.
+
+## 2027-01-07, at 259f071
+**No bug found.** This review looked where the one above didn't, whose gaps are all still open.
+
+### What was tried
+- **4-byte words on real code.** 4,000 calls to 32-bit x86 functions that gcc compiled at -O0 and -O2, under conventions that describe cdecl and `regparm(3)`, with float results in integer registers. All agreed. A wrong `backfills` made 98 of 300 calls fail, so the comparison can fail.
+- **A second compiler.** 4,000 System V and Windows calls to functions that rustc 1.95 compiled, with types up to three levels deep. All agreed. Both sets began with junk in the registers, the stack and the padding, and compared numbers from `set_int` and `set_float` with literals in the compiled code.
+- **Other builds.** 50,000 drawn conventions and calls, with wild addresses and stack pointers between the steps. Development, optimized, release, JavaScript and WebAssembly builds gave the same plans, bytes and failures, and none panicked.
+- **An interpreter's use.** Plans kept in a Map, fib(25) by nested calls with hidden results under each ready-made convention, recursion until the simulated stack ran out, and eight tasks sharing one plan. Each gave the right answer or failure.
+- **Time.** Looking up every Field of 40,000 took under 5 ms, and planning 400,000 trailing floats under Windows took 0.1 s. The copies didn't slow a convention that doesn't ask for them. Its calls take 1 to 2% fewer instructions than at 638d170, and its plans under 1% more.
+
+No AArch64 code was run, and nothing was tried on Windows itself.
+
+### Gaps for the owner to decide
+1. **A record that C aligns to 16 gets a wrong value with no failure.** Under System V, take seven `long`s and then `struct { _Alignas(16) int64_t a; int64_t b; }`, described as `:record([:i64, :i64])`, which has the same size and offsets. The plan puts it in stack[8..24], but gcc reads stack[16..32]. Sending {100, 200} gave the function an `a` of 200. A Type can't state that alignment, but rule 7 in NOTES.md promises every type that standard C has, and README.md leaves out only unions, packed records and vectors. Should both name `_Alignas` and `long double` too?
+2. **A convention can't say that the receiver pops anything.** A 32-bit x86 function on Linux pops its hidden result's address. With the stack pointer as gcc's code left it, `receive_result` read {10, 20, 30} as {20, 30, junk}, and left the stack pointer 4 bytes high, with no failure. It's right if the caller puts the stack pointer back first. README.md warns of a moved stack pointer, but not that some real conventions always move it.
+3. **A null result address is written to.** Under Windows, receive `() -> {i32, i32, i32}` with r1 at 0. `send_result` succeeds and overwrites bytes 0 to 11, though `stack_limit` is 512. NOTES.md allows this, but an interpreter that runs untrusted code has to know that `stack_limit` doesn't protect the memory below it from a receiver.
+4. **Rule 8's "costs me nothing" isn't quite so for large records.** With no choice made, a call with two 64-byte arguments and a 64-byte result takes 801 instructions, against 706 at e195967, before the choices. Its best time went from 53 ns to between 56 and 60, on a noisy machine. Calls of scalars and small records were no slower.
