@@ -1,0 +1,102 @@
+// What the steps of a call do when other code has moved the stack pointer.
+import argplan {
+  Convention, Machine, Planner, Registers, Signature, Type, system_v_x86_64, windows_x64,
+}
+import ./samples { noise }
+
+const seven_i64s = Signature { parameters: List.filled(7, Type.i64), result: :i64 }
+
+fn words(numbers: [u64]) -> List<u8> {
+  var bytes = List<u8>()
+  for number in numbers { bytes.put_le64(number) }
+  bytes
+}
+
+const one_to_seven = words([1, 2, 3, 4, 5, 6, 7])
+
+test "a return address that was pushed isn't read as an argument" {
+  plan = Planner(system_v_x86_64).plan(seven_i64s)
+  var machine = Machine(16, 1024), received = noise(56, 1)
+  plan.send_arguments(one_to_seven, edit machine)
+  expect machine.stack_pointer == 1008
+
+  machine.stack_pointer = 1000
+  machine.memory.store_le64(1000, 0x401000)
+  expect plan.receive_arguments(machine, edit received) fails :bad_stack_pointer(1000)
+  expect received == noise(56, 1)
+
+  machine.stack_pointer = 1008
+  _ = plan.receive_arguments(machine, edit received)
+  expect received == one_to_seven
+}
+
+test "a misaligned stack pointer is refused even if no argument is on the stack" {
+  plan = Planner(windows_x64).plan(Signature { parameters: [:i32], result: :i32 })
+  var machine = Machine(16, 1024), received = plan.new_arguments()
+  plan.send_arguments(words([5]), edit machine)
+  expect machine.integers[1] == 5 and machine.stack_pointer == 992
+
+  machine.stack_pointer = 984
+  expect plan.receive_arguments(machine, edit received) fails :bad_stack_pointer(984)
+
+  machine.stack_pointer = 992
+  _ = plan.receive_arguments(machine, edit received)
+  expect received == words([5])
+}
+
+test "a result isn't read four bytes off after the receiver has popped its address" {
+  x86 = Convention {
+    word_size: 4,
+    argument_registers: Registers {},
+    result_registers: Registers { integers: [0, 2] },
+    largest_direct_record: 0,
+    large_on_stack: true,
+    hands_back_address: true,
+  }
+
+  plan = Planner(x86).plan(Signature { parameters: [], result: :record([:i32, :i32, :i32]) })
+  var machine = Machine { ..Machine(16, 1024), stack_pointer: 512 }
+  var arguments = plan.new_arguments(), answer = plan.new_result(), received = noise(12, 1)
+  plan.send_arguments(arguments, edit machine)
+  expect machine.stack_pointer == 496
+
+  reply = plan.receive_arguments(machine, edit arguments)
+  for at, number in [10, 20, 30] { plan.result_field([at]).set_int(edit answer, number) }
+  plan.send_result(answer, reply, edit machine)
+  machine.stack_pointer = 500
+  before = machine
+  expect plan.receive_result(edit machine, edit received) fails :bad_stack_pointer(500)
+  expect machine == before and received == noise(12, 1)
+
+  machine.stack_pointer = 496
+  plan.receive_result(edit machine, edit received)
+  expect received.load_le32s(word => word) == [10, 20, 30] and machine.stack_pointer == 512
+}
+
+test "a result can be sent on a misaligned stack pointer, but not received" {
+  plan = Planner(system_v_x86_64).plan(seven_i64s)
+  var machine = Machine(16, 1024), arguments = plan.new_arguments(), received = plan.new_result()
+  plan.send_arguments(one_to_seven, edit machine)
+  reply = plan.receive_arguments(machine, edit arguments)
+
+  machine.stack_pointer = 1000
+  plan.send_result(words([28]), reply, edit machine)
+  expect machine.integers[0] == 28
+  expect plan.receive_result(edit machine, edit received) fails :bad_stack_pointer(1000)
+
+  machine.stack_pointer = 1008
+  plan.receive_result(edit machine, edit received)
+  expect received == words([28]) and machine.stack_pointer == 1024
+}
+
+test "the stack pointer only has to be as aligned as the convention says" {
+  plan = Planner(Convention { ..system_v_x86_64, stack_alignment: 8 }).plan(seven_i64s)
+  var machine = Machine(16, 1024), arguments = plan.new_arguments(), received = plan.new_result()
+  plan.send_arguments(one_to_seven, edit machine)
+  expect machine.stack_pointer == 1016
+
+  reply = plan.receive_arguments(machine, edit arguments)
+  plan.send_result(words([28]), reply, edit machine)
+  plan.receive_result(edit machine, edit received)
+  expect arguments == one_to_seven and received == words([28]) and machine.stack_pointer == 1024
+}
