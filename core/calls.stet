@@ -73,6 +73,7 @@ pub fn Plan.receive_arguments(self, machine: Machine, edit arguments: [u8]) -> R
   claim never panics
   claim succeeds
     == (@argument_moves.has_room(old arguments, machine)
+      and machine.stack_pointer % @stack_alignment == 0
       and machine.stack_pointer + @stack_size <= machine.memory.size
       and has_buffers(machine, @argument_moves.routes))
   claim if fails { arguments == old arguments }
@@ -133,6 +134,7 @@ pub fn Plan.receive_result(self, edit machine: Machine, edit value: [u8]) fails 
   claim never panics
   claim succeeds
     == (@result_moves.has_room(old value, old machine)
+      and old machine.stack_pointer % @stack_alignment == 0
       and old machine.stack_pointer + @frame_size <= old machine.memory.size)
   claim if fails { machine == old machine and value == old value }
   claim if succeeds {

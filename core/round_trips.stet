@@ -150,6 +150,29 @@ pub fn result_returns(
   proof_only(have_same_bytes(sent, received, 0, size) and later.stack_pointer == top)
 }
 
+// Nothing is received from a frame that has shifted since it was sent, unless that's by a whole
+// multiple of the convention's alignment. `later` is the machine as other code has left it.
+pub fn shifted_frame_is_refused(
+  planner: Planner,
+  signature: Signature,
+  take arguments: List<u8>,
+  take machine: Machine,
+  take later: Machine,
+  take value: List<u8>,
+) -> Bool {
+  claim result
+
+  plan = planner.plan(signature) catch _ { return true }
+  plan.send_arguments(arguments, edit machine) catch _ { return true }
+  alignment = planner.convention.stack_alignment
+  if later.stack_pointer % alignment == machine.stack_pointer % alignment { return true }
+
+  var refusals = 0
+  _ = plan.receive_arguments(later, edit arguments) catch _ { refusals += 1 }
+  plan.receive_result(edit later, edit value) catch _ { refusals += 1 }
+  refusals == 2
+}
+
 // Whatever plan the receiver answers by, it changes no memory but the call's own result buffer.
 pub fn result_stays_in_its_buffer(
   called: Plan,

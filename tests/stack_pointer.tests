@@ -2,7 +2,7 @@
 import argplan {
   Convention, Machine, Planner, Registers, Signature, Type, system_v_x86_64, windows_x64,
 }
-import ./samples { noise }
+import ./samples { Sample, noise }
 
 const seven_i64s = Signature { parameters: List.filled(7, Type.i64), result: :i64 }
 
@@ -99,4 +99,49 @@ test "the stack pointer only has to be as aligned as the convention says" {
   plan.send_result(words([28]), reply, edit machine)
   plan.receive_result(edit machine, edit received)
   expect arguments == one_to_seven and received == words([28]) and machine.stack_pointer == 1024
+}
+
+test "receiving works just where the stack pointer is aligned, but a result is sent anywhere" (
+  sample: Sample,
+) {
+  convention = sample.convention()
+  plan = Planner(convention).plan(sample.signature())
+  var sent = sample.machine(plan.frame_size), arguments = plan.new_arguments()
+  plan.send_arguments(arguments, edit sent)
+  reply = plan.receive_arguments(sent, edit arguments)
+
+  // Zeros make any word of the stack a good address, so only the stack pointer can be at fault.
+  sent.memory = List.filled(sent.memory.size + 32, u8(0))
+  old_arguments = noise(arguments.size, 1)
+  old_value = noise(plan.new_result().size, 2)
+  for at in sent.stack_pointer - 32..=sent.stack_pointer + 32 {
+    before = Machine { ..sent, stack_pointer: at }
+    var machine = copy before, received = copy old_arguments, value = copy old_value
+    if at % convention.stack_alignment == 0 {
+      expect plan.receive_arguments(machine, edit received) succeeds
+      expect plan.receive_result(edit machine, edit value) succeeds
+    } else {
+      expect plan.receive_arguments(machine, edit received) fails :bad_stack_pointer(at)
+      expect plan.receive_result(edit machine, edit value) fails :bad_stack_pointer(at)
+      expect machine == before and received == old_arguments and value == old_value
+      expect plan.send_result(value, reply, edit machine) succeeds
+    }
+  }
+}
+
+test "a misaligned stack pointer ranks among the failures as one outside memory does" {
+  plan = Planner(windows_x64).plan(Signature { parameters: [:array(:i64, 3)], result: :i64 })
+  at = each(984, 2048)
+  var machine = Machine { ..Machine(0, 1024), stack_pointer: at }, values = List.filled(24, u8(0))
+  expect plan.receive_arguments(machine, edit values[..7]) fails :too_few_bytes(24)
+  expect plan.receive_result(edit machine, edit values[..7]) fails :too_few_bytes(8)
+  expect plan.receive_arguments(machine, edit values) fails :too_few_registers
+  expect plan.receive_result(edit machine, edit values) fails :too_few_registers
+
+  machine.integers = [0, 4096]
+  expect plan.receive_arguments(machine, edit values) fails :bad_stack_pointer(at)
+  expect plan.receive_result(edit machine, edit values) fails :bad_stack_pointer(at)
+
+  machine.stack_pointer = 992
+  expect plan.receive_arguments(machine, edit values) fails :bad_address(4096)
 }
