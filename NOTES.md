@@ -12,6 +12,7 @@
 6. A call changes only the registers and memory that its plan names, and one that's refused changes nothing.
 7. Under a ready-made convention, every value is where that platform's compiled code looks for it, if standard C has its type. Under Windows, it finds a trailing float whether it reads it as a trailing argument or as a fixed one.
 8. Each of the nine choices for real conventions is off by default, and costs me nothing if I don't make it.
+9. Neither the arguments nor the result can be received unless the stack pointer is a multiple of my convention's stack alignment, even if no value is on the stack.
 
 ## Other rules that a user would notice
 - Trailing arguments are those of a variadic function: each call chooses their number and types. They aren't promoted as C's are.
@@ -30,6 +31,7 @@
 - The frame holds the reserved bytes, the stack arguments, the result's buffer and the arguments' buffers, in that order from the stack pointer up. Each begins a whole number of words above the stack pointer, so its address may be misaligned if `stack_alignment` is less than a word.
 - A large argument that lies on the stack isn't a buffer, so the buffer alignment doesn't apply to it.
 - Adding trailing arguments may move an earlier argument's buffer, or the result's, but not the place that carries its address.
+- When receiving, a misaligned stack pointer fails as one outside memory does, with `bad_stack_pointer`. That ranks after `too_few_bytes` and `too_few_registers`, and before `bad_address`. `send_result` doesn't check the alignment.
 - The receiver follows the addresses that it's given, wherever in memory they point. It fails on one that reaches outside memory, and for the result's address that happens when the result is sent.
 - The receiver hands the result's address back only if the convention says so. Only `send_result` needs the machine to have that register.
 - The float count leaves out registers that were closed, used up by a shared position, or given a copy. Only `send_arguments` needs the machine to have its register, which may also be a result register.
@@ -38,6 +40,6 @@
 - A trailing argument that's sent `:on_stack` closes no bank of registers. A large one still goes by address, unless large arguments go on the stack. A float record is never large, so it lies there whole.
 - A trailing argument that's sent `:as_integers` is never a float record, so it may be large.
 - A value or a frame can't be larger than 2^32 bytes with 4-byte words, or 2^48 with 8-byte ones.
-- The steps don't check that they belong to the same call. Another call's Reply with a buffer of the same size, a stack pointer that's left moved, and a second `receive_result` can each give a wrong result with no failure.
+- The steps don't check that they belong to the same call. Another call's Reply with a buffer of the same size, a stack pointer that's left moved by a whole multiple of the alignment, and a second `receive_result` can each give a wrong result with no failure.
 - A Field isn't tied to its plan. It works on any bytes that are long enough, so one from another plan silently reads or sets another value.
 - There's no limit on how deeply types nest, so planning panics when the stack runs out. A native build planned 100,000 levels, but not a million.

@@ -40,6 +40,10 @@ fn main() {
 ```
 Use just the caller's steps or just the receiver's if compiled code plays the other side. `send_arguments` pushes the call's frame and `receive_result` pops it, so call that even when there's no result. demo/main.stet also shows large records, a hidden result address and a variadic function.
 
+Both receiving steps need the stack pointer where the caller's frame begins, and fail with `bad_stack_pointer` if it isn't a multiple of `stack_alignment`. Real code moves it, so you may have to put it back:
+- **At a function's first instruction on x86,** `call` has pushed the return address. Raise the stack pointer by a word before `receive_arguments`, and lower it again before the function goes on or returns.
+- **After a function that pops something,** as a 32-bit x86 one pops its hidden result's address, set the stack pointer to where `send_arguments` left it, and then call `receive_result`.
+
 ## Ready-made conventions
 Pass one to `Planner`, or copy and alter it, as in `Convention { ..windows_x64, reserved_stack_bytes: 0 }`. core/platforms.stet lists their registers and choices.
 
@@ -70,7 +74,7 @@ A type is `:i8` to `:i64`, `:u8` to `:u64`, `:f32`, `:f64`, `:pointer`, `:record
 | `trailing` | `:like_fixed` | How a Signature's `trailing` arguments travel. The others are `:as_integers` and `:on_stack` |
 | `result_address_register` | none | A register for the result's address. With none, it's a hidden first argument |
 | `reserved_stack_bytes` | 0 | Bytes at the stack pointer that hold no argument |
-| `stack_alignment` | 16 | The stack pointer has to be a multiple of this, and stays one |
+| `stack_alignment` | 16 | The stack pointer has to be a multiple of this in every step but `send_result`, and stays one |
 
 Real conventions also need these choices. Each is off by default, and any mix is allowed. A record here may be an array.
 
@@ -97,6 +101,7 @@ These hold for every convention, signature, value and machine.
 - If `send_arguments` succeeds, so does `receive_arguments` by the same plan, into as many bytes as were sent, and it gives every byte of every argument as it was sent.
 - Once the arguments are sent, each copy's register has every byte of its float, with zeros above. With shared positions, as under Windows, no copy is left out because its register is taken.
 - If all four steps use one plan and the machine has the result's registers, the caller gets every byte of the result, and its own stack pointer back. Before `send_result`, the receiver may overwrite any register or byte, but has to put the stack pointer back and leave the memory's size alone.
+- If the stack pointer has moved since `send_arguments`, by anything but a whole multiple of `stack_alignment`, neither receiving step succeeds by that plan.
 - If the arguments were received by the caller's plan, `send_result` with that Reply changes no memory outside that call's result buffer, even if it uses the wrong plan.
 
 **Values are where the convention says** (`Planner.plan`, in the terms of core/placing_rules.stet)
@@ -116,7 +121,8 @@ These hold for every convention, signature, value and machine.
   - it's given too few bytes for the values
   - the machine lacks a register that the step's values name, or that it would write
   - the stack that it needs is outside memory
-  - it's `send_arguments`, and the stack pointer is misaligned or beyond the address space (4 GB with 4-byte words), or the frame would go below `stack_limit`
+  - it's any step but `send_result`, and the stack pointer is misaligned, even if no value is on the stack
+  - it's `send_arguments`, and the stack pointer is beyond the address space (4 GB with 4-byte words), or the frame would go below `stack_limit`
   - an address that it follows reaches outside memory
   - the Reply and the plan disagree about whether the result has a buffer, or about its size
 - `new_arguments` and `new_result` return enough bytes for the steps, all zero.
@@ -141,7 +147,7 @@ In planning and in Fields, some indexes and sums are checked at run time. Using 
 
 These mistakes can give a wrong value with no failure:
 - Planning different types on the two sides, or using a Field from another plan.
-- Receiving the arguments or the result when the stack pointer isn't where the caller's frame begins. On x86-64, that's where it was before `call` pushed the return address.
+- Receiving the arguments or the result when the stack pointer is a whole multiple of `stack_alignment` away from where the caller's frame begins. So with an alignment of a word or less, even a pushed return address or a popped word goes unnoticed.
 - Answering with the Reply of another call whose result's buffer is the same size.
 - Calling `receive_result` by another plan than the one that sent the arguments, even a shorter plan for the same variadic function.
 

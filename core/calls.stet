@@ -48,12 +48,9 @@ pub fn Plan.send_arguments(self, arguments: [u8], edit machine: Machine) fails C
   }
 
   @argument_moves.check_room(arguments, machine)
+  machine.check_alignment(@stack_alignment)
   top = machine.stack_pointer
-  is_aligned = (top & (@stack_alignment - 1)) == 0
-  if not is_aligned or top > min(machine.memory.size, address_space(@word_size)) {
-    fail :bad_stack_pointer(top)
-  }
-
+  if top > min(machine.memory.size, address_space(@word_size)) { fail :bad_stack_pointer(top) }
   if top - @frame_size < machine.stack_limit { fail :stack_overflow }
 
   check_copies(@float_copies, machine)
@@ -63,7 +60,8 @@ pub fn Plan.send_arguments(self, arguments: [u8], edit machine: Machine) fails C
   write_copies(@float_copies, edit machine)
 }
 
-// The receiver's first step. It copies the arguments out of the machine.
+// The receiver's first step. It copies the arguments out of the machine. The stack pointer has to
+// be where the caller's frame begins, so step over a return address that was pushed since.
 //
 // A variadic function can receive its fixed arguments by a plan with no trailing ones, learn from
 // them what follows, and then receive again by the longer plan.
@@ -95,6 +93,7 @@ pub fn Plan.receive_arguments(self, machine: Machine, edit arguments: [u8]) -> R
   claim if succeeds { result.buffer?.size == @result.buffer?.size }
 
   @argument_moves.check_room(arguments, machine)
+  machine.check_alignment(@stack_alignment)
   machine.check_stack(@stack_size)
   @argument_moves.read(machine, edit arguments)
   prove every at, route in @argument_moves.routes {
@@ -144,6 +143,7 @@ pub fn Plan.receive_result(self, edit machine: Machine, edit value: [u8]) fails 
   }
 
   @result_moves.check_room(value, machine)
+  machine.check_alignment(@stack_alignment)
   machine.check_stack(@frame_size)
   if @result.buffer is some(buffer) {
     at = machine.stack_pointer + buffer.offset

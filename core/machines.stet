@@ -32,6 +32,11 @@ internal inline fn Machine.check_stack(self, size: Size) fails CallError {
   if @stack_pointer + size > @memory.size { fail :bad_stack_pointer(@stack_pointer) }
 }
 
+// Fails unless the stack pointer is a multiple of `alignment`, which is a power of two.
+internal inline fn Machine.check_alignment(self, alignment: Size) fails CallError {
+  if (@stack_pointer & (alignment - 1)) != 0 { fail :bad_stack_pointer(@stack_pointer) }
+}
+
 // Fails, changing nothing, if there's no such register.
 internal inline fn Machine.set_integer(edit self, number: Size, word: u64) fails CallError {
   if number >= @integers.size { fail :too_few_registers }

@@ -240,8 +240,10 @@ test "the receiver doesn't read past the end of the stack" {
 }
 
 test "the receiver needs the stack arguments, but not the rest of a frame" {
-  // The address in r2 is 0, so the buffer is below the stack pointer.
-  plan = plan_for([:array(:u8, 24), :f64, :f64])
+  // The address in r2 is 0, so the buffer is below the stack pointer. Any stack pointer is aligned.
+  plan = Planner(Convention { ..small, stack_alignment: 1 })
+    .plan(Signature { parameters: [:array(:u8, 24), :f64, :f64] })
+
   var machine = Machine(3, 64), received = plan.new_arguments()
   machine.stack_pointer = 56
   expect plan.receive_arguments(machine, edit received) succeeds
