@@ -13,6 +13,7 @@
 7. Under a ready-made convention, every value is where that platform's compiled code looks for it, if standard C has its type. Under Windows, it finds a trailing float whether it reads it as a trailing argument or as a fixed one.
 8. Each of the nine choices for real conventions is off by default, and costs me nothing if I don't make it.
 9. Neither the arguments nor the result can be received unless the stack pointer is a multiple of my convention's stack alignment, even if no value is on the stack.
+10. An integer that I set has the bytes that compiled code reads as that number, and I read its integers as it meant them. That's little-endian two's complement, at the field's width.
 
 ## Other rules that a user would notice
 - Trailing arguments are those of a variadic function: each call chooses their number and types. They aren't promoted as C's are.

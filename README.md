@@ -132,7 +132,8 @@ These hold for every convention, signature, value and machine.
 - A path gives a Field exactly when it leads to a scalar, and that has the scalar's offset, size and kind.
 - Setting a Field changes only its own bytes. Reading and writing never allocate.
 - `set_bits` accepts exactly the numbers that fit, and stores them little-endian. `bits` gives them back, and `float` reads those bits at the Field's own width.
-- `set_int` accepts exactly the numbers that fit, and `int` gives them back. They use two's complement, as compiled code does, but no proof or test covers that. It has only been checked by hand.
+- `set_int` accepts exactly the numbers that fit, and stores them little-endian at the Field's own width, in two's complement if it's signed.
+- `int` reads any bytes by that same rule, whoever wrote them. It fails only for an unsigned number that's too large for an Int.
 
 ## What's only tested
 - That `plan` accepts every signature that fits in the address space. The proofs are about the plans that it returns.

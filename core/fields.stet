@@ -88,6 +88,8 @@ pub fn Field.set_bits(self, edit values: [u8], bits: u64) fails FieldError {
 pub fn Field.int(self, values: [u8]) -> Int fails FieldError {
   require @kind != :float, @is_inside(values)
   claim never allocates
+  claim succeeds == (@number_in(values) <= Int.max_value())
+  claim if succeeds { result == @number_in(values) }
 
   bits = @bits(values)
   if @kind == :unsigned { return Int.of(bits) else fail :out_of_range }
@@ -100,7 +102,7 @@ pub fn Field.set_int(self, edit values: [u8], number: Int) fails FieldError {
   claim never allocates
   claim succeeds == @can_hold(number)
   claim if succeeds {
-    @int(values) == number and @leaves_the_rest(old values, values)
+    @number_in(values) == number and @int(values) == number and @leaves_the_rest(old values, values)
   } else {
     values == old values
   }
@@ -188,6 +190,14 @@ internal spec fn leads_to_scalar(type: Type, path: [Int]) -> Bool {
 spec fn Field.can_hold(self, number: Int) -> Bool {
   count = 1 << (8 * @size)
   if @kind == :signed { -count <= 2 * number < count } else { 0 <= number < count }
+}
+
+// The integer that compiled code sees in its bytes. The lowest byte comes first, and a signed type
+// is in two's complement.
+spec fn Field.number_in(self, values: [u8]) -> Int {
+  count = 1 << (8 * @size)
+  unsigned = little_endian(values[@offset..@offset + @size])
+  if @kind == :signed and 2 * unsigned >= count { unsigned - count } else { unsigned }
 }
 
 spec fn Field.leaves_the_rest(self, before: [u8], after: [u8]) -> Bool {

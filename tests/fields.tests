@@ -46,6 +46,28 @@ test "an integer keeps any number in its range, and refuses the rest" (number: I
   }
 }
 
+test "an integer's bytes are little-endian two's complement, at its own width" {
+  cases: List<(Type, Int, List<u8>)> = [
+    (:u8, 7, [0x07]),
+    (:u16, 4660, [0x34, 0x12]),
+    (:i16, -2, [0xfe, 0xff]),
+    (:i32, 7, [0x07, 0, 0, 0]),
+    (:i64, Int.min_value(), [0, 0, 0, 0, 0, 0, 0, 0x80]),
+    (:i8, -128, [0x80]),
+    (:u8, 128, [0x80]),
+    (:u32, 0x8765_4321, [0x21, 0x43, 0x65, 0x87]),
+    (:u64, 0x0807_0605_0403_0201, [1, 2, 3, 4, 5, 6, 7, 8]),
+    (:pointer, 0x40_1000, [0, 0x10, 0x40, 0, 0, 0, 0, 0]),
+  ]
+
+  for (type, number, bytes) in cases {
+    var values = List.filled(bytes.size, u8(0xaa))
+    lone(type).set_int(edit values, number)
+    expect values == bytes
+    expect lone(type).int(bytes) == number
+  }
+}
+
 test "bits reach the values that an Int can't hold" {
   var values = List.filled(8, u8(0))
   lone(:u64).set_bits(edit values, u64.max_value())
