@@ -10,7 +10,7 @@
 4. Each argument is where my convention says, so that compiled code finds it, and adding trailing arguments doesn't move the earlier ones.
 5. Filling and reading the registers never allocates.
 6. A call changes only the registers and memory that its plan names, and one that's refused changes nothing.
-7. Under a ready-made convention, every value is where that platform's compiled code looks for it, if standard C has its type. Under Windows, it finds a trailing float whether it reads it as a trailing argument or as a fixed one.
+7. Under a ready-made convention, every value is where that platform's compiled code looks for it, if a signature can describe its type and standard C has it. An array stands for a record that holds it, and not for C's array parameter. Under Windows, it finds a trailing float whether it reads it as a trailing argument or as a fixed one.
 8. Each of the nine choices for real conventions is off by default, and costs me nothing if I don't make it.
 9. Neither the arguments nor the result can be received unless the stack pointer is a multiple of my convention's stack alignment, even if no value is on the stack.
 10. An integer that I set has the bytes that compiled code reads as that number, and I read its integers as it meant them. That's little-endian two's complement, at the field's width.

@@ -53,7 +53,11 @@ Pass one to `Planner`, or copy and alter it, as in `Convention { ..windows_x64, 
 | `windows_x64` | Yes. test/gcc.stet calls 1,200 functions that gcc compiled as `ms_abi`, on Linux. Of those, 400 are called as variadic but defined with fixed parameters. It hasn't met Microsoft's compiler, or run on Windows |
 | `aarch64_linux` | Once, by hand, and not on a real processor. The plans for 2,000 signatures matched the callers and receivers that rustc 1.95 compiled, which were run by a small interpreter. The tests have only worked cases |
 
-They leave out unions, packed records and vectors. Trailing arguments aren't promoted, so give C's `va_arg` an `:f64` for a float and an `:i32` for a narrower integer. Empty records and arrays of no items aren't standard C. They take nothing under every convention, and a compiler that allows them may place a call that has one differently.
+They leave out unions, packed records, vectors, `long double` and anything that's aligned to more than a word, as by `_Alignas(16)`. A signature can't describe those, and a type with the same size and offsets may be placed elsewhere, with no failure.
+
+An array travels as a record that holds it would. C's array parameter, such as `int a[2]`, is really a pointer, so describe it as `:pointer`.
+
+Trailing arguments aren't promoted, so give C's `va_arg` an `:f64` for a float and an `:i32` for a narrower integer. Empty records and arrays of no items aren't standard C. They take nothing under every convention, and a compiler that allows them may place a call that has one differently.
 
 ## How values are placed
 A type is `:i8` to `:i64`, `:u8` to `:u64`, `:f32`, `:f64`, `:pointer`, `:record(fields)` or `:array(item, count)`. It's laid out as in C, little-endian, with nothing aligned to more than a word.
@@ -139,6 +143,7 @@ These hold for every convention, signature, value and machine.
 - That `plan` accepts every signature that fits in the address space. The proofs are about the plans that it returns.
 - The order of the buffers in the frame, that each begins a whole number of words into it, that the frame is no larger than it has to be, and that a receiver asks for no more of it than the reserved bytes and the stack arguments.
 - That `copies_trailing_floats` leaves the frame's size alone, and that under Windows, trailing arguments can be received by a plan that has them as fixed ones.
+- That an array travels as a record that holds it would.
 - A Convention's defaults, and which BadConvention or CallError a failure gives.
 - That a variadic function which receives by a shorter plan gets its values, and that `Field.float` gives back what was set.
 - That the rules, as the claims state them, are the intended ones. They're compared with a separate plain version on generated conventions and signatures.

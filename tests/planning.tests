@@ -168,6 +168,23 @@ test "a plan agrees with the plain version" (sample: Sample) {
   expect plan.float_copies == model.float_copies(sample.convention(), sample.signature())
 }
 
+fn held_in_record(take type: Type) -> Type {
+  if type is :array(_, _) { :record([type]) } else { type }
+}
+
+test "an array travels as a record that holds it would" (sample: Sample) {
+  planner = Planner(sample.convention())
+  signature = sample.signature()
+  bare = planner.plan(signature)
+  held = planner.plan(Signature {
+    parameters: signature.parameters.map(type => held_in_record(type)),
+    trailing: signature.trailing.map(type => held_in_record(type)),
+    result: held_in_record(signature.result),
+  })
+
+  expect bare.arguments == held.arguments and bare.result == held.result
+}
+
 test "the frame is aligned, and holds everything that's on the stack" (sample: Sample) {
   convention = sample.convention()
   plan = Planner(convention).plan(sample.signature())

@@ -49,6 +49,14 @@ test "System V counts the float registers" {
   expect called_with(plan, plan.new_arguments()).integers[0] == 3
 }
 
+test "System V passes an array by value, and aligns a record on the stack to just a word" {
+  expect places(system_v_x86_64, Signature { parameters: [:array(:i32, 2)] }) == "r7 -> nowhere"
+
+  parameters = List.filled(7, Type.i64) + [Type.record([:i64, :i64])]
+  expect places(system_v_x86_64, Signature { parameters })
+    == "r7 | r6 | r2 | r1 | r8 | r9 | stack[0..8] | stack[8..24] -> nowhere"
+}
+
 test "Windows goes by position, and passes small records as integers" {
   signature = Signature {
     parameters: [:i32, :f64, :record([:f32, :f32]), :f32, :i8],
