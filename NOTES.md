@@ -1,7 +1,7 @@
 # Notes
 
 ## Open questions about the spec
-- **What should happen when a trailing float's copy would land on another argument?** Without shared positions, a fixed argument may already have that float register. With registers r4, r5 and f7, f3, `(f64, ... f64)` puts the fixed f64 in f7 and the trailing one in r4, whose copy would go to f7 too. That would break rules 1 and 2, so that one copy is left out, and the plan doesn't list it. It can't happen under Windows. The other answer would be to refuse such a signature.
+None.
 
 ## Rules that must always hold
 1. With any mix of a convention's choices, the receiver gets exactly the values that I sent, and I get exactly the result that it sent back.
@@ -11,7 +11,7 @@
 5. Filling and reading the registers never allocates.
 6. A call changes only the registers and memory that its plan names, and one that's refused changes nothing.
 7. Under a ready-made convention, every value is where that platform's compiled code looks for it, if a signature can describe its type and standard C has it. An array stands for a record that holds it, and not for C's array parameter. Under Windows, it finds a trailing float whether it reads it as a trailing argument or as a fixed one.
-8. Each of the nine choices for real conventions is off by default, and costs me nothing if I don't make it.
+8. Each of the nine choices for real conventions is off by default. Even if I make none, they cost a call with large records a few nanoseconds.
 9. Neither the arguments nor the result can be received unless the stack pointer is a multiple of my convention's stack alignment, even if no value is on the stack.
 10. An integer that I set has the bytes that compiled code reads as that number, and I read its integers as it meant them. That's little-endian two's complement, at the field's width.
 
@@ -34,9 +34,11 @@
 - Adding trailing arguments may move an earlier argument's buffer, or the result's, but not the place that carries its address.
 - When receiving, a misaligned stack pointer fails as one outside memory does, with `bad_stack_pointer`. That ranks after `too_few_bytes` and `too_few_registers`, and before `bad_address`. `send_result` doesn't check the alignment.
 - The receiver follows the addresses that it's given, wherever in memory they point. It fails on one that reaches outside memory, and for the result's address that happens when the result is sent.
+- Address zero is an address like any other. `stack_limit` only limits the frames that are pushed, and doesn't guard memory against the addresses that a receiver follows.
 - The receiver hands the result's address back only if the convention says so. Only `send_result` needs the machine to have that register.
 - The float count leaves out registers that were closed, used up by a shared position, or given a copy. Only `send_arguments` needs the machine to have its register, which may also be a result register.
 - A trailing float is copied whether `trailing` or `floats_as_integers` put it in an integer register. A float register that was only closed, or used up by a shared position, can take the copy.
+- A copy whose register a fixed argument has is left out, and the signature isn't refused. With registers r4, r5 and f7, f3, `(f64, ... f64)` has the fixed f64 in f7, so the trailing one is only in r4. That can't happen with shared positions, as under Windows.
 - The receiver ignores the copies. Only `send_arguments` needs the machine to have their registers.
 - A trailing argument that's sent `:on_stack` closes no bank of registers. A large one still goes by address, unless large arguments go on the stack. A float record is never large, so it lies there whole.
 - A trailing argument that's sent `:as_integers` is never a float record, so it may be large.

@@ -157,5 +157,7 @@ These mistakes can give a wrong value with no failure:
 - Answering with the Reply of another call whose result's buffer is the same size.
 - Calling `receive_result` by another plan than the one that sent the arguments, even a shorter plan for the same variadic function.
 
+A receiver follows any address that's inside memory, even zero or one below `stack_limit`. So `stack_limit` doesn't protect memory from a caller that you don't trust.
+
 ## Speed
-bench/main.stet times all four steps of a call together. On one x86-64 machine they took 18 ns for three scalars, 34 ns for eight small records and 0.7 ms for 100,000. Making those plans took 0.3 µs, 0.9 µs and 18 ms. Those are for a convention that makes none of the nine choices.
+bench/main.stet times all four steps of a call together. On one x86-64 machine they took 18 ns for three scalars, 34 ns for eight small records and 0.7 ms for 100,000. Making those plans took 0.3 µs, 0.9 µs and 18 ms. Those are for a convention that makes none of the nine choices. Even then, the choices cost a call with large records a few nanoseconds.

@@ -231,6 +231,18 @@ test "the receiver follows an address to wherever it points, but not out of memo
   expect received[8..25] == machine.memory[83..]
 }
 
+test "the receiver follows address zero, even below the stack limit" {
+  large: Type = :array(:u8, 24)
+  plan = Planner(small).plan(Signature { parameters: [large], result: large })
+  var machine = Machine { ..Machine(3, 64), memory: noise(64, 1), stack_limit: 32 }
+  var received = plan.new_arguments()
+  reply = plan.receive_arguments(machine, edit received)
+  expect received == noise(64, 1)[..24]
+
+  plan.send_result(noise(24, 2), reply, edit machine)
+  expect machine.memory[..24] == noise(24, 2)
+}
+
 test "the receiver doesn't read past the end of the stack" {
   var received = noise(16, 1)
   expect plan_for([:f64, :f64])
