@@ -1,4 +1,8 @@
-import argplan { Bank, Convention, Machine, Placement, Plan, Planner, Registers, Signature, Type }
+import argplan {
+  Bank, Convention, Machine, Placement, Planner, Registers, Signature, Type, aarch64_linux,
+  system_v_x86_64, windows_x64,
+}
+import ./helpers { begin_call, plan_for, received_arguments, received_result, reply_from }
 import ./model
 import ./samples { CopyingSample, Sample, noise }
 
@@ -6,8 +10,6 @@ const small = Convention {
   argument_registers: Registers { integers: [2, 1], floats: [0] },
   result_registers: Registers { integers: [0], floats: [0] },
 }
-
-fn plan_for(take parameters: List<Type>) -> Plan { Planner(small).plan(Signature { parameters }) }
 
 // Noise for each value's own bytes, and zeros up to the end of its last word.
 fn values_of(types: [Type], sample: Sample) -> List<u8> {
@@ -22,7 +24,7 @@ fn values_of(types: [Type], sample: Sample) -> List<u8> {
 }
 
 test "a narrow integer fills its word with its sign, or with zeros" {
-  plan = plan_for([:i8, :u8, :i16])
+  plan = plan_for(small, [:i8, :u8, :i16])
   var machine = Machine(3, 64)
   plan.send_arguments(List.filled(24, u8(0x80)), edit machine)
   expect machine.integers == [0, 0x80, 0xffff_ffff_ffff_ff80]
@@ -59,8 +61,7 @@ fn send_like_the_plain_version(sample: Sample) {
   model.put_float_count(sample.convention(), plan.arguments, edit expected)
   expect machine == expected
 
-  var received = plan.new_arguments()
-  reply = plan.receive_arguments(machine, edit received)
+  reply = reply_from(plan, machine)
   returned = noise(plan.new_result().size, Int(sample.seed) + 4)
   plan.send_result(returned, reply, edit machine)
   value = returned[..model.bytes_of(signature.result, word_size).size]
@@ -70,7 +71,7 @@ fn send_like_the_plain_version(sample: Sample) {
 }
 
 test "arguments that can't be sent leave the machine as it was" {
-  plan = plan_for([:i64, :array(:i64, 3)])
+  plan = plan_for(small, [:i64, :array(:i64, 3)])
   arguments = noise(32, 1)
   var machine = Machine(3, 64)
   expect plan.send_arguments(arguments[1..], edit machine) fails :too_few_bytes(32)
@@ -125,7 +126,7 @@ test "the caller needs the registers of the copies, but the receiver doesn't" (
   for_caller = max(for_receiver, plan.float_copies.map(each => each.to + 1).max() else 0)
 
   sent = values_of(signature.parameters + signature.trailing, sample)
-  var machine = sample.machine(plan.frame_size), received = noise(sent.size, 5)
+  var machine = sample.machine(plan.frame_size)
   for count in 0..for_caller {
     before = Machine { ..machine, floats: machine.floats[..count] }
     var short = copy before
@@ -136,16 +137,13 @@ test "the caller needs the registers of the copies, but the receiver doesn't" (
   machine.floats.truncate(for_caller)
   plan.send_arguments(sent, edit machine)
   machine.floats.truncate(for_receiver)
-  _ = plan.receive_arguments(machine, edit received)
-  expect received == sent
+  expect received_arguments(plan, machine) == sent
 }
 
 test "the result needs each register that the plan names, and no other" (sample: Sample) {
   plan = Planner(sample.convention()).plan(sample.signature())
-  var machine = sample.machine(plan.frame_size), arguments = plan.new_arguments()
-  plan.send_arguments(arguments, edit machine)
-  reply = plan.receive_arguments(machine, edit arguments)
-  var value = plan.new_result()
+  var machine = sample.machine(plan.frame_size), value = plan.new_result()
+  reply = begin_call(plan, edit machine)
   for bank in Bank.all {
     var exact = narrowed(machine, [plan.result], bank, 0) else continue
     var short = narrowed(machine, [plan.result], bank, 1) else continue
@@ -158,7 +156,7 @@ test "the result needs each register that the plan names, and no other" (sample:
 
 test "nothing is received into too few bytes" {
   result: Type = each(Type.i8, Type.array(:u8, 20))
-  plan = Planner(small).plan(Signature { parameters: [:i64, :u8], result })
+  plan = plan_for(small, [:i64, :u8], result)
   var machine = Machine(3, 64), arguments = noise(15, 1)
   plan.send_arguments(plan.new_arguments(), edit machine)
   expect plan.receive_arguments(machine, edit arguments) fails :too_few_bytes(16)
@@ -175,10 +173,9 @@ test "the receiver gets exactly the arguments that were sent" (sample: Sample) {
   signature = sample.signature()
   plan = Planner(sample.convention()).plan(signature)
   sent = values_of(signature.parameters + signature.trailing, sample)
-  var machine = sample.machine(plan.frame_size), received = noise(sent.size, 5)
+  var machine = sample.machine(plan.frame_size)
   plan.send_arguments(sent, edit machine)
-  _ = plan.receive_arguments(machine, edit received)
-  expect received == sent
+  expect received_arguments(plan, machine) == sent
 }
 
 test "a receiver that knows only the first few arguments gets those" (sample: Sample) {
@@ -191,24 +188,20 @@ test "a receiver that knows only the first few arguments gets those" (sample: Sa
 
   for known in 0..=signature.trailing.size {
     shorter = planner.plan(Signature { ..signature, trailing: signature.trailing[..known] })
-    var received = shorter.new_arguments()
-    _ = shorter.receive_arguments(machine, edit received)
+    received = received_arguments(shorter, machine)
     expect received == sent[..received.size]
   }
 }
 
 test "the receiver ignores the spare bits of a register" {
-  var machine = Machine(3, 0), received = noise(8, 1)
+  var machine = Machine(3, 0)
   machine.integers[2] = 0xdead_beef_cafe_1234
-  _ = plan_for([:i16]).receive_arguments(machine, edit received)
-  expect received.le64(0) == 0x1234
+  expect received_arguments(plan_for(small, [:i16]), machine).le64(0) == 0x1234
 }
 
 test "with 4-byte words, the receiver ignores the upper half of a register with an address" {
-  large: Type = :array(:u8, 20)
-  plan = Planner(Convention { ..small, word_size: 4 })
-    .plan(Signature { parameters: [large], result: large })
-
+  bytes: Type = :array(:u8, 20)
+  plan = plan_for(Convention { ..small, word_size: 4 }, [bytes], bytes)
   var machine = Machine { ..Machine(3, 0), memory: noise(100, 1) }, received = noise(20, 2)
   machine.integers[2] = 0xdead_beef_0000_0040
   machine.integers[1] = 0xffff_ffff_0000_0007
@@ -220,7 +213,7 @@ test "with 4-byte words, the receiver ignores the upper half of a register with 
 }
 
 test "the receiver follows an address to wherever it points, but not out of memory" {
-  plan = plan_for([:i64, :array(:u8, 17)])
+  plan = plan_for(small, [:i64, :array(:u8, 17)])
   var machine = Machine { ..Machine(3, 0), memory: noise(100, 1) }, received = noise(32, 2)
   machine.integers[1] = each(u64(84), u64(1) << 63, u64.max_value())
   expect plan.receive_arguments(machine, edit received) fails :bad_address(_)
@@ -232,8 +225,8 @@ test "the receiver follows an address to wherever it points, but not out of memo
 }
 
 test "the receiver follows address zero, even below the stack limit" {
-  large: Type = :array(:u8, 24)
-  plan = Planner(small).plan(Signature { parameters: [large], result: large })
+  bytes: Type = :array(:u8, 24)
+  plan = plan_for(small, [bytes], bytes)
   var machine = Machine { ..Machine(3, 64), memory: noise(64, 1), stack_limit: 32 }
   var received = plan.new_arguments()
   reply = plan.receive_arguments(machine, edit received)
@@ -245,7 +238,7 @@ test "the receiver follows address zero, even below the stack limit" {
 
 test "the receiver doesn't read past the end of the stack" {
   var received = noise(16, 1)
-  expect plan_for([:f64, :f64])
+  expect plan_for(small, [:f64, :f64])
     .receive_arguments(Machine(3, 64), edit received) fails :bad_stack_pointer(64)
 
   expect received == noise(16, 1)
@@ -253,9 +246,7 @@ test "the receiver doesn't read past the end of the stack" {
 
 test "the receiver needs the stack arguments, but not the rest of a frame" {
   // The address in r2 is 0, so the buffer is below the stack pointer. Any stack pointer is aligned.
-  plan = Planner(Convention { ..small, stack_alignment: 1 })
-    .plan(Signature { parameters: [:array(:u8, 24), :f64, :f64] })
-
+  plan = plan_for(Convention { ..small, stack_alignment: 1 }, [:array(:u8, 24), :f64, :f64])
   var machine = Machine(3, 64), received = plan.new_arguments()
   machine.stack_pointer = 56
   expect plan.receive_arguments(machine, edit received) succeeds
@@ -268,18 +259,15 @@ test "the caller gets exactly the result, even if the receiver overwrote its arg
 ) {
   signature = sample.signature()
   plan = Planner(sample.convention()).plan(signature)
-  var machine = sample.machine(plan.frame_size), arguments = plan.new_arguments()
+  var machine = sample.machine(plan.frame_size)
   top = machine.stack_pointer
-  plan.send_arguments(arguments, edit machine)
-  reply = plan.receive_arguments(machine, edit arguments)
+  reply = begin_call(plan, edit machine)
 
   machine.integers.fill(u64.max_value())
   machine.memory.fill(0xff)
   sent = values_of([signature.result], sample)
   plan.send_result(sent, reply, edit machine)
-  var received = noise(sent.size, 6)
-  plan.receive_result(edit machine, edit received)
-  expect received == sent and machine.stack_pointer == top
+  expect received_result(plan, edit machine) == sent and machine.stack_pointer == top
 }
 
 test "receiving the result changes nothing but the stack pointer and the value" (sample: Sample) {
@@ -293,44 +281,26 @@ test "receiving the result changes nothing but the stack pointer and the value" 
 }
 
 test "a result that can't be sent or received changes nothing" {
-  plan = Planner(small).plan(Signature { parameters: [], result: :array(:u8, 20) })
-  var machine = Machine(3, 64), arguments = plan.new_arguments(), value = noise(24, 1)
+  plan = plan_for(small, result: :array(:u8, 20))
+  var machine = Machine(3, 64), value = noise(24, 1)
   machine.integers[2] = 45
   before = machine
-  reply = plan.receive_arguments(machine, edit arguments)
+  reply = reply_from(plan, machine)
   expect plan.send_result(value, reply, edit machine) fails :bad_address(45)
   expect plan.send_result(value[1..], reply, edit machine) fails :too_few_bytes(24)
   expect plan.receive_result(edit machine, edit value) fails :bad_stack_pointer(64)
   expect machine == before and value == noise(24, 1)
 }
 
-fn plan_returning(take result: Type) -> Plan {
-  Planner(small).plan(Signature { parameters: [], result })
-}
-
-test "a result isn't written over the stack that lies beyond a smaller buffer" {
-  called = plan_returning(:array(:u8, 24))
-  var machine = Machine(3, 256), arguments = called.new_arguments()
-  machine.stack_pointer = 128
-  called.send_arguments(arguments, edit machine)
-  reply = called.receive_arguments(machine, edit arguments)
-
-  plan_returning(:array(:u8, 96)).send_result(noise(96, 1), reply, edit machine) catch _ {}
-  expect machine.memory[128..].all(byte => byte == 0)
-}
-
 test "a Reply is refused by a plan whose result needs another buffer, or none" {
   results: List<Type> = [:i64, :array(:u8, 23), :array(:u8, 24), :array(:u8, 96)]
   asked = each(0..4)
   answered = (asked + each(1..4)) % 4
-  called = plan_returning(results[asked])
-  var machine = Machine(3, 256), arguments = called.new_arguments()
-  machine.stack_pointer = 128
-  called.send_arguments(arguments, edit machine)
-  reply = called.receive_arguments(machine, edit arguments)
+  var machine = Machine { ..Machine(3, 256), stack_pointer: 128 }
+  reply = begin_call(plan_for(small, result: results[asked]), edit machine)
 
   before = machine
-  other = plan_returning(results[answered])
+  other = plan_for(small, result: results[answered])
   expect other.send_result(noise(96, 1), reply, edit machine) fails :wrong_reply
   expect machine == before
 }
@@ -342,24 +312,27 @@ test "a variadic function can answer by its shorter plan or its longer one" (sam
   sent = values_of([signature.result], sample)
   for (receiving, answering) in [(0, 1), (1, 0), (1, 1)] {
     var machine = sample.machine(plans[0].frame_size)
-    var arguments = plans[0].new_arguments(), received = plans[0].new_result()
-    plans[0].send_arguments(arguments, edit machine)
-    reply = plans[receiving].receive_arguments(machine, edit arguments)
-    plans[answering].send_result(sent, reply, edit machine)
-    plans[0].receive_result(edit machine, edit received)
-    expect received == sent
+    plans[0].send_arguments(plans[0].new_arguments(), edit machine)
+    plans[answering].send_result(sent, reply_from(plans[receiving], machine), edit machine)
+    expect received_result(plans[0], edit machine) == sent
   }
 }
 
 test "a call with thousands of arguments and a record of a megabyte arrives whole" {
-  mixed: List<Type> = [:i64, :record([:f64, :i64]), :array(:f32, 6), :array(:i64, 7)]
-  signature = Signature { parameters: [:array(:u8, 1 << 20)], trailing: mixed.repeat(2000) }
-  plan = Planner(Convention { ..small, largest_direct_record: each(16, 1 << 20), splits: true })
-    .plan(signature)
+  convention = each(
+    Convention { ..small, splits: true },
+    Convention { ..small, splits: true, largest_direct_record: 1 << 20 },
+    system_v_x86_64,
+    windows_x64,
+    aarch64_linux,
+  )
 
+  floats: List<Type> = [:array(:f32, 4), :array(:f32, 6), :array(:f64, 4)]
+  others: List<Type> = [:i64, :record([:f64, :i64]), :array(:i64, 7)]
+  trailing = each(floats + others, others + floats).repeat(2000)
+  plan = Planner(convention).plan(Signature { parameters: [:array(:u8, 1 << 20)], trailing })
   sent = noise(plan.new_arguments().size, 1)
-  var machine = Machine(3, plan.frame_size), received = plan.new_arguments()
+  var machine = Machine(10, plan.frame_size)
   plan.send_arguments(sent, edit machine)
-  _ = plan.receive_arguments(machine, edit received)
-  expect received == sent
+  expect received_arguments(plan, machine) == sent
 }

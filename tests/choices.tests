@@ -1,17 +1,10 @@
 // Each of the choices that real conventions need, alone and where it meets another rule.
 import argplan { Convention, FloatCount, Machine, Planner, Registers, Signature, Trailing, Type }
+import ./helpers { begin_call, large, places, plan_for, received_arguments, reply_from, three_f32 }
 
 const plain = Convention {
   argument_registers: Registers { integers: [1, 2, 3], floats: [4, 5, 6] },
   result_registers: Registers { integers: [0], floats: [0] },
-}
-
-const large: Type = :array(:i64, 3)
-
-// Where each argument goes, and then the result.
-pub fn places(convention: Convention, signature: Signature) -> Text {
-  plan = Planner(convention).plan(signature)
-  "{plan.arguments.map(argument => "{argument}").join(" | ")} -> {plan.result}"
 }
 
 test "a large argument on the stack takes no register, and closes no bank" {
@@ -36,7 +29,7 @@ test "with exact sizes, a record is large unless its size is zero or a power of 
   convention = Convention { ..plain, exact_sizes: true }
   size = each(0..=32)
   bytes: Type = :array(:u8, size)
-  plan = Planner(convention).plan(Signature { parameters: [bytes], result: bytes })
+  plan = plan_for(convention, [bytes], bytes)
   expect (plan.arguments[0].buffer is none) == (size is 0 | 1 | 2 | 4 | 8 | 16)
   expect (plan.result.buffer is none) == (size is 0 | 1 | 2 | 4 | 8)
 }
@@ -47,8 +40,8 @@ test "records as integers leave a lone float in its own bank" {
 }
 
 const floating = Convention { ..plain, float_records: true }
-const three_f32: Type = :array(:f32, 3)
-const three_f64: Type = :array(:f64, 3)
+const f32_array: Type = :array(:f32, 3)
+const f64_array: Type = :array(:f64, 3)
 
 test "a float record takes a register for each float, whatever the other choices about records" {
   convention = Convention {
@@ -59,7 +52,7 @@ test "a float record takes a register for each float, whatever the other choices
     records_as_integers: each(false, true),
   }
 
-  (record, float_size) = each((three_f32, 4), (three_f64, 8))
+  (record, float_size) = each((f32_array, 4), (f64_array, 8))
   signature = Signature { parameters: [record], result: :record([:f32]) }
   expect places(convention, signature) == "f4, f5, f6 -> f0"
   expect Planner(convention).plan(signature).arguments[0].float_size == float_size
@@ -67,7 +60,7 @@ test "a float record takes a register for each float, whatever the other choices
 
 test "with too few registers, a float record lies whole on the stack, or is returned by address" {
   splitting = Convention { ..floating, splits: true }
-  signature = Signature { parameters: [:f32, three_f32, :f32], result: :array(:f32, 2) }
+  signature = Signature { parameters: [:f32, f32_array, :f32], result: :array(:f32, 2) }
   expect places(splitting, signature)
     == "f4 | stack[0..16] | f5 -> stack[16..24], by its address in r1"
   expect places(Convention { ..splitting, backfills: false }, signature)
@@ -77,7 +70,7 @@ test "with too few registers, a float record lies whole on the stack, or is retu
 
 test "what travels as integers isn't a float record, and so may be large" {
   expected = "r1, r2 | stack[0..24], by its address in r3 -> nowhere"
-  signature = Signature { parameters: [], trailing: [three_f32, three_f64] }
+  signature = Signature { parameters: [], trailing: [f32_array, f64_array] }
   expect places(Convention { ..floating, floats_as_integers: true }, signature) == expected
   expect places(Convention { ..floating, trailing: :as_integers }, signature) == expected
   expect places(Convention { ..floating, trailing: :on_stack }, signature)
@@ -85,10 +78,9 @@ test "what travels as integers isn't a float record, and so may be large" {
 }
 
 test "the receiver of a float record ignores what's above each float, and zeroes the gap" {
-  plan = Planner(floating).plan(Signature { parameters: [three_f32] })
-  var machine = Machine(7, 0), received = List.filled(16, u8(0xff))
+  var machine = Machine(7, 0)
   for number in 4..=6 { machine.floats[number] = 0xdead_beef_0000_0000 + u64(number) }
-  _ = plan.receive_arguments(machine, edit received)
+  received = received_arguments(plan_for(floating, [f32_array]), machine)
   expect received.load_le32s(word => word) == [4, 5, 6, 0]
 }
 
@@ -102,10 +94,7 @@ test "a float record that finds too few shared positions gives them back, or clo
     result_address_register: 9,
   }
 
-  signature = Signature {
-    parameters: [:i32, :record([:f32, :f32, :f32]), :i32],
-    result: :record([:f32, :f32]),
-  }
+  signature = Signature { parameters: [:i32, three_f32, :i32], result: :record([:f32, :f32]) }
 
   expect places(convention, signature)
     == "r1 | stack[0..16] | r2 -> stack[16..24], by its address in r9"
@@ -166,28 +155,25 @@ const handing_back = Convention {
 }
 
 test "a plan shows the register that hands an address back, only if there's one to hand back" {
-  returning_large = Signature { parameters: [], result: large }
-  planner = Planner(handing_back)
-  expect planner.plan(returning_large).handed_back_register == 7
-  expect planner.plan(Signature { parameters: [large], result: :i8 }).handed_back_register is none
-  expect Planner(plain).plan(returning_large).handed_back_register is none
+  expect plan_for(handing_back, result: large).handed_back_register == 7
+  expect plan_for(handing_back, [large], :i8).handed_back_register is none
+  expect plan_for(plain, result: large).handed_back_register is none
 }
 
 test "the address that's handed back is the one that the receiver was given" {
-  plan = Planner(handing_back).plan(Signature { parameters: [], result: large })
-  var machine = Machine(8, 64), arguments = plan.new_arguments()
+  plan = plan_for(handing_back, result: large)
+  var machine = Machine(8, 64)
   machine.integers[1] = 5
-  reply = plan.receive_arguments(machine, edit arguments)
+  reply = reply_from(plan, machine)
   machine.integers[1] = 9
   plan.send_result(plan.new_result(), reply, edit machine)
   expect machine.integers == [0, 9, 0, 0, 0, 0, 0, 5]
 }
 
 test "only sending the result needs the register that hands its address back" {
-  plan = Planner(handing_back).plan(Signature { parameters: [], result: large })
-  var machine = Machine(7, 64), arguments = plan.new_arguments(), value = List.filled(24, u8(1))
-  plan.send_arguments(arguments, edit machine)
-  reply = plan.receive_arguments(machine, edit arguments)
+  plan = plan_for(handing_back, result: large)
+  var machine = Machine(7, 64), value = List.filled(24, u8(1))
+  reply = begin_call(plan, edit machine)
   before = machine
   expect plan.send_result(value, reply, edit machine) fails :too_few_registers
   expect machine == before
@@ -195,10 +181,10 @@ test "only sending the result needs the register that hands its address back" {
 }
 
 test "an address that reaches outside memory isn't handed back" {
-  plan = Planner(handing_back).plan(Signature { parameters: [], result: large })
-  var machine = Machine(8, 64), arguments = plan.new_arguments()
+  plan = plan_for(handing_back, result: large)
+  var machine = Machine(8, 64)
   machine.integers[1] = 41
-  reply = plan.receive_arguments(machine, edit arguments)
+  reply = reply_from(plan, machine)
   expect plan.send_result(plan.new_result(), reply, edit machine) fails :bad_address(41)
   expect machine.integers[7] == 0
 }
@@ -220,19 +206,19 @@ test "the float count leaves out the result, and registers that were closed or o
 }
 
 test "every call sends the float count, and only sending the arguments needs its register" {
-  plan = Planner(counting).plan(Signature { parameters: [] })
-  var machine = Machine(8, 0), arguments = plan.new_arguments(), value = plan.new_result()
+  plan = plan_for(counting)
+  var machine = Machine(8, 0), value = plan.new_result()
   machine.integers.fill(u64.max_value())
-  plan.send_arguments(arguments, edit machine)
+  plan.send_arguments(plan.new_arguments(), edit machine)
   expect machine.integers[7] == 0
 
   machine.integers.truncate(7)
-  plan.send_result(value, plan.receive_arguments(machine, edit arguments), edit machine)
+  plan.send_result(value, reply_from(plan, machine), edit machine)
   expect plan.receive_result(edit machine, edit value) succeeds
 }
 
 test "a call that's refused leaves no float count, and one with no register for it sends nothing" {
-  plan = Planner(counting).plan(Signature { parameters: [:f64, large] })
+  plan = plan_for(counting, [:f64, large])
   var short = Machine(7, 64), full = Machine(8, 16)
   expect plan.send_arguments(List.filled(32, u8(1)), edit short) fails :too_few_registers
   expect plan.send_arguments(List.filled(32, u8(1)), edit full) fails :stack_overflow

@@ -1,15 +1,13 @@
-import argplan { Convention, Field, Plan, Planner, Registers, Signature, Type }
+import argplan { Convention, Field, Registers, Type }
+import ./helpers { plan_for }
 
-fn plan_for(take parameters: List<Type>, take result: Type = :record([])) -> Plan {
-  convention = Convention { argument_registers: Registers {}, result_registers: Registers {} }
-  Planner(convention).plan(Signature { parameters, result })
-}
+const no_registers = Convention { argument_registers: Registers {}, result_registers: Registers {} }
 
-fn lone(take type: Type) -> Field { plan_for([type]).argument_field(0) }
+fn lone(take type: Type) -> Field { plan_for(no_registers, [type]).argument_field(0) }
 
 test "a path leads through records and arrays" {
   rows: Type = :record([:u8, :array(:record([:i16, :f32]), 3)])
-  plan = plan_for([:i8, rows], rows)
+  plan = plan_for(no_registers, [:i8, rows], rows)
   field = plan.argument_field(1, [1, 2, 1])
   expect field.offset == 8 + 4 + 16 + 4 and field.size == 4 and field.kind == :float
   expect plan.result_field([1, 2, 1]).offset == 4 + 16 + 4
@@ -101,7 +99,7 @@ test "a number that's too large for an f32 becomes an infinity" {
 }
 
 test "a field knows when the bytes are too few for it" {
-  field = plan_for([:i8, :f32]).argument_field(1)
+  field = plan_for(no_registers, [:i8, :f32]).argument_field(1)
   expect field.is_inside(List.filled(12, u8(0)))
   expect not field.is_inside(List.filled(11, u8(0))) and not field.is_inside("")
 }

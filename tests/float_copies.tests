@@ -1,6 +1,6 @@
 // The second copy of a trailing float, under invented conventions.
 import argplan { Convention, FloatCopy, Machine, Planner, Registers, Signature, Type }
-import ./choices { places }
+import ./helpers { called, places, stale }
 import ./model
 import ./samples { CopyingSample }
 
@@ -16,24 +16,15 @@ fn copies(convention: Convention, signature: Signature) -> List<FloatCopy> {
   Planner(convention).plan(signature).float_copies
 }
 
-const stale = u64.max_value()
-
-// Sends the arguments, whose bytes are 1, 2, 3 and so on, to a machine whose registers are stale.
-fn called(convention: Convention, signature: Signature) -> Machine {
-  plan = Planner(convention).plan(signature)
-  var machine = Machine(8, 64)
-  machine.integers.fill(stale)
-  machine.floats.fill(stale)
-  plan.send_arguments(List.filled_by(plan.new_arguments().size, at => u8(at + 1)), edit machine)
-  machine
-}
+// The bytes 1, 2, 3 and so on, which are enough for three arguments.
+const counted_bytes = List.filled_by(24, at => u8(at + 1))
 
 test "a trailing float is copied to its position in the float list, if that's long enough" {
   signature = Signature { parameters: [:i32], trailing: [:f64, :f64] }
   expect places(copying, signature) == "r4 | r5 | r6 -> nowhere"
   expect copies(copying, signature) == [FloatCopy { argument: 1, from: 5, to: 3 }]
 
-  machine = called(copying, signature)
+  machine = called(Planner(copying).plan(signature), counted_bytes)
   expect machine.integers[5] == 0x100f0e0d0c0b0a09 and machine.floats[3] == 0x100f0e0d0c0b0a09
   expect machine.integers[0] == 0 and machine.floats[7] == stale
 }
@@ -43,7 +34,7 @@ test "a float in two pieces isn't copied, even if just one of them has a registe
   signature = Signature { parameters: [], trailing: [:f32, :f64] }
   expect places(narrow, signature) == "r4 | r5, r6 -> nowhere"
   expect copies(narrow, signature) == [FloatCopy { argument: 0, from: 4, to: 7 }]
-  expect called(narrow, signature).floats[7] == 0x04030201
+  expect called(Planner(narrow).plan(signature), counted_bytes).floats[7] == 0x04030201
 
   pool = Registers { integers: [4], floats: [7] }
   splitting = Convention { ..narrow, argument_registers: pool, splits: true }
@@ -56,7 +47,8 @@ test "a trailing float in a float register or on the stack isn't copied" {
   signature = Signature { parameters: [:i32], trailing: [:f64] }
   like_fixed = Convention { ..copying, trailing: :like_fixed }
   expect places(like_fixed, signature) == "r4 | f7 -> nowhere"
-  expect copies(like_fixed, signature) == [] and called(like_fixed, signature).integers[0] == 1
+  expect copies(like_fixed, signature) == []
+  expect called(Planner(like_fixed).plan(signature), counted_bytes).integers[0] == 1
   expect copies(Convention { ..copying, trailing: :on_stack }, signature) == []
 }
 
@@ -75,7 +67,7 @@ test "no copy goes to a fixed argument's register, but a later float still has i
   signature = Signature { parameters: [:f64], trailing: [:f64, :f64] }
   expect places(copying, signature) == "f7 | r4 | r5 -> nowhere"
   expect copies(copying, signature) == [FloatCopy { argument: 2, from: 5, to: 3 }]
-  expect called(copying, signature).floats[7] == 0x0807060504030201
+  expect called(Planner(copying).plan(signature), counted_bytes).floats[7] == 0x0807060504030201
 }
 
 test "a register that was only closed can take a copy" {

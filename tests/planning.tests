@@ -1,6 +1,7 @@
 import argplan {
   Bank, Convention, Planner, Register, Registers, Signature, Span, TooLarge, Trailing, Type,
 }
+import ./helpers { large, plan_for }
 import ./model
 import ./samples { Sample }
 
@@ -10,8 +11,7 @@ const roomy = Convention {
 }
 
 fn banks(convention: Convention, type: Type) -> List<Bank> {
-  plan = Planner(convention).plan(Signature { parameters: [type] })
-  plan.arguments[0].registers.map(register => register.bank)
+  plan_for(convention, [type]).arguments[0].registers.map(register => register.bank)
 }
 
 test "a convention's defaults are those that README.md lists" {
@@ -70,9 +70,9 @@ test "a value takes as many registers as the convention has, however many that i
 }
 
 test "a large record is copied above the stack arguments, and its address is passed" {
-  large: Type = :array(:u8, 17)
+  just_large: Type = :array(:u8, 17)
   plan = Planner(Convention { ..roomy, argument_registers: Registers { integers: [5] } })
-    .plan(Signature { parameters: [large, :array(:u8, 16), large] })
+    .plan(Signature { parameters: [just_large, :array(:u8, 16), just_large] })
 
   expect plan.arguments[0].registers == [Register { bank: :integer, number: 5 }]
   expect plan.arguments.map(each => each.stack.size) == [0, 16, 8]
@@ -97,22 +97,22 @@ test "trailing arguments follow their own rule" {
 fn integer(number: Size) -> Register { Register { bank: :integer, number } }
 
 test "a small result comes back in registers" {
-  plan = Planner(roomy).plan(Signature { parameters: [:i32], result: :record([:f64, :u8]) })
+  plan = plan_for(roomy, [:i32], :record([:f64, :u8]))
   expect plan.result.buffer is none
   expect plan.result.registers == [Register { bank: :float, number: 0 }, integer(0)]
   expect plan.arguments[0].registers == [integer(0)]
 }
 
 test "a result that's large or doesn't fit takes the first argument register for its address" {
-  result: Type = each(Type.array(:i64, 3), Type.array(:f64, 2))
-  plan = Planner(roomy).plan(Signature { parameters: [:i32], result })
+  result: Type = each(large, Type.array(:f64, 2))
+  plan = plan_for(roomy, [:i32], result)
   expect plan.result.buffer is not none and plan.result.registers == [integer(0)]
   expect plan.arguments[0].registers == [integer(1)]
 }
 
 test "a register that's set aside for the result's address carries nothing else" {
   planner = Planner(Convention { ..roomy, result_address_register: 8 })
-  plan = planner.plan(Signature { parameters: [:i32], result: :array(:i64, 3) })
+  plan = planner.plan(Signature { parameters: [:i32], result: large })
   expect plan.result.buffer is not none and plan.result.registers == [integer(8)]
   expect plan.arguments[0].registers == [integer(0)]
   expect planner.plan(Signature { parameters: [:i32] }).arguments[0].registers == [integer(0)]

@@ -3,24 +3,11 @@ import argplan {
   Convention, FloatCopy, FloatCount, Machine, Plan, Planner, Registers, Signature, Type,
   aarch64_linux, system_v_x86_64, windows_x64,
 }
-import ./choices { places }
+import ./helpers { called, places, received_arguments, reply_from, stale, three_f32, three_i64 }
 import ./samples { CopyingSample, noise }
 
-const three_i64: Type = :record([:i64, :i64, :i64])
-const three_f32: Type = :record([:f32, :f32, :f32])
-
-// A machine whose registers were all ones before the arguments were sent.
-fn called_with(plan: Plan, arguments: [u8]) -> Machine {
-  var machine = Machine(10, 256)
-  machine.integers.fill(u64.max_value())
-  machine.floats.fill(u64.max_value())
-  plan.send_arguments(arguments, edit machine)
-  machine
-}
-
 fn answered(plan: Plan, take machine: Machine) -> Machine {
-  var arguments = plan.new_arguments()
-  plan.send_result(plan.new_result(), plan.receive_arguments(machine, edit arguments), edit machine)
+  plan.send_result(plan.new_result(), reply_from(plan, machine), edit machine)
   machine
 }
 
@@ -31,7 +18,7 @@ test "System V puts a large argument on the stack, and hands a result's address 
 
   plan = Planner(system_v_x86_64).plan(signature)
   expect plan.frame_size == 48 and plan.handed_back_register == 0
-  machine = called_with(plan, plan.new_arguments())
+  machine = called(plan, plan.new_arguments())
   expect machine.integers[0] == 0
   expect answered(plan, machine).integers[0] == u64(machine.stack_pointer + 24)
 }
@@ -46,7 +33,7 @@ test "System V counts the float registers" {
   expect places(system_v_x86_64, signature) == "r7 | f0 | r6 | f1, f2 -> r0"
   plan = Planner(system_v_x86_64).plan(signature)
   expect plan.float_count == FloatCount { register: 0, count: 3 }
-  expect called_with(plan, plan.new_arguments()).integers[0] == 3
+  expect called(plan, plan.new_arguments()).integers[0] == 3
 }
 
 test "System V passes an array by value, and aligns a record on the stack to just a word" {
@@ -95,12 +82,6 @@ fn five_values(plan: Plan) -> List<u8> {
   arguments
 }
 
-fn received_by(plan: Plan, machine: Machine) -> List<u8> {
-  var arguments = plan.new_arguments()
-  _ = plan.receive_arguments(machine, edit arguments)
-  arguments
-}
-
 fn all_fixed(signature: Signature) -> Signature {
   Signature { parameters: signature.parameters + signature.trailing, result: signature.result }
 }
@@ -112,23 +93,23 @@ test "Windows sends a trailing float in both banks" {
   expect plan.float_copies
     == [FloatCopy { argument: 1, from: 2, to: 1 }, FloatCopy { argument: 3, from: 9, to: 3 }]
 
-  machine = called_with(plan, five_values(plan))
+  machine = called(plan, five_values(plan))
   expect machine.integers[2] == 0x4004000000000000 and machine.floats[1] == 0x4004000000000000
   expect machine.integers[9] == 0xbff0000000000000 and machine.floats[3] == 0xbff0000000000000
-  expect machine.floats[0] == u64.max_value() and machine.floats[2] == u64.max_value()
+  expect machine.floats[0] == stale and machine.floats[2] == stale
 
   fixed = Planner(windows_x64).plan(all_fixed(with_floats))
-  expect received_by(fixed, machine) == five_values(fixed)
+  expect received_arguments(fixed, machine) == five_values(fixed)
 }
 
 test "a Windows receiver ignores the copies, and needs no float registers for them" {
   plan = Planner(windows_x64).plan(with_floats)
-  var machine = called_with(plan, five_values(plan))
+  var machine = called(plan, five_values(plan))
   machine.floats[1] = 1
   machine.floats[3] = 3
-  expect received_by(plan, machine) == five_values(plan)
+  expect received_arguments(plan, machine) == five_values(plan)
   machine.floats.clear()
-  expect received_by(plan, machine) == five_values(plan)
+  expect received_arguments(plan, machine) == five_values(plan)
 }
 
 test "a Windows call is refused if a copy has no register, unless the choice is turned off" {
@@ -156,9 +137,9 @@ test "Windows copies a trailing f32 with zeros above, counting a hidden address'
 
   var arguments = noise(16, 1)
   plan.argument_field(1).set_float(edit arguments, 1.0)
-  machine = called_with(plan, arguments)
+  machine = called(plan, arguments)
   expect machine.integers[8] == 0x3f800000 and machine.floats[2] == 0x3f800000
-  expect machine.integers[2] == u64.max_value()
+  expect machine.integers[2] == stale
 }
 
 test "Windows doesn't copy a trailing record of one float" {
@@ -166,7 +147,7 @@ test "Windows doesn't copy a trailing record of one float" {
   expect places(windows_x64, signature) == "r1 | r2 | r8 -> nowhere"
   plan = Planner(windows_x64).plan(signature)
   expect plan.float_copies == []
-  expect called_with(plan, noise(24, 1)).floats.all(word => word == u64.max_value())
+  expect called(plan, noise(24, 1)).floats.all(word => word == stale)
 }
 
 test "Windows trailing arguments can be received as fixed ones" (drawn: CopyingSample) {
@@ -176,7 +157,7 @@ test "Windows trailing arguments can be received as fixed ones" (drawn: CopyingS
   machine.integers.grow_to(10, 0)
   plan.send_arguments(noise(plan.new_arguments().size, drawn.sample.seed), edit machine)
   fixed = Planner(windows_x64).plan(all_fixed(signature))
-  expect received_by(fixed, machine) == received_by(plan, machine)
+  expect received_arguments(fixed, machine) == received_arguments(plan, machine)
 }
 
 test "AArch64 gives each float of a float record a register" {
@@ -196,7 +177,7 @@ test "AArch64 gives each float of a float record a register" {
     plan.argument_field(0, [at]).set_float(edit arguments, F64(at + 1))
   }
 
-  expect called_with(plan, arguments).floats[..3] == [0x3f800000, 0x40000000, 0x40400000]
+  expect called(plan, arguments).floats[..3] == [0x3f800000, 0x40000000, 0x40400000]
 }
 
 test "AArch64 puts a float record that doesn't fit on the stack, and closes the bank" {
@@ -214,7 +195,7 @@ test "AArch64 puts a float record that doesn't fit on the stack, and closes the 
     plan.argument_field(6, [at]).set_float(edit arguments, F64(at + 1))
   }
 
-  machine = called_with(plan, arguments)
+  machine = called(plan, arguments)
   expect machine.memory[machine.stack_pointer..][..12].load_le32s(word => word)
     == [0x3f800000, 0x40000000, 0x40400000]
 
@@ -246,21 +227,4 @@ test "AArch64 has eight registers in each bank, and closes the integers as it do
     == "f0 | f1 | f2 | f3 | f4 | f5 | f6 | f7 | r0 | r1 | r2 | r3 | r4 | r5 | r6 | r7 | stack[0..8] | stack[8..16] -> r0, r1"
   expect places(aarch64_linux, Signature { parameters: [:i8, pair, pair, pair, pair, :i8, :f32] })
     == "r0 | r1, r2 | r3, r4 | r5, r6 | stack[0..16] | stack[16..24] | f0 -> nowhere"
-}
-
-test "thousands of arguments and a record of a megabyte arrive under each ready-made convention" {
-  mixed: List<Type> = [
-    :array(:f32, 4),
-    :i64,
-    :record([:f64, :i64]),
-    :array(:f64, 4),
-    :array(:i64, 7),
-  ]
-  signature = Signature { parameters: [:array(:u8, 1 << 20)], trailing: mixed.repeat(2000) }
-  plan = Planner(each(system_v_x86_64, windows_x64, aarch64_linux)).plan(signature)
-  sent = noise(plan.new_arguments().size, 1)
-  var machine = Machine(10, plan.frame_size), received = plan.new_arguments()
-  plan.send_arguments(sent, edit machine)
-  _ = plan.receive_arguments(machine, edit received)
-  expect received == sent
 }

@@ -2,22 +2,18 @@
 import argplan {
   Convention, Machine, Planner, Registers, Signature, Type, system_v_x86_64, windows_x64,
 }
+import ./helpers {
+  begin_call, called, plan_for, received_arguments, received_result, reply_from, words,
+}
 import ./samples { Sample, noise }
 
 const seven_i64s = Signature { parameters: List.filled(7, Type.i64), result: :i64 }
-
-fn words(numbers: [u64]) -> List<u8> {
-  var bytes = List<u8>()
-  for number in numbers { bytes.put_le64(number) }
-  bytes
-}
 
 const one_to_seven = words([1, 2, 3, 4, 5, 6, 7])
 
 test "a return address that was pushed isn't read as an argument" {
   plan = Planner(system_v_x86_64).plan(seven_i64s)
-  var machine = Machine(16, 1024), received = noise(56, 1)
-  plan.send_arguments(one_to_seven, edit machine)
+  var machine = called(plan, one_to_seven), received = noise(56, 1)
   expect machine.stack_pointer == 1008
 
   machine.stack_pointer = 1000
@@ -26,22 +22,19 @@ test "a return address that was pushed isn't read as an argument" {
   expect received == noise(56, 1)
 
   machine.stack_pointer = 1008
-  _ = plan.receive_arguments(machine, edit received)
-  expect received == one_to_seven
+  expect received_arguments(plan, machine) == one_to_seven
 }
 
 test "a misaligned stack pointer is refused even if no argument is on the stack" {
-  plan = Planner(windows_x64).plan(Signature { parameters: [:i32], result: :i32 })
-  var machine = Machine(16, 1024), received = plan.new_arguments()
-  plan.send_arguments(words([5]), edit machine)
+  plan = plan_for(windows_x64, [:i32], :i32)
+  var machine = called(plan, words([5]))
   expect machine.integers[1] == 5 and machine.stack_pointer == 992
 
   machine.stack_pointer = 984
-  expect plan.receive_arguments(machine, edit received) fails :bad_stack_pointer(984)
+  expect received_arguments(plan, machine) fails :bad_stack_pointer(984)
 
   machine.stack_pointer = 992
-  _ = plan.receive_arguments(machine, edit received)
-  expect received == words([5])
+  expect received_arguments(plan, machine) == words([5])
 }
 
 test "a result isn't read four bytes off after the receiver has popped its address" {
@@ -54,13 +47,12 @@ test "a result isn't read four bytes off after the receiver has popped its addre
     hands_back_address: true,
   }
 
-  plan = Planner(x86).plan(Signature { parameters: [], result: :record([:i32, :i32, :i32]) })
+  plan = plan_for(x86, result: :record([:i32, :i32, :i32]))
   var machine = Machine { ..Machine(16, 1024), stack_pointer: 512 }
-  var arguments = plan.new_arguments(), answer = plan.new_result(), received = noise(12, 1)
-  plan.send_arguments(arguments, edit machine)
+  var answer = plan.new_result(), received = noise(12, 1)
+  reply = begin_call(plan, edit machine)
   expect machine.stack_pointer == 496
 
-  reply = plan.receive_arguments(machine, edit arguments)
   for at, number in [10, 20, 30] { plan.result_field([at]).set_int(edit answer, number) }
   plan.send_result(answer, reply, edit machine)
   machine.stack_pointer = 500
@@ -69,36 +61,32 @@ test "a result isn't read four bytes off after the receiver has popped its addre
   expect machine == before and received == noise(12, 1)
 
   machine.stack_pointer = 496
-  plan.receive_result(edit machine, edit received)
-  expect received.load_le32s(word => word) == [10, 20, 30] and machine.stack_pointer == 512
+  expect received_result(plan, edit machine).load_le32s(word => word) == [10, 20, 30]
+  expect machine.stack_pointer == 512
 }
 
 test "a result can be sent on a misaligned stack pointer, but not received" {
   plan = Planner(system_v_x86_64).plan(seven_i64s)
-  var machine = Machine(16, 1024), arguments = plan.new_arguments(), received = plan.new_result()
-  plan.send_arguments(one_to_seven, edit machine)
-  reply = plan.receive_arguments(machine, edit arguments)
+  var machine = called(plan, one_to_seven)
+  reply = reply_from(plan, machine)
 
   machine.stack_pointer = 1000
   plan.send_result(words([28]), reply, edit machine)
   expect machine.integers[0] == 28
-  expect plan.receive_result(edit machine, edit received) fails :bad_stack_pointer(1000)
+  expect received_result(plan, edit machine) fails :bad_stack_pointer(1000)
 
   machine.stack_pointer = 1008
-  plan.receive_result(edit machine, edit received)
-  expect received == words([28]) and machine.stack_pointer == 1024
+  expect received_result(plan, edit machine) == words([28]) and machine.stack_pointer == 1024
 }
 
 test "the stack pointer only has to be as aligned as the convention says" {
   plan = Planner(Convention { ..system_v_x86_64, stack_alignment: 8 }).plan(seven_i64s)
-  var machine = Machine(16, 1024), arguments = plan.new_arguments(), received = plan.new_result()
-  plan.send_arguments(one_to_seven, edit machine)
+  var machine = called(plan, one_to_seven)
   expect machine.stack_pointer == 1016
+  expect received_arguments(plan, machine) == one_to_seven
 
-  reply = plan.receive_arguments(machine, edit arguments)
-  plan.send_result(words([28]), reply, edit machine)
-  plan.receive_result(edit machine, edit received)
-  expect arguments == one_to_seven and received == words([28]) and machine.stack_pointer == 1024
+  plan.send_result(words([28]), reply_from(plan, machine), edit machine)
+  expect received_result(plan, edit machine) == words([28]) and machine.stack_pointer == 1024
 }
 
 test "receiving works just where the stack pointer is aligned, but a result is sent anywhere" (
@@ -106,13 +94,12 @@ test "receiving works just where the stack pointer is aligned, but a result is s
 ) {
   convention = sample.convention()
   plan = Planner(convention).plan(sample.signature())
-  var sent = sample.machine(plan.frame_size), arguments = plan.new_arguments()
-  plan.send_arguments(arguments, edit sent)
-  reply = plan.receive_arguments(sent, edit arguments)
+  var sent = sample.machine(plan.frame_size)
+  reply = begin_call(plan, edit sent)
 
   // Zeros make any word of the stack a good address, so only the stack pointer can be at fault.
   sent.memory = List.filled(sent.memory.size + 32, u8(0))
-  old_arguments = noise(arguments.size, 1)
+  old_arguments = noise(plan.new_arguments().size, 1)
   old_value = noise(plan.new_result().size, 2)
   for at in sent.stack_pointer - 32..=sent.stack_pointer + 32 {
     before = Machine { ..sent, stack_pointer: at }
@@ -130,7 +117,7 @@ test "receiving works just where the stack pointer is aligned, but a result is s
 }
 
 test "a misaligned stack pointer ranks among the failures as one outside memory does" {
-  plan = Planner(windows_x64).plan(Signature { parameters: [:array(:i64, 3)], result: :i64 })
+  plan = plan_for(windows_x64, [:array(:i64, 3)], :i64)
   at = each(984, 2048)
   var machine = Machine { ..Machine(0, 1024), stack_pointer: at }, values = List.filled(24, u8(0))
   expect plan.receive_arguments(machine, edit values[..7]) fails :too_few_bytes(24)
