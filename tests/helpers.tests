@@ -1,6 +1,24 @@
-// What many tests share: a few types, and short ways to plan a call and take its steps.
-import argplan { Convention, Machine, Plan, Planner, Reply, Signature, Type }
-import ./samples { noise }
+// The conventions and types that many tests share, and short ways to plan a call and take its
+// steps.
+import argplan { Convention, Machine, Plan, Planner, Registers, Reply, Signature, Type }
+import ./model
+import ./samples { Sample, noise }
+
+// Three invented conventions, which leave every choice at its default.
+pub const small = Convention {
+  argument_registers: Registers { integers: [2, 1], floats: [0] },
+  result_registers: Registers { integers: [0], floats: [0] },
+}
+
+pub const plain = Convention {
+  argument_registers: Registers { integers: [1, 2, 3], floats: [4, 5, 6] },
+  result_registers: Registers { integers: [0], floats: [0] },
+}
+
+pub const roomy = Convention {
+  argument_registers: Registers { integers: [0, 1, 2, 3], floats: [0, 1, 2, 3] },
+  result_registers: Registers { integers: [0, 1], floats: [0] },
+}
 
 pub const large: Type = :array(:i64, 3)
 pub const three_i64: Type = :record([:i64, :i64, :i64])
@@ -62,4 +80,16 @@ pub fn received_result(plan: Plan, edit machine: Machine) -> List<u8> {
   var value = noise(plan.new_result().size, 6)
   plan.receive_result(edit machine, edit value)
   value
+}
+
+// Noise for each value's own bytes, and zeros up to the end of its last word.
+pub fn values_of(types: [Type], sample: Sample) -> List<u8> {
+  word_size = sample.convention().word_size
+  var bytes = List<u8>()
+  for type in types {
+    bytes.extend(noise(model.bytes_of(type, word_size).size, sample.seed + bytes.size + 9))
+    bytes.grow_to(bytes.size.round_up(word_size), 0)
+  }
+
+  bytes
 }

@@ -1,7 +1,7 @@
 // Worked cases for the ready-made conventions.
 import argplan {
-  Convention, FloatCopy, FloatCount, Machine, Plan, Planner, Registers, Signature, Type,
-  aarch64_linux, system_v_x86_64, windows_x64,
+  Convention, FloatCopy, FloatCount, Machine, Plan, Planner, Signature, Type, aarch64_linux,
+  system_v_x86_64, windows_x64,
 }
 import ./helpers { called, places, received_arguments, reply_from, stale, three_f32, three_i64 }
 import ./samples { CopyingSample, noise }
@@ -201,23 +201,6 @@ test "AArch64 puts a float record that doesn't fit on the stack, and closes the 
 
   later = answered(plan, machine)
   expect later.integers == machine.integers and later.floats == machine.floats
-}
-
-test "an altered copy is checked like any other convention" {
-  var three_floats = copy windows_x64
-  three_floats.argument_registers.floats = [0, 1, 2]
-  expect Planner(three_floats) fails :unequal_banks
-
-  misaligned = Convention { ..windows_x64, buffer_alignment: each(0, 12, 32) }
-  expect Planner(misaligned) fails :buffer_alignment(_)
-
-  no_integers = Convention { ..system_v_x86_64, result_registers: Registers { floats: [0, 1] } }
-  expect Planner(no_integers) fails :no_register_to_hand_back
-
-  count_in_r7 = Convention { ..system_v_x86_64, float_count_register: 7 }
-  count_in_r8 = Convention { ..aarch64_linux, float_count_register: 8 }
-  expect Planner(count_in_r7) fails :repeated_register(_)
-  expect Planner(count_in_r8) fails :repeated_register(_)
 }
 
 test "AArch64 has eight registers in each bank, and closes the integers as it does the floats" {

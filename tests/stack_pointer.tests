@@ -1,11 +1,46 @@
-// What the steps of a call do when other code has moved the stack pointer.
+// What the steps of a call do when the stack pointer is misaligned, or leaves too little room.
 import argplan {
   Convention, Machine, Planner, Registers, Signature, Type, system_v_x86_64, windows_x64,
 }
 import ./helpers {
-  begin_call, called, plan_for, received_arguments, received_result, reply_from, words,
+  begin_call, called, large, plan_for, received_arguments, received_result, reply_from, small,
+  words,
 }
 import ./samples { Sample, noise }
+
+test "no frame is pushed below the stack limit, or from a bad stack pointer" {
+  plan = plan_for(small, [:i64, large])
+  var machine = Machine { ..Machine(3, 64), stack_limit: 33 }
+  expect plan.send_arguments(noise(32, 1), edit machine) fails :stack_overflow
+  machine.stack_pointer = each(56, 80)
+  expect plan.send_arguments(noise(32, 1), edit machine) fails :bad_stack_pointer(_)
+  expect Machine { ..machine, stack_pointer: 64, stack_limit: 0 } == Machine(3, 64)
+}
+
+test "the receiver doesn't read past the end of the stack" {
+  var received = noise(16, 1)
+  expect plan_for(small, [:f64, :f64])
+    .receive_arguments(Machine(3, 64), edit received) fails :bad_stack_pointer(64)
+
+  expect received == noise(16, 1)
+}
+
+test "the receiver needs the stack arguments, but not the rest of a frame" {
+  // The address in r2 is 0, so the buffer is below the stack pointer. Any stack pointer is aligned.
+  plan = plan_for(Convention { ..small, stack_alignment: 1 }, [:array(:u8, 24), :f64, :f64])
+  var machine = Machine(3, 64), received = plan.new_arguments()
+  machine.stack_pointer = 56
+  expect plan.receive_arguments(machine, edit received) succeeds
+  machine.stack_pointer = 57
+  expect plan.receive_arguments(machine, edit received) fails :bad_stack_pointer(57)
+}
+
+test "a result isn't received from a frame that reaches outside memory" {
+  plan = plan_for(small, result: :array(:u8, 20))
+  var machine = Machine(3, 64), value = noise(24, 1)
+  expect plan.receive_result(edit machine, edit value) fails :bad_stack_pointer(64)
+  expect machine == Machine(3, 64) and value == noise(24, 1)
+}
 
 const seven_i64s = Signature { parameters: List.filled(7, Type.i64), result: :i64 }
 
