@@ -2,7 +2,7 @@
 // package's code.
 import argplan {
   Bank, Convention, FloatCopy, FloatSize, Machine, Placement, Register, Registers, Signature, Span,
-  Type,
+  Trailing, Type,
 }
 
 pub type Byte = padding | integer | float
@@ -98,86 +98,109 @@ fn leading_registers(pieces: [Bank], free: [Slot]) -> List<Register> {
   taken
 }
 
-pub fn plan(convention: Convention, signature: Signature) -> (List<Placement>, Placement) {
-  pieces = pieces_of(signature.result, convention)
-  registers = leading_registers(pieces, slots_of(convention.result_registers, are_shared: false))
-  if registers.size == pieces.size and not is_large(signature.result, convention) {
-    float_size = float_size_of(signature.result, convention)
-    returned = Placement { registers, stack: Span { offset: 0, size: 0 }, float_size }
-    return (placements(convention, signature, is_hidden: false), returned)
+// A value that's placed among the arguments, and the convention that it travels by.
+data Value {
+  type: Type,
+  convention: Convention,
+  by_address: Bool,
+  stays_on_stack: Bool = false,
+  own_register: Size? = none,
+}
+
+fn argument(type: Type, convention: Convention, rule: Trailing) -> Value {
+  own = Convention {
+    ..convention,
+    floats_as_integers: convention.floats_as_integers or rule == :as_integers,
   }
 
-  all = placements(convention, signature, is_hidden: true)
+  Value {
+    type,
+    convention: own,
+    by_address: is_large(type, own) and not own.large_on_stack,
+    stays_on_stack: (is_large(type, own) and own.large_on_stack) or rule == :on_stack,
+  }
+}
+
+pub fn plan(convention: Convention, signature: Signature) -> (List<Placement>, Placement) {
+  arguments = signature.parameters.map(type => argument(type, convention, :like_fixed))
+    + signature.trailing.map(type => argument(type, convention, convention.trailing))
+  if result_in_registers(signature.result, convention) is some(result) {
+    return (placements(arguments, convention), result)
+  }
+
+  hidden = Value {
+    type: signature.result,
+    convention,
+    by_address: true,
+    own_register: convention.result_address_register,
+  }
+
+  all = placements([hidden] + arguments, convention)
   (copy all[1..], all[0])
 }
 
-// If the result's address is hidden among the arguments, its placement comes first.
-fn placements(convention: Convention, signature: Signature, is_hidden: Bool) -> List<Placement> {
-  word_size = convention.word_size
+fn result_in_registers(type: Type, convention: Convention) -> Placement? {
+  pieces = pieces_of(type, convention)
+  registers = leading_registers(pieces, slots_of(convention.result_registers, are_shared: false))
+  if registers.size < pieces.size or is_large(type, convention) { return none }
+  float_size = float_size_of(type, convention)
+  Placement { registers, stack: Span { offset: 0, size: 0 }, float_size }
+}
+
+// Each value takes its place in turn, and then each that goes by address takes its buffer.
+fn placements(values: [Value], convention: Convention) -> List<Placement> {
   var free = slots_of(convention.argument_registers, convention.shared_positions)
-  var out = List<Placement>()
-  var stack: Size = convention.reserved_stack_bytes.round_up(word_size)
-  var types = signature.parameters + signature.trailing
-  as_integers = convention.trailing == :as_integers
-  for_trailing = Convention {
-    ..convention,
-    floats_as_integers: convention.floats_as_integers or as_integers,
-  }
-
-  var rules = signature.parameters.map(_ => convention) + signature.trailing.map(_ => for_trailing)
-  var by_address = List.filled_by(
-    types.size,
-    at => is_large(types[at], rules[at]) and not convention.large_on_stack,
-  )
-  if is_hidden {
-    types.insert(0, signature.result)
-    rules.insert(0, convention)
-    by_address.insert(0, true)
-  }
-
-  for index, type in types {
-    if is_hidden and index == 0 and convention.result_address_register is some(number) {
-      own = Register { bank: :integer, number }
-      out.push(Placement { registers: [own], stack: Span { offset: stack, size: 0 } })
-      continue
+  var stack: Size = convention.reserved_stack_bytes.round_up(convention.word_size)
+  var out = values.map(value => take_place(value, edit free, edit stack))
+  for index, value in values {
+    if value.by_address {
+      out[index].buffer = take_buffer(value.type, convention, edit stack)
     }
-
-    is_trailing = index >= types.size - signature.trailing.size
-    sent: Type = if by_address[index] { :pointer } else { type }
-    pieces = pieces_of(sent, rules[index])
-    float_size = float_size_of(sent, rules[index])
-    var registers = leading_registers(pieces, free)
-    lies_whole = is_large(type, rules[index]) and not by_address[index]
-    if lies_whole or (is_trailing and convention.trailing == :on_stack) {
-      registers = []
-    } else if registers.size < pieces.size {
-      if not convention.backfills {
-        free.retain(slot => slot.all(each => each.bank != pieces[registers.size]))
-      }
-
-      if not convention.splits or float_size is not none { registers = [] }
-    }
-
-    free.retain(slot => not slot.any(each => registers.has(each)))
-    if float_size is not none and not registers.is_empty() {
-      out.push(Placement { registers, stack: Span { offset: stack, size: 0 }, float_size })
-      continue
-    }
-
-    size = (bytes_of(sent, word_size).chunks(word_size).count() - registers.size) * word_size
-    out.push(Placement { registers, stack: Span { offset: stack, size } })
-    stack += size
-  }
-
-  for index, type in types {
-    if not by_address[index] { continue }
-    size = bytes_of(type, word_size).size
-    while stack % convention.buffer_alignment != 0 { stack += 1 }
-    out[index].buffer = Span { offset: stack, size }
-    stack += size.round_up(word_size)
   }
 
   out
+}
+
+fn take_place(value: Value, edit free: List<Slot>, edit stack: Size) -> Placement {
+  no_bytes = Span { offset: stack, size: 0 }
+  if value.own_register is some(number) {
+    return Placement { registers: [Register { bank: :integer, number }], stack: no_bytes }
+  }
+
+  convention = value.convention
+  sent: Type = if value.by_address { :pointer } else { value.type }
+  registers = if value.stays_on_stack { [] } else { take_registers(sent, convention, edit free) }
+  float_size = float_size_of(sent, convention)
+  if float_size is not none and not registers.is_empty() {
+    return Placement { registers, stack: no_bytes, float_size }
+  }
+
+  words = bytes_of(sent, convention.word_size).chunks(convention.word_size).count()
+  span = Span { offset: stack, size: (words - registers.size) * convention.word_size }
+  stack += span.size
+  Placement { registers, stack: span }
+}
+
+fn take_registers(type: Type, convention: Convention, edit free: List<Slot>) -> List<Register> {
+  pieces = pieces_of(type, convention)
+  var registers = leading_registers(pieces, free)
+  if pieces.get(registers.size) is some(short_bank) {
+    if not convention.backfills {
+      free.retain(slot => slot.all(each => each.bank != short_bank))
+    }
+
+    if not convention.splits or float_size_of(type, convention) is not none { registers = [] }
+  }
+
+  free.retain(slot => not slot.any(each => registers.has(each)))
+  registers
+}
+
+fn take_buffer(type: Type, convention: Convention, edit stack: Size) -> Span {
+  while stack % convention.buffer_alignment != 0 { stack += 1 }
+  buffer = Span { offset: stack, size: bytes_of(type, convention.word_size).size }
+  stack += buffer.size.round_up(convention.word_size)
+  buffer
 }
 
 pub fn float_copies(convention: Convention, signature: Signature) -> List<FloatCopy> {
@@ -212,7 +235,7 @@ pub fn put(type: Type, value: [u8], placement: Placement, word_size: Size, edit 
     return put_address(placement, word_size, edit machine)
   }
 
-  if placement.float_size is some(size) { return put_words(value, placement, size, edit machine) }
+  if placement.float_size is some(size) { return put_pieces(value, placement, size, edit machine) }
 
   is_negative = type is :i8 | :i16 | :i32 | :i64 and value[value.size - 1] >= 0x80
   var bytes = copy value
@@ -220,13 +243,13 @@ pub fn put(type: Type, value: [u8], placement: Placement, word_size: Size, edit 
     bytes.push(if is_negative { 0xff } else { 0 })
   }
 
-  put_words(bytes, placement, word_size, edit machine)
+  put_pieces(bytes, placement, word_size, edit machine)
 }
 
 pub fn put_address(placement: Placement, word_size: Size, edit machine: Machine) {
   buffer = placement.buffer else panic("not passed by address")
   address = u64(machine.stack_pointer + buffer.offset)
-  put_words(address.le_bytes()[..word_size], placement, word_size, edit machine)
+  put_pieces(address.le_bytes()[..word_size], placement, word_size, edit machine)
 }
 
 pub fn put_float_count(convention: Convention, arguments: [Placement], edit machine: Machine) {
@@ -246,7 +269,7 @@ pub fn put_copy(value: [u8], to: Size, edit machine: Machine) {
     stack: Span { offset: 0, size: 0 },
   }
 
-  put_words(value, place, value.size, edit machine)
+  put_pieces(value, place, value.size, edit machine)
 }
 
 pub fn hand_back(convention: Convention, result: Placement, edit machine: Machine) {
@@ -256,17 +279,18 @@ pub fn hand_back(convention: Convention, result: Placement, edit machine: Machin
   }
 }
 
-fn put_words(bytes: [u8], placement: Placement, word_size: Size, edit machine: Machine) {
+// Each register takes the next `piece_size` bytes, with zeros above, and the stack takes the rest.
+fn put_pieces(bytes: [u8], placement: Placement, piece_size: Size, edit machine: Machine) {
   for piece, register in placement.registers {
     var word = u64(0)
-    for at in 0..word_size { word |= u64(bytes[piece * word_size + at]) << (8 * at) }
+    for at in 0..piece_size { word |= u64(bytes[piece * piece_size + at]) << (8 * at) }
     match register.bank {
       :integer => machine.integers[register.number] = word
       :float => machine.floats[register.number] = word
     }
   }
 
-  for at, byte in bytes[placement.registers.size * word_size..] {
+  for at, byte in bytes[placement.registers.size * piece_size..] {
     machine.memory[machine.stack_pointer + placement.stack.offset + at] = byte
   }
 }
