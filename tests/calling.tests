@@ -1,8 +1,9 @@
 // What sending writes in a machine, and what a receiver reads from it.
 import argplan {
-  Convention, Machine, Planner, Signature, Type, aarch64_linux, system_v_x86_64, windows_x64,
+  Convention, Machine, Planner, Registers, Signature, Type, aarch64_linux, system_v_x86_64,
+  windows_x64,
 }
-import ./helpers { plan_for, received_arguments, reply_from, small, values_of }
+import ./helpers { called, plan_for, received_arguments, reply_from, small, values_of }
 import ./model
 import ./samples { CopyingSample, Sample, noise }
 
@@ -12,6 +13,28 @@ test "a narrow integer fills its word with its sign, or with zeros" {
   plan.send_arguments(List.filled(24, u8(0x80)), edit machine)
   expect machine.integers == [0, 0x80, 0xffff_ffff_ffff_ff80]
   expect machine.stack_pointer == 48 and machine.memory.le64(48) == 0xffff_ffff_ffff_8080
+}
+
+test "with 4-byte words, an i64 may be split, and a sign fills just a word" {
+  convention = Convention {
+    word_size: 4,
+    argument_registers: Registers { integers: [0, 1] },
+    result_registers: Registers {},
+    splits: true,
+  }
+
+  plan = plan_for(convention, [:i8, :i64, :i16])
+  expect plan.arguments.map(each => "{each}") == ["r0", "r1, stack[0..4]", "stack[4..8]"]
+  expect plan.argument_offsets == [0, 4, 12]
+
+  var arguments = plan.new_arguments()
+  for index, number in [-2, 0x1122_3344_5566_7788, -3] {
+    plan.argument_field(index).set_int(edit arguments, number)
+  }
+
+  machine = called(plan, arguments)
+  expect machine.integers[..2] == [0xffff_fffe, 0x5566_7788] and machine.stack_pointer == 1008
+  expect machine.memory[1008..1016] == [0x44, 0x33, 0x22, 0x11, 0xfd, 0xff, 0xff, 0xff]
 }
 
 test "sending changes just what the plain version does" (sample: Sample) {

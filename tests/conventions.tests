@@ -69,6 +69,32 @@ test "the float count can't be in an argument's register, or the result address'
   expect Planner(Convention { ..own_address, float_count_register: each(0, 4) }) succeeds
 }
 
+test "a convention with several faults is refused for them in a fixed order" {
+  var convention = Convention {
+    argument_registers: Registers { integers: [1, 2], floats: [0] },
+    result_registers: Registers { floats: [3, 3] },
+    stack_alignment: 12,
+    shared_positions: true,
+    buffer_alignment: 32,
+    hands_back_address: true,
+    float_count_register: 2,
+  }
+
+  expect Planner(convention) fails :repeated_register(Register { bank: :float, number: 3 })
+  convention.result_registers.floats = [3]
+  expect Planner(convention) fails :stack_alignment(12)
+  convention.stack_alignment = 16
+  expect Planner(convention) fails :unequal_banks
+  convention.shared_positions = false
+  expect Planner(convention) fails :buffer_alignment(32)
+  convention.buffer_alignment = 16
+  expect Planner(convention) fails :no_register_to_hand_back
+  convention.hands_back_address = false
+  expect Planner(convention) fails :repeated_register(Register { bank: :integer, number: 2 })
+  convention.float_count_register = 0
+  expect Planner(convention) succeeds
+}
+
 test "an altered copy is checked like any other convention" {
   var three_floats = copy windows_x64
   three_floats.argument_registers.floats = [0, 1, 2]

@@ -16,3 +16,11 @@ test "a failure says what was wrong" {
   expect "{CallError.bad_address(45)}" == "the value at address 45 reaches outside memory"
   expect "{FieldError.out_of_range}" == "the number doesn't fit its type"
 }
+
+test "a step's failure says what it lacked" {
+  expect "{CallError.too_few_bytes(24)}" == "the plan needs 24 bytes to hold the values"
+  expect "{CallError.bad_stack_pointer(1000)}"
+    == "the stack pointer 1000 is misaligned, or reaches outside memory"
+  expect "{CallError.stack_overflow}" == "the stack has no room for the call"
+  expect "{CallError.wrong_reply}" == "the reply is from a call with another result type"
+}

@@ -1,7 +1,10 @@
 // Where a result goes, how its address is handed back, and which Reply it can be sent with.
-import argplan { Convention, Machine, Planner, Register, Registers, Signature, Type }
+import argplan {
+  Convention, Machine, Planner, Register, Registers, Signature, Type, system_v_x86_64,
+}
 import ./helpers {
-  begin_call, large, places, plain, plan_for, received_result, reply_from, roomy, small, values_of,
+  begin_call, large, places, plain, plan_for, received_result, reply_from, roomy, small, three_i64,
+  values_of, words,
 }
 import ./samples { Sample, noise }
 
@@ -49,6 +52,22 @@ test "the caller gets exactly the result, even if the receiver overwrote its arg
   sent = values_of([signature.result], sample)
   plan.send_result(sent, reply, edit machine)
   expect received_result(plan, edit machine) == sent and machine.stack_pointer == top
+}
+
+test "calls nest, and each Reply keeps its own call's address" {
+  plan = plan_for(system_v_x86_64, result: three_i64)
+  var machine = Machine(16, 1024)
+  outer = begin_call(plan, edit machine)
+  expect machine.stack_pointer == 992 and machine.integers[7] == 992
+
+  inner = begin_call(plan, edit machine)
+  expect machine.stack_pointer == 960 and machine.integers[7] == 960
+  plan.send_result(words([1, 2, 3]), inner, edit machine)
+  expect received_result(plan, edit machine) == words([1, 2, 3]) and machine.stack_pointer == 992
+
+  plan.send_result(words([4, 5, 6]), outer, edit machine)
+  expect machine.integers[0] == 992
+  expect received_result(plan, edit machine) == words([4, 5, 6]) and machine.stack_pointer == 1024
 }
 
 test "receiving the result changes nothing but the stack pointer and the value" (sample: Sample) {
@@ -117,6 +136,26 @@ test "only sending the result needs the register that hands its address back" {
   expect plan.send_result(value, reply, edit machine) fails :too_few_registers
   expect machine == before
   expect plan.receive_result(edit machine, edit value) succeeds
+}
+
+test "a bad address ranks before a missing register to hand it back in" {
+  in_r16 = Convention { ..system_v_x86_64, result_registers: Registers { integers: [16] } }
+  plan = plan_for(in_r16, result: three_i64)
+  value = words([1, 2, 3])
+  var machine = Machine(16, 1024)
+  machine.integers[7] = 1001
+  var before = machine
+  expect plan.send_result(value, reply_from(plan, machine), edit machine) fails :bad_address(1001)
+  expect machine == before
+
+  machine.integers[7] = 1000
+  before = machine
+  expect plan.send_result(value, reply_from(plan, machine), edit machine) fails :too_few_registers
+  expect machine == before
+
+  unaltered = plan_for(system_v_x86_64, result: three_i64)
+  unaltered.send_result(value, reply_from(unaltered, machine), edit machine)
+  expect machine.integers[0] == 1000 and machine.memory[1000..] == value
 }
 
 test "an address that reaches outside memory isn't handed back" {

@@ -4,7 +4,7 @@ import argplan {
 }
 import ./helpers {
   begin_call, called, large, plan_for, received_arguments, received_result, reply_from, small,
-  words,
+  three_i64, words,
 }
 import ./samples { Sample, noise }
 
@@ -15,6 +15,22 @@ test "no frame is pushed below the stack limit, or from a bad stack pointer" {
   machine.stack_pointer = each(56, 80)
   expect plan.send_arguments(noise(32, 1), edit machine) fails :bad_stack_pointer(_)
   expect Machine { ..machine, stack_pointer: 64, stack_limit: 0 } == Machine(3, 64)
+}
+
+test "a stack overflow ranks after an argument's missing register, and before a copy's" {
+  planner = Planner(windows_x64)
+  variadic = planner.plan(Signature { parameters: [:i32], trailing: [:f64] })
+  fixed = planner.plan(Signature { parameters: [:i32, :f64] })
+  before = Machine { ..Machine(16, 1024), floats: [0], stack_limit: each(993, 992) }
+  var machine = copy before
+  if before.stack_limit == 993 {
+    expect variadic.send_arguments(noise(16, 1), edit machine) fails :stack_overflow
+  } else {
+    expect variadic.send_arguments(noise(16, 1), edit machine) fails :too_few_registers
+  }
+
+  expect fixed.send_arguments(noise(16, 1), edit machine) fails :too_few_registers
+  expect machine == before
 }
 
 test "the receiver doesn't read past the end of the stack" {
@@ -112,6 +128,29 @@ test "a result can be sent on a misaligned stack pointer, but not received" {
 
   machine.stack_pointer = 1008
   expect received_result(plan, edit machine) == words([28]) and machine.stack_pointer == 1024
+}
+
+test "a result in registers isn't sent while the stack pointer is beyond memory" {
+  plan = plan_for(system_v_x86_64, result: :i64)
+  var machine = Machine(16, 1024)
+  reply = begin_call(plan, edit machine)
+  machine.stack_pointer = 1025
+  before = machine
+  expect plan.send_result(words([28]), reply, edit machine) fails :bad_stack_pointer(1025)
+  expect machine == before
+
+  machine.stack_pointer = 1024
+  plan.send_result(words([28]), reply, edit machine)
+  expect machine.integers[0] == 28
+}
+
+test "a result that goes by address is sent wherever the stack pointer is" {
+  plan = plan_for(system_v_x86_64, result: three_i64)
+  var machine = Machine(16, 1024)
+  reply = begin_call(plan, edit machine)
+  machine.stack_pointer = 1025
+  plan.send_result(words([1, 2, 3]), reply, edit machine)
+  expect machine.integers[0] == 992 and machine.memory[992..1016] == words([1, 2, 3])
 }
 
 test "the stack pointer only has to be as aligned as the convention says" {
