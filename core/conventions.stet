@@ -13,7 +13,8 @@ pub data Convention {
   result_registers: Registers,
   // The integer register that carries that address. With none, it's a hidden first argument.
   result_address_register: Size? = none,
-  // A record or an array of more bytes than this is large. It's copied, and passed by its address.
+  // A record or an array of more bytes than this is large, unless it's a float record. A large
+  // result goes by address, and so does a large argument unless `large_on_stack` is set.
   largest_direct_record: Size = 16,
   // Whether a value may begin in the last registers and end on the stack.
   splits: Bool = false,
@@ -23,7 +24,8 @@ pub data Convention {
   // Whether floats travel in integer registers, as on a processor that has no others.
   floats_as_integers: Bool = false,
   trailing: Trailing = :like_fixed,
-  // Bytes at the stack pointer that hold no argument, such as room for a return address.
+  // Bytes at the start of the frame that hold no argument, such as the 32 in which a Windows
+  // function may save its registers. A return address that's pushed below the frame isn't counted.
   reserved_stack_bytes: Size = 0,
   // The stack pointer is a multiple of this at each call. It has to be a power of two.
   stack_alignment: Size = 16,
@@ -90,41 +92,57 @@ internal spec fn Convention.is_valid(self) -> Bool {
     and if @result_address_register is some(number) { not @argument_registers.integers.has(number) }
 }
 
+// A convention with several faults is refused for the first, so callers can see this order.
 pub fn check(convention: Convention) fails BadConvention {
   claim succeeds == convention.is_valid()
 
-  refuse_repeats(convention.argument_registers.integers, :integer)
-  refuse_repeats(convention.argument_registers.floats, :float)
-  refuse_repeats(convention.result_registers.integers, :integer)
-  refuse_repeats(convention.result_registers.floats, :float)
-  if convention.result_address_register is some(number)
-      and convention.argument_registers.integers.has(number) {
-    fail :repeated_register(Register { bank: :integer, number })
-  }
+  refuse_repeats(convention.argument_registers)
+  refuse_repeats(convention.result_registers)
+  convention.refuse_clash(convention.result_address_register)
+  convention.check_stack_alignment()
+  convention.check_shared_positions()
+  convention.check_buffer_alignment()
+  convention.check_handing_back()
+  convention.refuse_clash(convention.float_count_register, also: convention.result_address_register)
+}
 
-  alignment = convention.stack_alignment
-  if not alignment.is_power_of_two() { fail :stack_alignment(alignment) }
-
-  pool = convention.argument_registers
-  if convention.shared_positions and pool.integers.size != pool.floats.size { fail :unequal_banks }
-
-  // A buffer's address is only as aligned as the stack pointer that it's counted from.
-  if not convention.buffer_alignment.is_power_of_two() or convention.buffer_alignment > alignment {
-    fail :buffer_alignment(convention.buffer_alignment)
-  }
-
-  if convention.hands_back_address and convention.result_registers.integers.is_empty() {
-    fail :no_register_to_hand_back
-  }
-
-  if convention.float_count_register is some(number)
-      and (pool.integers.has(number) or convention.result_address_register == number) {
+// An integer register that's set aside for one job can't be an argument register, or `also`.
+fn Convention.refuse_clash(self, set_aside: Size?, also: Size? = none) fails BadConvention {
+  number = set_aside else return
+  if @argument_registers.integers.has(number) or also == number {
     fail :repeated_register(Register { bank: :integer, number })
   }
 }
 
+fn Convention.check_stack_alignment(self) fails BadConvention {
+  if not @stack_alignment.is_power_of_two() { fail :stack_alignment(@stack_alignment) }
+}
+
+fn Convention.check_shared_positions(self) fails BadConvention {
+  pool = @argument_registers
+  if @shared_positions and pool.integers.size != pool.floats.size { fail :unequal_banks }
+}
+
+// A buffer's address is only as aligned as the stack pointer that it's counted from.
+fn Convention.check_buffer_alignment(self) fails BadConvention {
+  if not @buffer_alignment.is_power_of_two() or @buffer_alignment > @stack_alignment {
+    fail :buffer_alignment(@buffer_alignment)
+  }
+}
+
+fn Convention.check_handing_back(self) fails BadConvention {
+  if @hands_back_address and @result_registers.integers.is_empty() {
+    fail :no_register_to_hand_back
+  }
+}
+
 // A register that was listed twice would be given to two values.
-fn refuse_repeats(numbers: [Size], bank: Bank) fails BadConvention {
+inline fn refuse_repeats(pool: Registers) fails BadConvention {
+  refuse_repeats_in(pool.integers, :integer)
+  refuse_repeats_in(pool.floats, :float)
+}
+
+fn refuse_repeats_in(numbers: [Size], bank: Bank) fails BadConvention {
   claim succeeds == has_no_repeats(numbers)
 
   var seen = Set<Size>()
