@@ -1,5 +1,7 @@
 // The simulated processor that a plan fills and reads.
 
+import ./placing { Bank, Register }
+
 // An address is an index into `memory`, which is little-endian. The stack grows down, and no call
 // takes it below `stack_limit`.
 pub data Machine {
@@ -19,6 +21,27 @@ pub fn Machine.new(register_count: Size, memory_size: Size) -> Machine {
     memory: List.filled(memory_size, u8(0)),
     stack_pointer: memory_size,
   }
+}
+
+// How many registers of each bank a machine has to have.
+internal data RegistersNeeded { integers: Int = 0, floats: Int = 0 }
+
+internal inline fn RegistersNeeded.include(edit self, bank: Bank, number: Size) {
+  match bank {
+    :integer => @integers = max(@integers, number + 1)
+    :float => @floats = max(@floats, number + 1)
+  }
+}
+
+internal inline fn RegistersNeeded.include_all(edit self, registers: [Register]) {
+  claim is_raised(old @integers, @integers, :integer, registers)
+  claim is_raised(old @floats, @floats, :float, registers)
+
+  for register in registers { @include(register.bank, register.number) }
+}
+
+internal inline fn Machine.check_registers(self, needed: RegistersNeeded) fails CallError {
+  if @integers.size < needed.integers or @floats.size < needed.floats { fail :too_few_registers }
 }
 
 // Returns an address as an index, if memory has `size` bytes there.
@@ -46,6 +69,14 @@ internal inline fn Machine.set_integer(edit self, number: Size, word: u64) fails
 // It has that integer register, if one is named.
 internal spec fn Machine.has_integer(self, register: Size?) -> Bool {
   if register is some(number) { number < @integers.size }
+}
+
+// A bank's count has risen just enough to take in those of the registers that are in the bank.
+internal spec fn is_raised(before: Int, after: Int, bank: Bank, registers: [Register]) -> Bool {
+  before <= after
+    and (every register in registers { register.bank != bank or register.number < after })
+    and (after == before
+      or any register in registers { register.bank == bank and register.number == after - 1 })
 }
 
 pub type CallError =

@@ -7,7 +7,7 @@ part moves/compiling, moves/reading, moves/writing
 part proofs/moves, proofs/reading, proofs/writing
 
 import ./layouts { Layout, WordSize, address_space, rounded_up }
-import ./machines { CallError, Machine }
+import ./machines { CallError, Machine, RegistersNeeded, is_raised }
 import ./placing { Bank, Placement, Register }
 import ./routes {
   Route, address_route, byte_at, has_buffers, has_registers, were_received, route_of,
@@ -28,6 +28,13 @@ data Block { value_at: Size, stack_at: Size, size: Size }
 data Indirect { block: Block, carrier: Carrier }
 type Carrier = register(Size) | stack(Size)
 
+// A result that goes by address. Only that address is moved with the arguments, since it's the
+// receiver that fills the buffer.
+data HiddenResult { buffer_at: Size, carrier: Carrier }
+
+// The bytes in one load or store. That's a word, or half of one for a HalfMove.
+type Width = Int where it == 4 or it == 8
+
 pub type Moves {
   pub readonly word_size: WordSize,
   integers: List<WordMove> = [],
@@ -36,13 +43,10 @@ pub type Moves {
   stack_words: List<WordMove> = [],
   blocks: List<Block> = [],
   indirects: List<Indirect> = [],
-  // Only its address is moved with the arguments, since the receiver fills its buffer.
-  hidden_result: Indirect? = none,
+  hidden_result: HiddenResult? = none,
   // Whether any value has stack bytes or a buffer. Most calls can skip those loops with one test.
   uses_memory: Bool = false,
-  // How many registers of each bank a machine has to have.
-  integer_count: Int = 0,
-  float_count: Int = 0,
+  registers_needed: RegistersNeeded = RegistersNeeded {},
   pub readonly values_size: Size = 0,
   // What the moves carry out.
   pub readonly routes: ProofOnly<List<Route>> = proof_only([]),
@@ -52,36 +56,33 @@ pub inline fn Moves.check_room(self, values: [u8], machine: Machine) fails CallE
   claim if @is_sound() { succeeds == @has_room(values, machine) }
 
   if values.size < @values_size { fail :too_few_bytes(@values_size) }
-  if machine.integers.size < @integer_count or machine.floats.size < @float_count {
-    fail :too_few_registers
-  }
+  machine.check_registers(@registers_needed)
 }
 
 internal spec fn Moves.has_room(self, values: [u8], machine: Machine) -> Bool {
   values.size >= @values_size and has_registers(machine, @routes)
 }
 
-inline fn low_word(word_size: WordSize, bits: u64) -> u64 {
+inline fn low_bytes(width: Width, bits: u64) -> u64 {
   claim every at in 0..8 {
-    byte_of(result, at) == if at < word_size { byte_of(bits, at) } else { 0 }
+    byte_of(result, at) == if at < width { byte_of(bits, at) } else { 0 }
   }
 
-  if word_size == 8 { bits } else { bits & 0xffff_ffff }
+  if width == 8 { bits } else { bits & 0xffff_ffff }
 }
 
-inline fn load(word_size: WordSize, bytes: [u8], at: Int) -> u64 {
+inline fn load(width: Width, bytes: [u8], at: Int) -> u64 {
   claim every offset in 0..8 {
-    byte_of(result, offset) == if offset < word_size { byte_at(bytes, at + offset) } else { 0 }
+    byte_of(result, offset) == if offset < width { byte_at(bytes, at + offset) } else { 0 }
   }
 
-  if word_size == 8 { bytes.load_le64(at) } else { bytes.load_le32(at) }
+  if width == 8 { bytes.load_le64(at) } else { bytes.load_le32(at) }
 }
 
-inline fn store(word_size: WordSize, edit bytes: [u8], at: Int, word: u64) {
+inline fn store(width: Width, edit bytes: [u8], at: Int, word: u64) {
   claim every index, byte in bytes {
-    byte
-      == if at <= index < at + word_size { byte_of(word, index - at) } else { (old bytes)[index] }
+    byte == if at <= index < at + width { byte_of(word, index - at) } else { (old bytes)[index] }
   }
 
-  if word_size == 8 { bytes.store_le64(at, word) } else { bytes.store_le32(at, u32(word)) }
+  if width == 8 { bytes.store_le64(at, word) } else { bytes.store_le32(at, u32(word)) }
 }

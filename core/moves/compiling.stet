@@ -21,8 +21,10 @@ pub fn Moves.add(edit self, layout: Layout, placement: Placement) -> Size {
   spec before = self
   start = @values_size
   @values_size += layout.size.round_up(@word_size)
-  if @indirect(start, placement) is some(indirect) {
-    @indirects.push(indirect)
+  @registers_needed.include_all(placement.registers)
+  if placement.buffer is some(buffer) {
+    block = Block { value_at: start, stack_at: buffer.offset, size: buffer.size }
+    @indirects.push(Indirect { block, carrier: carrier_of(placement) })
   } else if placement.float_size is some(size) and size < @word_size {
     @add_halves(start, layout, placement)
   } else {
@@ -38,6 +40,7 @@ pub fn Moves.add(edit self, layout: Layout, placement: Placement) -> Size {
   start
 }
 
+// It adds nothing for a result that doesn't go by address.
 pub fn Moves.add_hidden_result(edit self, placement: Placement) {
   spec route = address_route(old @values_size, placement, old @word_size)
 
@@ -47,20 +50,17 @@ pub fn Moves.add_hidden_result(edit self, placement: Placement) {
   claim @is_sound() and @has_hidden_result() == (placement.buffer is not none)
   claim @routes == if placement.buffer is none { old @routes } else { old @routes + [route] }
 
-  @hidden_result = @indirect(0, placement) else return
+  buffer = placement.buffer else return
+  @registers_needed.include_all(placement.registers)
+  @hidden_result = HiddenResult { buffer_at: buffer.offset, carrier: carrier_of(placement) }
   @uses_memory = true
   @routes = proof_only(@routes + [route])
 }
 
-// Returns none if the value isn't passed by address.
-fn Moves.indirect(edit self, value_at: Size, placement: Placement) -> Indirect? {
-  buffer = try placement.buffer
-  block = Block { value_at, stack_at: buffer.offset, size: buffer.size }
-  register = placement.registers.first()
-    else return Indirect { block, carrier: :stack(placement.stack.offset) }
-
-  @integer_count = max(@integer_count, register.number + 1)
-  Indirect { block, carrier: :register(register.number) }
+// The place that carries the address of a value's buffer.
+fn carrier_of(placement: Placement) -> Carrier {
+  register = placement.registers.first() else return :stack(placement.stack.offset)
+  :register(register.number)
 }
 
 fn Moves.add_to_registers(edit self, start: Size, layout: Layout, placement: Placement) {
@@ -74,14 +74,8 @@ fn Moves.add_to_registers(edit self, start: Size, layout: Layout, placement: Pla
   for piece, register in placement.registers {
     move = word_move(layout, start, piece * word_size, register.number, word_size)
     match register.bank {
-      :integer => {
-        @integers.push(move)
-        @integer_count = max(@integer_count, register.number + 1)
-      }
-      :float => {
-        @floats.push(move)
-        @float_count = max(@float_count, register.number + 1)
-      }
+      :integer => @integers.push(move)
+      :float => @floats.push(move)
     }
   }
 }
@@ -97,7 +91,6 @@ fn Moves.add_halves(edit self, start: Size, layout: Layout, placement: Placement
     offset = 4 * piece
     has_gap = offset + 4 == layout.size and layout.size % 8 != 0
     @halves.push(HalfMove { value_at: start + offset, number: register.number, has_gap })
-    @float_count = max(@float_count, register.number + 1)
   }
 }
 

@@ -175,13 +175,16 @@ pub inline fn copy_padded(word_size: WordSize, buffer: [u8], edit value: [u8]) {
       == if at < rounded_up(buffer.size, word_size) { byte_at(buffer, at) } else { (old value)[at] }
   }
 
-  store(word_size, edit value, (buffer.size - 1) & ~(word_size - 1), 0)
+  // This rounds the last byte's offset down to a word. A mask can, as a word's size is a power of
+  // two, and it saves a division in a caller whose word size isn't a literal.
+  last_word_at = (buffer.size - 1) & ~(word_size - 1)
+  store(word_size, edit value, last_word_at, 0)
   value[..buffer.size].copy_from(buffer)
 }
 
 inline fn Carrier.address(self, word_size: WordSize, machine: Machine) -> u64 {
   match self {
-    :register(number) => low_word(word_size, machine.integers[number])
+    :register(number) => low_bytes(word_size, machine.integers[number])
     :stack(at) => load(word_size, machine.memory, machine.stack_pointer + at)
   }
 }
@@ -191,7 +194,7 @@ inline fn WordMove.keep(self, word_size: WordSize, word: u64, edit values: [u8])
 }
 
 inline fn HalfMove.keep(self, word: u64, edit values: [u8]) {
-  store(if @has_gap { 8 } else { 4 }, edit values, @value_at, low_word(4, word))
+  store(if @has_gap { 8 } else { 4 }, edit values, @value_at, low_bytes(4, word))
 }
 
 inline fn Block.read(self, stack: [u8], edit values: [u8]) {

@@ -109,12 +109,17 @@ inline fn Moves.write_words(
 
     proof buffer_is_wanted(goal, indirect)
     indirect.block.write(values, edit stack)
-    indirect.write_address(word_size, frame, edit integers, edit stack)
+    indirect.carrier.write(
+      word_size,
+      u64(frame + indirect.block.stack_at),
+      edit integers,
+      edit stack,
+    )
   }
 
   if @hidden_result is some(hidden) {
     proof hidden_address_is_wanted(goal, hidden)
-    hidden.write_address(word_size, frame, edit integers, edit stack)
+    hidden.carrier.write(word_size, u64(frame + hidden.buffer_at), edit integers, edit stack)
   }
 
   prove goal.improves_bytes(stack_at_first, stack)
@@ -143,15 +148,14 @@ fn Moves.write_halves(self, values: [u8], edit floats: [u64], goal: ProofOnly<Go
   }
 }
 
-inline fn Indirect.write_address(
+inline fn Carrier.write(
   self,
   word_size: WordSize,
-  frame: Size,
+  address: u64,
   edit integers: [u64],
   edit stack: [u8],
 ) {
-  address = u64(frame + @block.stack_at)
-  match @carrier {
+  match self {
     :register(number) => integers[number] = address
     :stack(at) => store(word_size, edit stack, at, address)
   }
@@ -159,7 +163,7 @@ inline fn Indirect.write_address(
 
 // Fills the rest of the word with the sign, or with zeros. The subtraction wraps to do that.
 inline fn WordMove.extended(self, word_size: WordSize, values: [u8]) -> u64 {
-  low_word(word_size, (@masked(word_size, values) ^ @sign) -% @sign)
+  low_bytes(word_size, (@masked(word_size, values) ^ @sign) -% @sign)
 }
 
 inline fn WordMove.masked(self, word_size: WordSize, values: [u8]) -> u64 {

@@ -54,8 +54,8 @@ spec fn Indirect.is_for_buffer(self, routes: [Route]) -> Bool {
   any route in routes { @fills(route) }
 }
 
-spec fn Indirect.is_for_address(self, routes: [Route]) -> Bool {
-  any route in routes { @carries(route) and route.size == 0 }
+spec fn HiddenResult.is_for_address(self, routes: [Route]) -> Bool {
+  any route in routes { @is_for(route) }
 }
 
 // It moves a word that begins inside the value, and masks what's past the value's end.
@@ -111,18 +111,23 @@ spec fn Block.is_on_stack(self, route: Route) -> Bool {
 }
 
 spec fn Indirect.fills(self, route: Route) -> Bool {
-  @carries(route) and route.size == @block.size and route.start == @block.value_at
+  @carrier.carries(@block.stack_at, route)
+    and route.placement.buffer?.size == @block.size
+    and route.size == @block.size
+    and route.start == @block.value_at
 }
 
-spec fn Indirect.carries(self, route: Route) -> Bool {
+spec fn HiddenResult.is_for(self, route: Route) -> Bool {
+  @carrier.carries(@buffer_at, route) and route.size == 0
+}
+
+// It's the place for the address of the route's buffer, which is at that offset in the frame.
+spec fn Carrier.carries(self, buffer_at: Size, route: Route) -> Bool {
   placement = route.placement
-  placement.buffer is some(buffer)
-    and @block.stack_at == buffer.offset
-    and @block.size == buffer.size
-    and match @carrier {
-      :register(number) => placement.registers.size == 1 and placement.registers[0].number == number
-      :stack(at) => placement.registers.size == 0 and placement.stack.offset == at
-    }
+  placement.buffer?.offset == buffer_at and match self {
+    :register(number) => placement.registers.size == 1 and placement.registers[0].number == number
+    :stack(at) => placement.registers.size == 0 and placement.stack.offset == at
+  }
 }
 
 spec fn Moves.covers_routes(self) -> Bool {
@@ -184,7 +189,8 @@ spec fn Carrier.has_byte(self, at: Int, word_size: WordSize) -> Bool {
 }
 
 spec fn Moves.counts_registers(self) -> Bool {
-  is_count(@integer_count, :integer, @routes) and is_count(@float_count, :float, @routes)
+  is_count(@registers_needed.integers, :integer, @routes)
+    and is_count(@registers_needed.floats, :float, @routes)
 }
 
 // It's one more than the highest register of the bank that a route names.
@@ -212,21 +218,13 @@ proof fn nothing_goes_by_memory(moves: Moves) {
 spec fn Moves.adds_registers(self, before: Moves, route: Route, count: Int) -> Bool {
   registers = route.placement.registers
   0 <= count <= registers.size
-    and self == Moves {
-      ..before,
-      integers: @integers,
-      floats: @floats,
-      integer_count: @integer_count,
-      float_count: @float_count,
-    }
+    and self == Moves { ..before, integers: @integers, floats: @floats }
     and adds_register_moves(before.integers, @integers, :integer, route)
     and adds_register_moves(before.floats, @floats, :float, route)
     and (every piece in 0..count {
       @writes_register(registers[piece].bank, registers[piece].number)
     })
-    and (every at in route.start..route.start + count * route.word_size { @reads_byte(at) })
-    and raises_count(before.integer_count, @integer_count, :integer, route, count)
-    and raises_count(before.float_count, @float_count, :float, route, count)
+    and every at in route.start..route.start + count * route.word_size { @reads_byte(at) }
 }
 
 // It has all of the earlier moves, and new ones for the first `count` floats of a float record.
@@ -234,11 +232,10 @@ spec fn Moves.adds_halves(self, before: Moves, route: Route, count: Int) -> Bool
   registers = route.placement.registers
   end = if count == registers.size { route.end() } else { route.start + count * 4 }
   0 <= count <= registers.size
-    and self == Moves { ..before, halves: @halves, float_count: @float_count }
+    and self == Moves { ..before, halves: @halves }
     and adds_half_moves(before.halves, @halves, route)
     and (every piece in 0..count { @writes_register(:float, registers[piece].number) })
-    and (every at in route.start..end { @reads_byte(at) })
-    and raises_count(before.float_count, @float_count, :float, route, count)
+    and every at in route.start..end { @reads_byte(at) }
 }
 
 // It has all of the earlier moves, and new ones for the route's first `count` bytes on the stack.
@@ -277,17 +274,9 @@ spec fn adds_blocks(before: [Block], after: [Block], route: Route) -> Bool {
     and every at in before.size..after.size { after[at].is_on_stack(route) }
 }
 
-spec fn raises_count(before: Int, after: Int, bank: Bank, route: Route, count: Int) -> Bool {
-  before <= after
-    and (after == before or route.names_register(bank, after - 1))
-    and every piece, register in route.placement.registers {
-      piece >= count or register.bank != bank or register.number < after
-    }
-}
-
 // It has all of the earlier moves, and new ones for the whole route.
 spec fn Moves.adds_route(self, before: Moves, route: Route) -> Bool {
-  count = route.placement.registers.size
+  registers = route.placement.registers
   @word_size == before.word_size
     and route.start == before.values_size
     and @values_size == route.end()
@@ -303,14 +292,11 @@ spec fn Moves.adds_route(self, before: Moves, route: Route) -> Bool {
     and before.indirects.is_prefix_of(@indirects)
     and (every at in before.indirects.size..@indirects.size { @indirects[at].fills(route) })
     and (@hidden_result == before.hidden_result
-      or (before.hidden_result is none
-        and @hidden_result is some(hidden)
-        and hidden.carries(route)
-        and route.size == 0))
+      or (before.hidden_result is none and @hidden_result is some(hidden) and hidden.is_for(route)))
     and @covers(route)
     and (every at in route.start..route.end() { @reads_byte(at) })
-    and raises_count(before.integer_count, @integer_count, :integer, route, count)
-    and raises_count(before.float_count, @float_count, :float, route, count)
+    and is_raised(before.registers_needed.integers, @registers_needed.integers, :integer, registers)
+    and is_raised(before.registers_needed.floats, @registers_needed.floats, :float, registers)
 }
 
 proof fn adding_keeps_it_sound(before: Moves, added: Moves, after: Moves, route: Route) {

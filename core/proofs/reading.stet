@@ -108,7 +108,7 @@ proof fn half_is_expected(source: Source, half: HalfMove) {
 
   claim half.number < floats.size and half.value_at + half.room() <= source.moves.values_size
   claim every at in half.value_at..half.value_at + half.room() {
-    source.expects(at, byte_of(low_word(4, floats[half.number]), at - half.value_at))
+    source.expects(at, byte_of(low_bytes(4, floats[half.number]), at - half.value_at))
   }
 }
 

@@ -228,9 +228,9 @@ spec fn Goal.wants_block(self, block: Block) -> Bool {
     }
 }
 
-spec fn Goal.wants_address(self, indirect: Indirect) -> Bool {
-  address = u64(@machine.stack_pointer + indirect.block.stack_at)
-  address < address_space(@moves.word_size) and match indirect.carrier {
+spec fn Goal.wants_address(self, carrier: Carrier, buffer_at: Size) -> Bool {
+  address = u64(@machine.stack_pointer + buffer_at)
+  address < address_space(@moves.word_size) and match carrier {
     :register(number) => number < @machine.integers.size and @wants_word(:integer, number, address)
     :stack(from) => from + @moves.word_size <= @stack_size()
       and every at in from..from + @moves.word_size { @wants_byte(at, byte_of(address, at - from)) }
@@ -252,11 +252,11 @@ proof fn block_is_wanted(goal: Goal, block: Block) {
   }
 }
 
-proof fn address_is_wanted(goal: Goal, indirect: Indirect, index: Int) {
+proof fn address_is_wanted(goal: Goal, carrier: Carrier, buffer_at: Size, index: Int) {
   require goal.is_sound()
     and 0 <= index < goal.moves.routes.size
-    and indirect.carries(goal.moves.routes[index])
-  claim goal.wants_address(indirect)
+    and carrier.carries(buffer_at, goal.moves.routes[index])
+  claim goal.wants_address(carrier, buffer_at)
 }
 
 proof fn buffer_is_wanted(goal: Goal, indirect: Indirect) {
@@ -264,20 +264,20 @@ proof fn buffer_is_wanted(goal: Goal, indirect: Indirect) {
 
   require goal.is_sound() and indirect.is_for_buffer(goal.moves.routes)
 
-  claim goal.wants_block(block) and goal.wants_address(indirect)
+  claim goal.wants_block(block) and goal.wants_address(indirect.carrier, block.stack_at)
 
   prove goal.moves.has_sound_routes()
   if goal.moves.routes.find_where(route => indirect.fills(route)) is some(index) {
-    address_is_wanted(goal, indirect, index)
+    address_is_wanted(goal, indirect.carrier, block.stack_at, index)
   }
 }
 
-proof fn hidden_address_is_wanted(goal: Goal, hidden: Indirect) {
+proof fn hidden_address_is_wanted(goal: Goal, hidden: HiddenResult) {
   require goal.is_sound() and hidden.is_for_address(goal.moves.routes)
-  claim goal.wants_address(hidden)
+  claim goal.wants_address(hidden.carrier, hidden.buffer_at)
 
-  if goal.moves.routes.find_where(route => hidden.carries(route)) is some(index) {
-    address_is_wanted(goal, hidden, index)
+  if goal.moves.routes.find_where(route => hidden.is_for(route)) is some(index) {
+    address_is_wanted(goal, hidden.carrier, hidden.buffer_at, index)
   }
 }
 
