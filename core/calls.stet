@@ -1,4 +1,10 @@
-// The steps of a call. Each one checks everything before it changes anything.
+// The steps of a call.
+//
+// Each step makes all of its checks, which only read, and then its changes, which can't fail. So a
+// step that fails has changed nothing.
+//
+// When several things are wrong, the first check to fail decides which failure the caller gets, so
+// their order is part of a step's behavior. No claim states it, so only tests hold it.
 
 part of plans
 
@@ -48,14 +54,11 @@ pub fn Plan.send_arguments(self, arguments: [u8], edit machine: Machine) fails C
   }
 
   @argument_moves.check_room(arguments, machine)
-  machine.check_alignment(@stack_alignment)
-  top = machine.stack_pointer
-  if top > min(machine.memory.size, address_space(@word_size)) { fail :bad_stack_pointer(top) }
-  if top - @frame_size < machine.stack_limit { fail :stack_overflow }
+  machine.check_push(@frame_size, @stack_alignment, @word_size)
+  machine.check_registers(@extra_registers_needed)
 
-  check_copies(@float_copies, machine)
-  if @float_count is some(floats) { machine.set_integer(floats.register, u64(floats.count)) }
-  machine.stack_pointer = top - @frame_size
+  machine.stack_pointer -= @frame_size
+  if @float_count is some(floats) { machine.integers[floats.register] = u64(floats.count) }
   @argument_moves.write(arguments, edit machine)
   write_copies(@float_copies, edit machine)
 }
@@ -93,8 +96,9 @@ pub fn Plan.receive_arguments(self, machine: Machine, edit arguments: [u8]) -> R
   claim if succeeds { result.buffer?.size == @result.buffer?.size }
 
   @argument_moves.check_room(arguments, machine)
-  machine.check_alignment(@stack_alignment)
-  machine.check_stack(@stack_size)
+  machine.check_stack(@stack_size, @stack_alignment)
+  @argument_moves.check_addresses(machine)
+
   @argument_moves.read(machine, edit arguments)
   prove every at, route in @argument_moves.routes {
     at >= @arguments.size or not route.is_address_only()
@@ -117,11 +121,19 @@ pub fn Plan.send_result(self, value: [u8], reply: Reply, edit machine: Machine) 
   if reply.buffer is some(buffer) {
     if @result.buffer?.size != buffer.size { fail :wrong_reply }
     at = machine.locate(buffer.address, buffer.size)
-    if @handed_back_register is some(number) { machine.set_integer(number, buffer.address) }
+    if @handed_back_register is some(number) {
+      machine.check_registers(RegistersNeeded { integers: number + 1 })
+    }
+
+    if @handed_back_register is some(number) { machine.integers[number] = buffer.address }
     machine.memory[at..at + buffer.size].copy_from(value[..buffer.size])
   } else {
     if @result.buffer is not none { fail :wrong_reply }
-    machine.check_stack(0)
+
+    // Moves take the stack to be the memory from the stack pointer up, even if they write none of
+    // it. So that has to be inside memory, though the receiver may have left it misaligned.
+    machine.check_stack(size: 0, alignment: 1)
+
     @result_moves.write(value, edit machine, only_registers: true)
   }
 }
@@ -143,8 +155,8 @@ pub fn Plan.receive_result(self, edit machine: Machine, edit value: [u8]) fails 
   }
 
   @result_moves.check_room(value, machine)
-  machine.check_alignment(@stack_alignment)
-  machine.check_stack(@frame_size)
+  machine.check_stack(@frame_size, @stack_alignment)
+
   if @result.buffer is some(buffer) {
     at = machine.stack_pointer + buffer.offset
     copy_padded(@word_size, machine.memory[at..at + buffer.size], edit value)

@@ -1,7 +1,7 @@
 // The second copy of a trailing float, for a receiver that reads it as a fixed argument.
 
 import ./conventions { Convention }
-import ./machines { CallError, Machine }
+import ./machines { Machine }
 import ./placing { Placement, Register, Registers, are_apart }
 import ./placing_rules { are_the_copies, asks_for_copy, is_free_float }
 import ./plans { Signature }
@@ -59,12 +59,6 @@ fn float_registers_of(arguments: [Placement]) -> List<Size> {
 
   registers = arguments.flat_map(argument => argument.registers)
   registers.filter(each => each.bank == :float).map(each => each.number)
-}
-
-pub inline fn check_copies(copies: [FloatCopy], machine: Machine) fails CallError {
-  claim succeeds == have_registers_in(copies, machine)
-
-  if copies.any(each => each.to >= machine.floats.size) { fail :too_few_registers }
 }
 
 // The arguments have to be in their registers already, where an f32 has zeros above it.

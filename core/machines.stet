@@ -1,5 +1,6 @@
 // The simulated processor that a plan fills and reads.
 
+import ./layouts { WordSize, address_space }
 import ./placing { Bank, Register }
 
 // An address is an index into `memory`, which is little-endian. The stack grows down, and no call
@@ -50,20 +51,20 @@ internal inline fn Machine.locate(self, address: u64, size: Size) -> Size fails 
   Int(address)
 }
 
-// Fails unless memory has `size` bytes at the stack pointer.
-internal inline fn Machine.check_stack(self, size: Size) fails CallError {
-  if @stack_pointer + size > @memory.size { fail :bad_stack_pointer(@stack_pointer) }
+// Fails unless memory has `size` bytes at the stack pointer, and that's a multiple of `alignment`,
+// which is a power of two.
+internal inline fn Machine.check_stack(self, size: Size, alignment: Size) fails CallError {
+  if (@stack_pointer & (alignment - 1)) != 0 or @stack_pointer + size > @memory.size {
+    fail :bad_stack_pointer(@stack_pointer)
+  }
 }
 
-// Fails unless the stack pointer is a multiple of `alignment`, which is a power of two.
-internal inline fn Machine.check_alignment(self, alignment: Size) fails CallError {
-  if (@stack_pointer & (alignment - 1)) != 0 { fail :bad_stack_pointer(@stack_pointer) }
-}
-
-// Fails, changing nothing, if there's no such register.
-internal inline fn Machine.set_integer(edit self, number: Size, word: u64) fails CallError {
-  if number >= @integers.size { fail :too_few_registers }
-  @integers[number] = word
+// Fails unless a frame of `size` bytes can be pushed, and a word can hold any address in it.
+internal inline fn Machine.check_push(self, size: Size, alignment: Size, word_size: WordSize)
+    fails CallError {
+  @check_stack(size: 0, alignment: alignment)
+  if @stack_pointer > address_space(word_size) { fail :bad_stack_pointer(@stack_pointer) }
+  if @stack_pointer - size < @stack_limit { fail :stack_overflow }
 }
 
 // It has that integer register, if one is named.

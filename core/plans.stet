@@ -5,12 +5,12 @@ part calls, round_trips
 import ./conventions { BadConvention, Convention, Trailing }
 import ./fields { Field, FieldError, leads_to_scalar }
 import ./float_copies {
-  FloatCopy, check_copies, find_copies, have_own_registers, have_registers_in, write_copies,
+  FloatCopy, find_copies, have_own_registers, have_registers_in, write_copies,
 }
 import ./layouts {
   Layout, TooLarge, Type, WordSize, address_space, addressable, layout_of, size_of,
 }
-import ./machines { CallError, Machine }
+import ./machines { CallError, Machine, RegistersNeeded }
 import ./moves { Moves, copy_padded }
 import ./placing { Bank, Demand, Placement, Register, Registers, Rules, are_apart, place_all }
 import ./placing_rules {
@@ -59,6 +59,8 @@ pub type Plan {
   stack_alignment: Size,
   stack_size: Size,
   argument_moves: Moves,
+  // For the float count and the copies, which only the caller needs.
+  extra_registers_needed: RegistersNeeded,
   result_moves: Moves,
 }
   claim @is_sound()
@@ -188,6 +190,7 @@ pub fn Planner.plan(self, signature: Signature) -> Plan fails TooLarge {
   hands_back = convention.hands_back_address and result.buffer is not none
   float_count = count_floats(arguments, convention)
   copies = find_copies(arguments, signature, convention)
+  extra_registers_needed = registers_for_extras(float_count, copies)
   Plan {
     arguments,
     result,
@@ -202,6 +205,7 @@ pub fn Planner.plan(self, signature: Signature) -> Plan fails TooLarge {
     stack_alignment: convention.stack_alignment,
     stack_size,
     argument_moves,
+    extra_registers_needed,
     result_moves,
   }
 }
@@ -244,6 +248,15 @@ fn count_floats(arguments: [Placement], convention: Convention) -> FloatCount? {
   register = try convention.float_count_register
   count = arguments.sum(argument => argument.registers.count(each => each.bank == :float))
   FloatCount { register, count }
+}
+
+fn registers_for_extras(float_count: FloatCount?, copies: [FloatCopy]) -> RegistersNeeded {
+  claim are_needed_for_extras(result, float_count, copies)
+
+  var needed = RegistersNeeded {}
+  if float_count is some(floats) { needed.include(:integer, floats.register) }
+  for each in copies { needed.include(:float, each.to) }
+  needed
 }
 
 // Returns the moves, and where each argument begins among the values.
@@ -535,6 +548,16 @@ spec fn are_argument_moves(
     }
 }
 
+spec fn are_needed_for_extras(
+  needed: RegistersNeeded,
+  float_count: FloatCount?,
+  copies: [FloatCopy],
+) -> Bool {
+  needed.integers == (if float_count is some(floats) { floats.register + 1 } else { 0 })
+    and (every each in copies { each.to < needed.floats })
+    and (needed.floats == 0 or any each in copies { each.to == needed.floats - 1 })
+}
+
 spec fn Plan.result_route(self) -> Route { route_of(0, @result_layout, @result, @word_size) }
 
 // The moves carry out the plan's own placements, which are apart and inside the frame.
@@ -556,6 +579,7 @@ spec fn Plan.is_sound(self) -> Bool {
       each.argument < @arguments.size
         and @arguments[each.argument].registers == [Register { bank: :integer, number: each.from }]
     })
+    and are_needed_for_extras(@extra_registers_needed, @float_count, @float_copies)
     and @result_moves.is_sound()
     and @result_moves.word_size == @word_size
     and @result_moves.routes == [@result_route()]

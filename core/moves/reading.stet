@@ -2,18 +2,26 @@
 
 part of moves
 
+// Fails unless each address that the machine carries for an argument has its whole value in memory.
+pub inline fn Moves.check_addresses(self, machine: Machine) fails CallError {
+  proved require @is_sound() and @is_on(machine)
+  claim never panics
+  claim succeeds == has_buffers(machine, @routes)
+
+  proof buffers_are_those_of_indirects(@source(machine))
+  for done, indirect in @indirects {
+    invariant every at in 0..done { @indirects[at].is_in_memory(@word_size, machine) }
+
+    _ = machine.locate(indirect.carrier.address(@word_size, machine), indirect.block.size)
+  }
+}
+
 // Copies the values out of the machine, and zeroes the bytes between them. It follows the addresses
 // that it finds, since compiled code may keep its buffers anywhere.
-pub inline fn Moves.read(self, machine: Machine, edit values: [u8], only_registers: Bool = false)
-    fails CallError {
-  proved require @can_read(values, machine)
+pub inline fn Moves.read(self, machine: Machine, edit values: [u8], only_registers: Bool = false) {
+  proved require @can_read(values, machine) and has_buffers(machine, @routes)
   proved require if only_registers { @is_all_in_registers() }
-  claim succeeds == has_buffers(machine, @routes)
-  claim if succeeds {
-    were_received(@routes, @values_size, machine, old values, values)
-  } else {
-    values == old values
-  }
+  claim were_received(@routes, @values_size, machine, old values, values)
 
   if @word_size == 8 {
     @read_words(8, machine, edit values, only_registers)
@@ -28,29 +36,15 @@ inline fn Moves.read_words(
   machine: Machine,
   edit values: [u8],
   only_registers: Bool,
-) fails CallError {
-  proved require word_size == @word_size and @can_read(values, machine)
+) {
+  proved require word_size == @word_size
+  proved require @can_read(values, machine) and has_buffers(machine, @routes)
   proved require if only_registers { @is_all_in_registers() }
   claim never panics
-  claim succeeds == has_buffers(machine, @routes)
-  claim if succeeds {
-    were_received(@routes, @values_size, machine, old values, values)
-  } else {
-    values == old values
-  }
+  claim were_received(@routes, @values_size, machine, old values, values)
 
   spec source = @source(machine)
   proof buffers_are_those_of_indirects(source)
-  if only_registers {
-    proof nothing_goes_by_memory(self)
-  } else {
-    for done, indirect in @indirects {
-      invariant every at in 0..done { @indirects[at].is_in_memory(word_size, machine) }
-
-      _ = machine.locate(indirect.carrier.address(word_size, machine), indirect.block.size)
-    }
-  }
-
   integers = machine.integers[..]
   floats = machine.floats[..]
   stack = machine.memory[machine.stack_pointer..]
