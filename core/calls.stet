@@ -23,9 +23,9 @@ pub fn Plan.new_arguments(self) -> List<u8> {
 }
 
 pub fn Plan.new_result(self) -> List<u8> {
-  claim result.size == @result_moves.values_size and result.all(byte => byte == 0)
+  claim result.size == @result_route().end() and result.all(byte => byte == 0)
 
-  List.filled(@result_moves.values_size, u8(0))
+  List.filled(@padded_result_size, u8(0))
 }
 
 // The caller's first step. It pushes the call's frame, and puts each argument in its place.
@@ -113,28 +113,29 @@ pub fn Plan.receive_arguments(self, machine: Machine, edit arguments: [u8]) -> R
 pub fn Plan.send_result(self, value: [u8], reply: Reply, edit machine: Machine) fails CallError {
   claim never allocates
   claim never panics
-  claim succeeds == (@result_moves.has_room(value, old machine) and @can_answer(reply, old machine))
+  claim succeeds == (@has_room_for_result(value, old machine) and @can_answer(reply, old machine))
   claim if fails { machine == old machine }
   claim if succeeds { @result_was_sent(value, reply, old machine, machine) }
 
-  @result_moves.check_room(value, machine)
-  if reply.buffer is some(buffer) {
-    if @result.buffer?.size != buffer.size { fail :wrong_reply }
-    at = machine.locate(buffer.address, buffer.size)
-    if @handed_back_register is some(number) {
-      machine.check_registers(RegistersNeeded { integers: number + 1 })
+  @check_result_room(value, machine)
+  match (@result_transfer, reply.buffer) {
+    (:in_registers(moves), none) => {
+      // Moves take the stack to be the memory from the stack pointer up, even if they write none of
+      // it. So that has to be inside memory, though the receiver may have left it misaligned.
+      machine.check_stack(size: 0, alignment: 1)
+
+      moves.write(value, edit machine, only_registers: true)
     }
+    (:in_buffer(planned), some(buffer)) if buffer.size == planned.size => {
+      at = machine.locate(buffer.address, buffer.size)
+      if @handed_back_register is some(number) {
+        machine.check_registers(RegistersNeeded { integers: number + 1 })
+      }
 
-    if @handed_back_register is some(number) { machine.integers[number] = buffer.address }
-    machine.memory[at..at + buffer.size].copy_from(value[..buffer.size])
-  } else {
-    if @result.buffer is not none { fail :wrong_reply }
-
-    // Moves take the stack to be the memory from the stack pointer up, even if they write none of
-    // it. So that has to be inside memory, though the receiver may have left it misaligned.
-    machine.check_stack(size: 0, alignment: 1)
-
-    @result_moves.write(value, edit machine, only_registers: true)
+      if @handed_back_register is some(number) { machine.integers[number] = buffer.address }
+      machine.memory[at..at + buffer.size].copy_from(value[..buffer.size])
+    }
+    else => fail :wrong_reply
   }
 }
 
@@ -144,7 +145,7 @@ pub fn Plan.receive_result(self, edit machine: Machine, edit value: [u8]) fails 
   claim never allocates
   claim never panics
   claim succeeds
-    == (@result_moves.has_room(old value, old machine)
+    == (@has_room_for_result(old value, old machine)
       and old machine.stack_pointer % @stack_alignment == 0
       and old machine.stack_pointer + @frame_size <= old machine.memory.size)
   claim if fails { machine == old machine and value == old value }
@@ -154,20 +155,32 @@ pub fn Plan.receive_result(self, edit machine: Machine, edit value: [u8]) fails 
       and @result_was_received(old machine, old value, value)
   }
 
-  @result_moves.check_room(value, machine)
+  @check_result_room(value, machine)
   machine.check_stack(@frame_size, @stack_alignment)
 
-  if @result.buffer is some(buffer) {
-    at = machine.stack_pointer + buffer.offset
-    copy_padded(@word_size, machine.memory[at..at + buffer.size], edit value)
-  } else {
-    @result_moves.read(machine, edit value, only_registers: true)
+  match @result_transfer {
+    :in_registers(moves) => moves.read(machine, edit value, only_registers: true)
+    :in_buffer(buffer) => {
+      at = machine.stack_pointer + buffer.offset
+      copy_padded(@word_size, machine.memory[at..at + buffer.size], edit value)
+    }
   }
 
   machine.stack_pointer += @frame_size
 }
 
+inline fn Plan.check_result_room(self, value: [u8], machine: Machine) fails CallError {
+  claim succeeds == @has_room_for_result(value, machine)
+
+  if value.size < @padded_result_size { fail :too_few_bytes(@padded_result_size) }
+  machine.check_registers(@result_registers_needed)
+}
+
 // The claims above are written in terms of these definitions, and those in routes.stet.
+
+spec fn Plan.has_room_for_result(self, value: [u8], machine: Machine) -> Bool {
+  value.size >= @result_route().end() and has_registers(machine, [@result_route()])
+}
 
 spec fn Plan.can_push_frame(self, machine: Machine) -> Bool {
   top = machine.stack_pointer

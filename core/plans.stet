@@ -10,17 +10,17 @@ import ./float_copies {
 import ./layouts {
   Layout, TooLarge, Type, WordSize, address_space, addressable, layout_of, size_of,
 }
-import ./machines { CallError, Machine, RegistersNeeded }
+import ./machines { CallError, Machine, RegistersNeeded, is_raised }
 import ./moves { Moves, copy_padded }
-import ./placing { Bank, Demand, Placement, Register, Registers, Rules, are_apart, place_all }
+import ./placing { Bank, Demand, Placement, Register, Registers, Rules, Span, are_apart, place_all }
 import ./placing_rules {
   hidden_result_need, argument_needs, argument_rules, are_placed_at, follows_convention,
   result_need, result_rules, returns_in_registers, value_need, argument_need, float_record_need,
   are_the_copies, asks_for_copy,
 }
 import ./routes {
-  Route, address_route, byte_at, has_buffers, were_received, route_of, routes_are_apart,
-  sent_bytes_arrive, were_sent,
+  Route, address_route, byte_at, has_buffers, has_registers, were_received, route_of,
+  routes_are_apart, sent_bytes_arrive, were_sent,
 }
 
 // For a variadic function, `trailing` has the types of the optional arguments of one call.
@@ -61,11 +61,18 @@ pub type Plan {
   argument_moves: Moves,
   // For the float count and the copies, which only the caller needs.
   extra_registers_needed: RegistersNeeded,
-  result_moves: Moves,
+  result_transfer: ResultTransfer,
+  // The result's size in whole words.
+  padded_result_size: Size,
+  // For the result, or for its address if it goes by one.
+  result_registers_needed: RegistersNeeded,
 }
   claim @is_sound()
   // No copy overwrites an argument, or another copy.
   claim have_own_registers(@float_copies, @arguments)
+
+// A result that goes by address is copied whole, so it needs no moves.
+type ResultTransfer = in_registers(Moves) | in_buffer(Span)
 
 pub fn Planner.new(take convention: Convention) -> Planner fails BadConvention {
   claim succeeds == (old convention).is_valid()
@@ -173,8 +180,9 @@ pub fn Planner.plan(self, signature: Signature) -> Plan fails TooLarge {
   Call { arguments, result, stack_size, size } =
     place_call(layouts, result_layout, signature, convention)
   (argument_moves, argument_offsets) = compile_arguments(layouts, arguments, result, word_size)
-  var result_moves = Moves(word_size)
-  _ = result_moves.add(result_layout, result)
+  result_transfer = compile_result(result_layout, result, word_size)
+  var result_registers_needed = RegistersNeeded {}
+  result_registers_needed.include_all(result.registers)
 
   spec routes = argument_moves.routes
   prove every at, route in routes {
@@ -186,7 +194,6 @@ pub fn Planner.plan(self, signature: Signature) -> Plan fails TooLarge {
     route.placement.lies_within(0, size) and route.placement.stack.end() <= stack_size
   }
 
-  prove result_moves.routes == [route_of(0, result_layout, result, word_size)]
   hands_back = convention.hands_back_address and result.buffer is not none
   float_count = count_floats(arguments, convention)
   copies = find_copies(arguments, signature, convention)
@@ -206,7 +213,9 @@ pub fn Planner.plan(self, signature: Signature) -> Plan fails TooLarge {
     stack_size,
     argument_moves,
     extra_registers_needed,
-    result_moves,
+    result_transfer,
+    padded_result_size: result_layout.size.round_up(word_size),
+    result_registers_needed,
   }
 }
 
@@ -283,6 +292,16 @@ fn compile_arguments(
 
   moves.add_hidden_result(returned)
   (moves, offsets)
+}
+
+fn compile_result(layout: Layout, placement: Placement, word_size: WordSize) -> ResultTransfer {
+  proved require placement.holds(layout.size, word_size)
+  claim result.carries_out(route_of(0, layout, placement, word_size))
+
+  if placement.buffer is some(buffer) { return :in_buffer(buffer) }
+  var moves = Moves(word_size)
+  _ = moves.add(layout, placement)
+  :in_registers(moves)
 }
 
 // The placements of one call. The sizes are those of its Frame.
@@ -558,6 +577,17 @@ spec fn are_needed_for_extras(
     and (needed.floats == 0 or any each in copies { each.to == needed.floats - 1 })
 }
 
+spec fn ResultTransfer.carries_out(self, route: Route) -> Bool {
+  match self {
+    :in_buffer(buffer) => route.placement.buffer == buffer
+    :in_registers(moves) => route.placement.buffer is none
+      and moves.is_sound()
+      and moves.word_size == route.word_size
+      and moves.routes == [route]
+      and moves.values_size == route.end()
+  }
+}
+
 spec fn Plan.result_route(self) -> Route { route_of(0, @result_layout, @result, @word_size) }
 
 // The moves carry out the plan's own placements, which are apart and inside the frame.
@@ -580,10 +610,10 @@ spec fn Plan.is_sound(self) -> Bool {
         and @arguments[each.argument].registers == [Register { bank: :integer, number: each.from }]
     })
     and are_needed_for_extras(@extra_registers_needed, @float_count, @float_copies)
-    and @result_moves.is_sound()
-    and @result_moves.word_size == @word_size
-    and @result_moves.routes == [@result_route()]
-    and @result_moves.values_size == @result_route().end()
+    and @result_transfer.carries_out(@result_route())
+    and @padded_result_size == @result_route().end()
+    and is_raised(0, @result_registers_needed.integers, :integer, @result.registers)
+    and is_raised(0, @result_registers_needed.floats, :float, @result.registers)
     and @result.holds(@result_layout.size, @word_size)
     and @result.is_apart_from_itself()
     and (@result.buffer is not none or @result.stack.size == 0)

@@ -134,7 +134,7 @@ pub fn result_returns(
   }
 
   later.stack_pointer = machine.stack_pointer
-  plan.result_moves.check_room(sent, later) catch _ { return proof_only(true) }
+  plan.check_result_room(sent, later) catch _ { return proof_only(true) }
   if plan.handed_back_register is some(number) and number >= later.integers.size {
     return proof_only(true)
   }
