@@ -10,13 +10,14 @@ import ./core/machines
 import ./core/placing
 import ./core/plans
 import ./core/platforms
+import ./core/signatures
 
 // What the caller describes.
 pub type Convention = conventions.Convention
 pub type Registers = placing.Registers
 pub type Trailing = conventions.Trailing
 pub type WordSize = layouts.WordSize
-pub type Signature = plans.Signature
+pub type Signature = signatures.Signature
 pub type Type = layouts.Type
 
 // Ready-made conventions.

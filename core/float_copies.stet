@@ -2,9 +2,9 @@
 
 import ./conventions { Convention }
 import ./machines { Machine }
-import ./placing { Placement, Register, Registers, are_apart }
+import ./placing { Placement, Registers, are_apart }
 import ./placing_rules { are_the_copies, asks_for_copy, is_free_float }
-import ./plans { Signature }
+import ./signatures { Signature }
 
 // The argument at that index travels in the integer register `from`, and the caller puts the same
 // word in the float register `to`.

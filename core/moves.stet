@@ -8,7 +8,7 @@ part proofs/moves, proofs/reading, proofs/writing
 
 import ./layouts { Layout, WordSize, address_space, rounded_up }
 import ./machines { CallError, Machine, RegistersNeeded, is_raised }
-import ./placing { Bank, Placement, Register }
+import ./placing { Bank, Placement, Register, Span }
 import ./routes {
   Route, address_route, byte_at, has_buffers, has_registers, were_received, route_of,
   routes_are_apart, were_sent,
@@ -51,6 +51,9 @@ pub type Moves {
   // What the moves carry out.
   pub readonly routes: ProofOnly<List<Route>> = proof_only([]),
 }
+
+// A result that goes by address is copied whole, so it needs no moves.
+pub type ResultTransfer = in_registers(Moves) | in_buffer(Span)
 
 pub inline fn Moves.check_room(self, values: [u8], machine: Machine) fails CallError {
   claim if @is_sound() { succeeds == @has_room(values, machine) }

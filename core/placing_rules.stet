@@ -8,7 +8,7 @@ import ./layouts {
   FloatSize, Type, float_record_size_of, has_integer_in, kind_of, rounded_up, size_of,
 }
 import ./placing { Bank, Placement, Register, Registers, Rules }
-import ./plans { Signature }
+import ./signatures { Signature }
 
 // What travels for one value: its size, and the bank of each piece that may go in a register. The
 // pieces are words, unless it's a float record.

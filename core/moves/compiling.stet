@@ -2,14 +2,53 @@
 
 part of moves
 
-pub fn Moves.new(word_size: WordSize) -> Moves {
+// Returns the moves, and where each argument begins among the values.
+pub fn compile_arguments(
+  layouts: [Layout],
+  arguments: [Placement],
+  result_placement: Placement,
+  word_size: WordSize,
+) -> (Moves, List<Size>) {
+  proved require arguments.size == layouts.size
+  proved require every index, argument in arguments {
+    argument.holds(layouts[index].size, word_size)
+  }
+
+  proved require if result_placement.buffer is some(buffer) {
+    result_placement.holds(buffer.size, word_size)
+  }
+
+  claim are_argument_moves(result.0, layouts, arguments, result.1, result_placement, word_size)
+
+  var moves = Moves(word_size), offsets = List<Size>()
+  for index, layout in layouts {
+    invariant offsets.size == index and moves.routes.size == index
+
+    offsets.push(moves.add(layout, arguments[index]))
+  }
+
+  moves.add_hidden_result(result_placement)
+  (moves, offsets)
+}
+
+pub fn compile_result(layout: Layout, placement: Placement, word_size: WordSize) -> ResultTransfer {
+  proved require placement.holds(layout.size, word_size)
+  claim result.carries_out(route_of(0, layout, placement, word_size))
+
+  if placement.buffer is some(buffer) { return :in_buffer(buffer) }
+  var moves = Moves(word_size)
+  _ = moves.add(layout, placement)
+  :in_registers(moves)
+}
+
+fn Moves.new(word_size: WordSize) -> Moves {
   claim result.is_sound() and result.routes.is_empty() and not result.has_hidden_result()
 
   Moves { word_size }
 }
 
 // Adds a value after the others, and returns the offset of its bytes.
-pub fn Moves.add(edit self, layout: Layout, placement: Placement) -> Size {
+fn Moves.add(edit self, layout: Layout, placement: Placement) -> Size {
   spec route = route_of(old @values_size, layout, placement, old @word_size)
 
   proved require @is_sound() and route_of(@values_size, layout, placement, @word_size).is_sound()
@@ -41,7 +80,7 @@ pub fn Moves.add(edit self, layout: Layout, placement: Placement) -> Size {
 }
 
 // It adds nothing for a result that doesn't go by address.
-pub fn Moves.add_hidden_result(edit self, placement: Placement) {
+fn Moves.add_hidden_result(edit self, placement: Placement) {
   spec route = address_route(old @values_size, placement, old @word_size)
 
   proved require @is_sound() and not @has_hidden_result()
@@ -137,4 +176,43 @@ fn word_move(
   bits = 8 * min(layout.size - offset, word_size)
   sign = if layout.shape is :scalar(:signed) { u64(1) << (bits - 1) } else { 0 }
   WordMove { value_at: start + offset, machine_at, mask: u64.max_value() >> (64 - bits), sign }
+}
+
+// The claims above are written in terms of these definitions, and those in proofs/moves.stet.
+
+// The moves have a route for each argument, and then one for a hidden result's address.
+internal spec fn are_argument_moves(
+  moves: Moves,
+  layouts: [Layout],
+  arguments: [Placement],
+  offsets: [Size],
+  result_placement: Placement,
+  word_size: WordSize,
+) -> Bool {
+  count = arguments.size
+  moves.is_sound()
+    and moves.word_size == word_size
+    and layouts.size == count
+    and offsets.size == count
+    and moves.has_hidden_result() == (result_placement.buffer is not none)
+    and (if result_placement.buffer is none {
+      moves.routes.size == count
+    } else {
+      moves.routes.size == count + 1
+        and moves.routes[count] == address_route(moves.values_size, result_placement, word_size)
+    })
+    and every index, argument in arguments {
+      moves.routes[index] == route_of(offsets[index], layouts[index], argument, word_size)
+    }
+}
+
+internal spec fn ResultTransfer.carries_out(self, route: Route) -> Bool {
+  match self {
+    :in_buffer(buffer) => route.placement.buffer == buffer
+    :in_registers(moves) => route.placement.buffer is none
+      and moves.is_sound()
+      and moves.word_size == route.word_size
+      and moves.routes == [route]
+      and moves.values_size == route.end()
+  }
 }
