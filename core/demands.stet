@@ -3,7 +3,9 @@
 import ./conventions { Convention, Trailing }
 import ./layouts { Layout, Type, WordSize }
 import ./placing { Bank, Demand, Registers }
-import ./placing_rules { argument_need, argument_needs, float_record_need, value_need }
+import ./placing_rules {
+  argument_need, argument_needs, float_record_need, is_large_type, result_need, value_need,
+}
 import ./signatures { Signature }
 
 pub fn argument_demands(
@@ -61,8 +63,32 @@ fn argument_demand(layout: Layout, rule: Trailing, convention: Convention) -> De
   demand
 }
 
+// Returns none if the result is large, and so can't use the result registers.
+pub fn result_demand(layout: Layout, convention: Convention) -> Demand? {
+  proved require layout.is_in_order()
+  claim if result is some(demand) {
+    demand.buffer_size is none and demand.is_for(layout.size, convention.word_size)
+  } else {
+    layout.size > 0
+  }
+
+  claim every type: Type {
+    if layout.describes(type, convention.word_size) {
+      (result is none)
+          == (float_record_need(type, convention) is none and is_large_type(type, convention))
+        and if result is some(demand) {
+          demand.stands_for(result_need(type, convention), convention.result_registers)
+        }
+    }
+  }
+
+  if as_float_record(layout, convention) is some(floats) { return floats }
+  if is_large(layout, convention) { return none }
+  classify(layout, convention, convention.result_registers)
+}
+
 // Returns none unless the convention treats the value as a float record.
-pub fn as_float_record(layout: Layout, convention: Convention) -> Demand? {
+fn as_float_record(layout: Layout, convention: Convention) -> Demand? {
   claim if result is some(demand) {
     demand.buffer_size is none and demand.is_for(layout.size, convention.word_size)
   }
@@ -82,24 +108,18 @@ pub fn as_float_record(layout: Layout, convention: Convention) -> Demand? {
   Demand { size: layout.size, banks: List.filled(layout.size / float_size, Bank.float), float_size }
 }
 
-pub fn is_large(layout: Layout, convention: Convention) -> Bool {
+fn is_large(layout: Layout, convention: Convention) -> Bool {
   if layout.shape is :scalar(_) { return false }
   layout.size > convention.largest_direct_record
     or (convention.exact_sizes and layout.size > 0 and not layout.size.is_power_of_two())
 }
 
-fn address_of(layout: Layout, convention: Convention) -> Demand {
+pub fn address_of(layout: Layout, convention: Convention) -> Demand {
   Demand { size: convention.word_size, banks: [:integer], buffer_size: layout.size }
 }
 
-// An address that has a register of its own takes nothing from the arguments, but needs its buffer.
-pub fn hidden_result_demand(layout: Layout, convention: Convention) -> Demand {
-  if convention.result_address_register is none { return address_of(layout, convention) }
-  Demand { size: 0, banks: [], buffer_size: layout.size }
-}
-
 // Cuts a value into word-sized pieces. A piece that holds only floats goes in a float register.
-pub fn classify(layout: Layout, convention: Convention, pool: Registers) -> Demand {
+fn classify(layout: Layout, convention: Convention, pool: Registers) -> Demand {
   proved require layout.is_in_order()
   claim result.size == layout.size
     and result.buffer_size is none

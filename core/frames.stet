@@ -1,26 +1,34 @@
 // Places all the values of one call, and lays out its frame.
 
 import ./conventions { Convention }
-import ./demands {
-  argument_demands, as_float_record, classify, describe_arguments, hidden_result_demand, is_large,
+import ./demands { address_of, argument_demands, describe_arguments, result_demand }
+import ./layouts { Layout, TooLarge, addressable }
+import ./placing {
+  Placement, Register, Rules, Span, Used, add_buffers, are_apart, place, place_all,
 }
-import ./layouts { Layout, TooLarge }
-import ./placing { Placement, Register, Rules, are_apart, place_all }
 import ./placing_rules {
-  are_placed_at, argument_needs, follows_convention, hidden_result_need, result_need, result_rules,
-  returns_in_registers,
+  argument_needs, follows_convention, has_result_registers, result_need, returns_in_registers,
+  taken_by_result,
 }
 import ./signatures { Signature }
 
-// The placements of one call. The sizes are those of its Frame.
-pub data Call { arguments: List<Placement>, result: Placement, stack_size: Size, size: Size }
+// Where one call's values go. From the stack pointer up, the frame holds the reserved bytes, the
+// stack arguments, the result's buffer and the arguments' buffers.
+pub data Frame {
+  arguments: List<Placement>,
+  result: Placement,
+  // Where the stack arguments end.
+  stack_size: Size,
+  // How many bytes a call pushes, which is a multiple of the stack's alignment.
+  size: Size,
+}
 
 pub fn place_call(
   layouts: [Layout],
   result_layout: Layout,
   signature: Signature,
   convention: Convention,
-) -> Call fails TooLarge {
+) -> Frame fails TooLarge {
   spec word_size = convention.word_size
   spec reserved = convention.reserved_stack_bytes
 
@@ -36,6 +44,7 @@ pub fn place_call(
     result.arguments.size == layouts.size
       and are_apart(result.arguments)
       and reserved <= result.stack_size <= result.size
+      and result.size % convention.stack_alignment == 0
   }
 
   claim if succeeds {
@@ -63,12 +72,6 @@ pub fn place_call(
       }
   }
 
-  returned = returned_in_registers(result_layout, signature, convention)
-  var demands = argument_demands(layouts, signature, convention)
-  if returned is none {
-    demands.insert(0, hidden_result_demand(result_layout, convention))
-  }
-
   rules = Rules {
     word_size: convention.word_size,
     registers: convention.argument_registers,
@@ -79,26 +82,32 @@ pub fn place_call(
     buffer_alignment: convention.buffer_alignment,
   }
 
-  frame = place_all(demands, rules)
-  arguments = frame.placements.last_items(layouts.size)
+  var used = Used(rules)
+  in_registers = place_result_in_registers(result_layout, signature, convention)
+  result_has_buffer = in_registers is none
+  var result = in_registers else place_result_address(result_layout, convention, rules, edit used)
+
+  spec start = used.taken()
+  prove start == taken_by_result(signature.result, convention)
+  demands = argument_demands(layouts, signature, convention)
+  var arguments = place_all(demands, rules, edit used)
 
   spec needs = argument_needs(signature, convention)
-  spec all_needs = if returned is none { [hidden_result_need(convention)] + needs } else { needs }
-  proof placing.demands_are_placed_as_their_needs(demands, all_needs, frame.placements, rules)
+  proof placing.demands_are_placed_as_their_needs(demands, needs, arguments, start, rules)
 
-  var result = returned else frame.placements[0]
-  if result.buffer is not none and convention.result_address_register is some(number) {
-    result.registers = [Register { bank: :integer, number }]
-  }
-
-  Call { arguments, result, stack_size: frame.stack_size, size: frame.size }
+  stack_size = used.stack
+  if result_has_buffer { result.buffer = used.take_buffer(result_layout.size, rules) }
+  add_buffers(edit arguments, demands, rules, edit used)
+  size = addressable(used.stack.round_up(convention.stack_alignment), convention.word_size)
+  Frame { arguments, result, stack_size, size }
 }
 
 // Returns none if the result has to go by address. A result is never split.
-fn returned_in_registers(layout: Layout, signature: Signature, convention: Convention) -> Placement?
-    fails TooLarge {
-  spec need = result_need(signature.result, convention)
-
+fn place_result_in_registers(
+  layout: Layout,
+  signature: Signature,
+  convention: Convention,
+) -> Placement? fails TooLarge {
   proved require convention.is_valid()
   proved require layout.describes(signature.result, convention.word_size) and layout.is_in_order()
   claim if succeeds {
@@ -107,18 +116,46 @@ fn returned_in_registers(layout: Layout, signature: Signature, convention: Conve
 
   claim if succeeds and result is none { layout.size > 0 }
   claim if succeeds and result is some(placement) {
-    are_placed_at([need], [placement], result_rules(convention))
-      and placement.buffer is none
+    has_result_registers(placement, signature.result, convention)
       and placement.stack.size == 0
       and placement.holds(layout.size, convention.word_size)
       and placement.is_apart_from_itself()
   }
 
-  floats = as_float_record(layout, convention)
-  if floats is none and is_large(layout, convention) { return none }
+  demand = try result_demand(layout, convention)
   rules = Rules { word_size: convention.word_size, registers: convention.result_registers }
-  demands = [floats else classify(layout, convention, rules.registers)]
-  placements = place_all(demands, rules).placements
-  proof placing.demands_are_placed_as_their_needs(demands, [need], placements, rules)
-  if placements[0].stack.size == 0 { placements[0] } else { none }
+  var used = Used(rules)
+
+  spec start = used.taken()
+  placement = place(demand, rules, edit used)
+  proof placing.demand_is_placed_as_its_need(
+    demand,
+    result_need(signature.result, convention),
+    placement,
+    start,
+    rules,
+  )
+
+  if placement.stack.size == 0 { placement } else { none }
+}
+
+// An address that has a register of its own takes nothing from the arguments. Any other is placed
+// as the first of them.
+fn place_result_address(
+  layout: Layout,
+  convention: Convention,
+  rules: Rules,
+  edit used: Used,
+) -> Placement fails TooLarge {
+  proved require rules.are_sound()
+    and used.is_within(rules)
+    and rules.word_size == convention.word_size
+
+  number = convention.result_address_register
+    else return place(address_of(layout, convention), rules, edit used)
+
+  Placement {
+    registers: [Register { bank: :integer, number }],
+    stack: Span { offset: used.stack, size: 0 },
+  }
 }

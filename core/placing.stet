@@ -3,7 +3,7 @@
 part proofs/placing
 
 import ./layouts { FloatSize, TooLarge, WordSize, addressable, rounded_up }
-import ./placing_rules { Need, Taken, are_placed_at, taken_before, used_by }
+import ./placing_rules { Need, Taken, are_placed_at, nothing_taken, taken_before, used_by }
 
 pub type Bank = integer | float
 pub data Register { bank: Bank, number: Size }
@@ -69,72 +69,97 @@ pub data Rules {
 }
 
 // What a call has used so far. Registers go in order, so a count says which ones those are.
-data Used { integers: Size, floats: Size, stack: Size }
+pub data Used { integers: Size, floats: Size, stack: Size }
 
-// `stack_size` is where the last value on the stack ends. The buffers lie between there and `size`.
-pub data Frame { placements: List<Placement>, stack_size: Size, size: Size }
+// At first, a call has used only its reserved bytes.
+pub fn Used.new(rules: Rules) -> Used fails TooLarge {
+  claim if succeeds { result.taken() == nothing_taken(rules) }
 
-pub fn place_all(demands: [Demand], rules: Rules) -> Frame fails TooLarge {
-  proved require rules.are_sound()
+  stack = addressable(rules.reserved_stack_bytes.round_up(rules.word_size), rules.word_size)
+  Used { integers: 0, floats: 0, stack }
+}
+
+// Gives each value the next registers and stack bytes. Buffers come later, since they lie above all
+// of those bytes.
+pub fn place_all(demands: [Demand], rules: Rules, edit used: Used) -> List<Placement>
+    fails TooLarge {
+  spec start = old used
+  spec needs = demands.map(demand => demand.need())
+
+  proved require rules.are_sound() and used.is_within(rules)
   proved require every demand in demands { demand.is_sound(rules.word_size) }
 
   claim if succeeds {
-    result.placements.size == demands.size and are_apart(result.placements)
+    result.size == demands.size and are_apart(result) and start.stack <= used.stack
   }
 
   claim if succeeds {
-    rules.reserved_stack_bytes <= result.stack_size <= result.size
-  }
-
-  claim if succeeds {
-    every index, placement in result.placements {
+    every index, placement in result {
       placement.meets(demands[index], rules)
-        and placement.lies_within(rules.reserved_stack_bytes, result.size)
-        and placement.stack.end() <= result.stack_size
-        and placement.buffer?.size == demands[index].buffer_size
-        and placement.aligns_buffer(rules.buffer_alignment)
+        and placement.buffer is none
+        and placement.lies_within(start.stack, used.stack)
+        and every register in placement.registers { not start.has(register, rules.registers) }
     }
   }
 
   // Each value gets just the registers and stack bytes that the rules say.
-  spec needs = demands.map(demand => demand.need())
+  claim if succeeds { are_placed_at(needs, result, start.taken(), rules) }
 
-  claim if succeeds { are_placed_at(needs, result.placements, rules) }
-
-  start = addressable(rules.reserved_stack_bytes.round_up(rules.word_size), rules.word_size)
-  var used = Used { integers: 0, floats: 0, stack: start }, placements = List<Placement>()
+  var placements = List<Placement>()
   for done, demand in demands {
-    invariant placements.size == done and start <= used.stack and used.is_within(rules)
+    invariant placements.size == done and start.stack <= used.stack and used.is_within(rules)
+    invariant start.integers <= used.integers and start.floats <= used.floats
 
     // All that's been placed is in `used`, and `place` only gives out what isn't.
     invariant every index, placement in placements {
       placement.meets(demands[index], rules)
         and placement.buffer is none
-        and placement.lies_within(start, used.stack)
-        and every register in placement.registers { used.has(register, rules.registers) }
+        and placement.lies_within(start.stack, used.stack)
+        and every register in placement.registers {
+          used.has(register, rules.registers) and not start.has(register, rules.registers)
+        }
     }
 
-    invariant used.taken() == taken_before(needs, done, rules)
+    invariant used.taken() == taken_before(needs, done, start.taken(), rules)
     invariant every index, placement in placements {
-      needs[index].is_placed_at(placement, taken_before(needs, index, rules), rules)
+      needs[index].is_placed_at(placement, taken_before(needs, index, start.taken(), rules), rules)
     }
 
     placements.push(place(demand, rules, edit used))
   }
 
-  spec direct = placements
-  var end = used.stack
-  for index, demand in demands {
-    invariant placements.size == direct.size and used.stack <= end
-    invariant every at, placement in placements {
-      placement.registers == direct[at].registers
-        and placement.stack == direct[at].stack
-        and placement.float_size == direct[at].float_size
-        and placement.buffer?.size == (if at < index { demands[at].buffer_size } else { none })
+  placements
+}
+
+// Gives a buffer to each value that goes by address, in order.
+pub fn add_buffers(edit placements: [Placement], demands: [Demand], rules: Rules, edit used: Used)
+    fails TooLarge {
+  spec direct = old placements
+  spec start = old used.stack
+
+  proved require rules.buffer_alignment > 0 and placements.size == demands.size
+  proved require are_apart(placements)
+  proved require every placement in placements {
+    placement.buffer is none and placement.stack.end() <= used.stack
+  }
+
+  claim if succeeds { are_apart(placements) and start <= used.stack }
+  claim if succeeds {
+    every at, placement in placements {
+      placement.adds_buffer(direct[at], demands[at].buffer_size, start, used.stack)
         and placement.aligns_buffer(rules.buffer_alignment)
-        and if placement.buffer is some(buffer) {
-          used.stack <= buffer.offset and buffer.end() <= end
-        }
+    }
+  }
+
+  for index, demand in demands {
+    invariant placements.size == direct.size and start <= used.stack
+    invariant every at, placement in placements {
+      placement.adds_buffer(
+        direct[at],
+        if at < index { demands[at].buffer_size } else { none },
+        start,
+        used.stack,
+      ) and placement.aligns_buffer(rules.buffer_alignment)
     }
 
     // Each buffer begins after the earlier ones end.
@@ -147,15 +172,25 @@ pub fn place_all(demands: [Demand], rules: Rules) -> Frame fails TooLarge {
     }
 
     size = demand.buffer_size else continue
-    offset = addressable(end.round_up(rules.buffer_alignment), rules.word_size)
-    placements[index].buffer = Span { offset, size }
-    end = addressable(offset + size.round_up(rules.word_size), rules.word_size)
+    placements[index].buffer = used.take_buffer(size, rules)
   }
-
-  Frame { placements, stack_size: used.stack, size: end }
 }
 
-fn place(demand: Demand, rules: Rules, edit used: Used) -> Placement fails TooLarge {
+pub fn Used.take_buffer(edit self, size: Size, rules: Rules) -> Span fails TooLarge {
+  proved require rules.buffer_alignment > 0
+  claim if succeeds {
+    result.size == size
+      and result.offset % rules.buffer_alignment == 0
+      and old @stack <= result.offset
+      and result.end() <= @stack
+  }
+
+  offset = addressable(@stack.round_up(rules.buffer_alignment), rules.word_size)
+  @stack = addressable(offset + size.round_up(rules.word_size), rules.word_size)
+  Span { offset, size }
+}
+
+pub fn place(demand: Demand, rules: Rules, edit used: Used) -> Placement fails TooLarge {
   proved require rules.are_sound() and used.is_within(rules)
   proved require demand.is_sound(rules.word_size)
 
@@ -290,6 +325,21 @@ internal spec fn Placement.lies_within(self, low: Int, high: Int) -> Bool {
     and if @buffer is some(buffer) { low <= buffer.offset and buffer.end() <= high }
 }
 
+// It's `direct`, with a buffer of that size, if there's one, that lies within low..high.
+internal spec fn Placement.adds_buffer(
+  self,
+  direct: Placement,
+  size: Size?,
+  low: Int,
+  high: Int,
+) -> Bool {
+  @registers == direct.registers
+    and @stack == direct.stack
+    and @float_size == direct.float_size
+    and @buffer?.size == size
+    and if @buffer is some(buffer) { low <= buffer.offset and buffer.end() <= high }
+}
+
 internal spec fn Placement.aligns_buffer(self, alignment: Int) -> Bool {
   if @buffer is some(buffer) { alignment > 0 and buffer.offset % alignment == 0 }
 }
@@ -354,7 +404,7 @@ internal spec fn Demand.stands_for(self, need: Need, pool: Registers) -> Bool {
     and (@banks.size == need.banks.size or @banks.size > pool.integers.size + pool.floats.size)
 }
 
-spec fn Used.taken(self) -> Taken {
+internal spec fn Used.taken(self) -> Taken {
   Taken { integers: @integers, floats: @floats, stack: @stack }
 }
 
@@ -398,19 +448,19 @@ internal spec fn has_no_repeats<T: Exact + Equal>(items: [T]) -> Bool {
   }
 }
 
-spec fn Rules.are_sound(self) -> Bool {
+internal spec fn Rules.are_sound(self) -> Bool {
   @registers.are_distinct()
     and @buffer_alignment > 0
     and if @shared_positions { @registers.integers.size == @registers.floats.size }
 }
 
-spec fn Used.is_within(self, rules: Rules) -> Bool {
+internal spec fn Used.is_within(self, rules: Rules) -> Bool {
   @integers <= rules.registers.integers.size
     and @floats <= rules.registers.floats.size
     and if rules.shared_positions { @integers == @floats }
 }
 
-spec fn Used.has(self, register: Register, pool: Registers) -> Bool {
+internal spec fn Used.has(self, register: Register, pool: Registers) -> Bool {
   match register.bank {
     :integer => any at in 0..min(@integers, pool.integers.size) {
       pool.integers[at] == register.number

@@ -10,7 +10,8 @@ fn words(take banks: List<Bank>) -> Demand { Demand { size: 8 * banks.size, bank
 
 // Each placement as its register numbers, and then its stack offset and size.
 fn placed(demands: [Demand], chosen: Rules) -> List<(List<Int>, Int, Int)> {
-  place_all(demands, chosen).placements.map(placement => {
+  var used = Used(chosen)
+  place_all(demands, chosen, edit used).map(placement => {
     numbers: List<Int> = placement.registers.map(register => Int(register.number))
     (numbers, Int(placement.stack.offset), Int(placement.stack.size))
   })
@@ -61,5 +62,5 @@ test "the stack is used in whole words, after the reserved bytes" {
 
 test "a stack that's larger than the address space is refused" {
   huge = Demand { size: 1 << 48, banks: [] }
-  expect place_all([huge, huge], rules) fails TooLarge {}
+  expect placed([huge, huge], rules) fails TooLarge {}
 }

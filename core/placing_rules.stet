@@ -22,50 +22,58 @@ internal spec data Need {
 // How many registers of each bank are taken or closed, and where the stack arguments end.
 internal spec data Taken { integers: Int, floats: Int, stack: Int }
 
-// Each argument and the result is where the convention says. A result's address is placed first.
+// Each argument and the result is where the convention says.
 internal spec fn follows_convention(
   arguments: [Placement],
-  returned: Placement,
+  result_placement: Placement,
   signature: Signature,
   convention: Convention,
 ) -> Bool {
   types = signature.parameters + signature.trailing
   needs = argument_needs(signature, convention)
+  start = taken_by_result(signature.result, convention)
   arguments.size == types.size
     and (every index, argument in arguments {
       (argument.buffer is not none) == needs[index].is_address
     })
+    and are_placed_at(needs, arguments, start, argument_rules(convention))
     and if returns_in_registers(signature.result, convention) {
-      returned.buffer is none
-        and are_placed_at(
-          [result_need(signature.result, convention)],
-          [returned],
-          result_rules(convention),
-        )
-        and are_placed_at(needs, arguments, argument_rules(convention))
+      has_result_registers(result_placement, signature.result, convention)
     } else {
-      returned.buffer is not none
-        and are_placed_at(
-          [hidden_result_need(convention)] + needs,
-          [among_arguments(returned, convention)] + arguments,
-          argument_rules(convention),
-        )
-        and if convention.result_address_register is some(number) {
-          returned.registers == [Register { bank: :integer, number }]
-        }
+      result_placement.buffer is not none and carries_result_address(result_placement, convention)
     }
 }
 
-// What a result's address needs from the arguments' places, which is nothing if it has a register.
-internal spec fn hidden_result_need(convention: Convention) -> Need {
-  if convention.result_address_register is none { return address_need(convention) }
-  Need { size: 0, banks: [] }
+internal spec fn has_result_registers(
+  placement: Placement,
+  type: Type,
+  convention: Convention,
+) -> Bool {
+  rules = result_rules(convention)
+  placement.buffer is none
+    and result_need(type, convention).is_placed_at(placement, nothing_taken(rules), rules)
 }
 
-// A hidden result's placement, without any register of its own.
-spec fn among_arguments(returned: Placement, convention: Convention) -> Placement {
-  if convention.result_address_register is none { return returned }
-  Placement { ..returned, registers: [] }
+// A result's address is in its own register, or else is placed as a first argument would be.
+internal spec fn carries_result_address(placement: Placement, convention: Convention) -> Bool {
+  rules = argument_rules(convention)
+  number = convention.result_address_register
+    else return address_need(convention).is_placed_at(placement, nothing_taken(rules), rules)
+
+  placement.registers == [Register { bank: :integer, number }]
+    and placement.stack.offset == nothing_taken(rules).stack
+    and placement.stack.size == 0
+    and placement.float_size is none
+}
+
+// What's taken before the first argument is placed.
+internal spec fn taken_by_result(type: Type, convention: Convention) -> Taken {
+  rules = argument_rules(convention)
+  if returns_in_registers(type, convention) or convention.result_address_register is not none {
+    return nothing_taken(rules)
+  }
+
+  nothing_taken(rules).after(address_need(convention), rules)
 }
 
 internal spec fn argument_rules(convention: Convention) -> Rules {
@@ -238,23 +246,25 @@ internal spec fn Taken.after(self, need: Need, rules: Rules) -> Taken {
   }
 }
 
-internal spec fn taken_before(needs: [Need], index: Int, rules: Rules) -> Taken {
-  require 0 <= index <= needs.size
-
-  if index == 0 {
-    return Taken {
-      integers: 0,
-      floats: 0,
-      stack: rounded_up(rules.reserved_stack_bytes, rules.word_size),
-    }
-  }
-
-  taken_before(needs, index - 1, rules).after(needs[index - 1], rules)
+internal spec fn nothing_taken(rules: Rules) -> Taken {
+  Taken { integers: 0, floats: 0, stack: rounded_up(rules.reserved_stack_bytes, rules.word_size) }
 }
 
-internal spec fn are_placed_at(needs: [Need], placements: [Placement], rules: Rules) -> Bool {
+internal spec fn taken_before(needs: [Need], index: Int, start: Taken, rules: Rules) -> Taken {
+  require 0 <= index <= needs.size
+
+  if index == 0 { return start }
+  taken_before(needs, index - 1, start, rules).after(needs[index - 1], rules)
+}
+
+internal spec fn are_placed_at(
+  needs: [Need],
+  placements: [Placement],
+  start: Taken,
+  rules: Rules,
+) -> Bool {
   placements.size == needs.size and every index, placement in placements {
-    needs[index].is_placed_at(placement, taken_before(needs, index, rules), rules)
+    needs[index].is_placed_at(placement, taken_before(needs, index, start, rules), rules)
   }
 }
 

@@ -8,10 +8,8 @@ import ./fields { Field, FieldError, leads_to_scalar }
 import ./float_copies {
   FloatCopy, find_copies, have_own_registers, have_registers_in, write_copies,
 }
-import ./frames { Call, place_call }
-import ./layouts {
-  Layout, TooLarge, Type, WordSize, address_space, addressable, layout_of, size_of,
-}
+import ./frames { Frame, place_call }
+import ./layouts { Layout, TooLarge, Type, WordSize, address_space, layout_of, size_of }
 import ./machines { CallError, Machine, RegistersNeeded, is_raised }
 import ./moves {
   Moves, ResultTransfer, are_argument_moves, compile_arguments, compile_result, copy_padded,
@@ -54,6 +52,7 @@ pub type Plan {
   result_layout: Layout,
   word_size: WordSize,
   stack_alignment: Size,
+  // Where the stack arguments end, which is as much of the frame as a receiver needs.
   stack_size: Size,
   argument_moves: Moves,
   // For the float count and the copies, which only the caller needs.
@@ -171,7 +170,7 @@ pub fn Planner.plan(self, signature: Signature) -> Plan fails TooLarge {
   layouts.append(signature.trailing.map(type => layout_of(type, word_size)))
   result_layout = layout_of(signature.result, word_size)
 
-  Call { arguments, result, stack_size, size } =
+  Frame { arguments, result, stack_size, size: frame_size } =
     place_call(layouts, result_layout, signature, convention)
   (argument_moves, argument_offsets) = compile_arguments(layouts, arguments, result, word_size)
   result_transfer = compile_result(result_layout, result, word_size)
@@ -185,7 +184,7 @@ pub fn Planner.plan(self, signature: Signature) -> Plan fails TooLarge {
 
   prove routes_are_apart(routes)
   prove every route in routes {
-    route.placement.lies_within(0, size) and route.placement.stack.end() <= stack_size
+    route.placement.lies_within(0, frame_size) and route.placement.stack.end() <= stack_size
   }
 
   hands_back = convention.hands_back_address and result.buffer is not none
@@ -198,7 +197,7 @@ pub fn Planner.plan(self, signature: Signature) -> Plan fails TooLarge {
     handed_back_register: if hands_back { convention.result_registers.integers[0] } else { none },
     float_count,
     float_copies: copies,
-    frame_size: addressable(size.round_up(convention.stack_alignment), word_size),
+    frame_size,
     argument_offsets,
     argument_layouts: layouts,
     result_layout,

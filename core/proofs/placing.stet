@@ -29,7 +29,7 @@ proof fn later_pieces_dont_matter(taken: Taken, banks: [Bank], listed: Int, rule
   }
 }
 
-proof fn demand_is_placed_as_its_need(
+internal proof fn demand_is_placed_as_its_need(
   demand: Demand,
   need: Need,
   placement: Placement,
@@ -53,25 +53,27 @@ proof fn demands_take_as_their_needs(
   needs: [Need],
   placements: [Placement],
   count: Int,
+  start: Taken,
   rules: Rules,
 ) {
   require 0 <= count <= demands.size and demands.size == needs.size
   require every index, demand in demands { demand.stands_for(needs[index], rules.registers) }
-  require are_placed_at(demands.map(demand => demand.need()), placements, rules)
+  require start.integers >= 0 and start.floats >= 0
+  require are_placed_at(demands.map(demand => demand.need()), placements, start, rules)
   decreases count
-  claim taken_before(needs, count, rules)
-    == taken_before(demands.map(demand => demand.need()), count, rules)
-  claim taken_before(needs, count, rules).integers >= 0
-    and taken_before(needs, count, rules).floats >= 0
+  claim taken_before(needs, count, start, rules)
+    == taken_before(demands.map(demand => demand.need()), count, start, rules)
+  claim taken_before(needs, count, start, rules).integers >= 0
+    and taken_before(needs, count, start, rules).floats >= 0
 
   if count > 0 {
     spec last = count - 1
-    demands_take_as_their_needs(demands, needs, placements, last, rules)
+    demands_take_as_their_needs(demands, needs, placements, last, start, rules)
     demand_is_placed_as_its_need(
       demands[last],
       needs[last],
       placements[last],
-      taken_before(needs, last, rules),
+      taken_before(needs, last, start, rules),
       rules,
     )
   }
@@ -81,22 +83,24 @@ internal proof fn demands_are_placed_as_their_needs(
   demands: [Demand],
   needs: [Need],
   placements: [Placement],
+  start: Taken,
   rules: Rules,
 ) {
   require demands.size == needs.size
   require every index, demand in demands { demand.stands_for(needs[index], rules.registers) }
-  require are_placed_at(demands.map(demand => demand.need()), placements, rules)
-  claim are_placed_at(needs, placements, rules)
+  require start.integers >= 0 and start.floats >= 0
+  require are_placed_at(demands.map(demand => demand.need()), placements, start, rules)
+  claim are_placed_at(needs, placements, start, rules)
 
   prove every index, placement in placements {
-    needs[index].is_placed_at(placement, taken_before(needs, index, rules), rules)
+    needs[index].is_placed_at(placement, taken_before(needs, index, start, rules), rules)
   } by {
-    demands_take_as_their_needs(demands, needs, placements, index, rules)
+    demands_take_as_their_needs(demands, needs, placements, index, start, rules)
     demand_is_placed_as_its_need(
       demands[index],
       needs[index],
       placement,
-      taken_before(needs, index, rules),
+      taken_before(needs, index, start, rules),
       rules,
     )
   }

@@ -8,10 +8,12 @@ proof fn same_needs_have_same_places(
   first: [Placement],
   longer: [Need],
   second: [Placement],
+  start: Taken,
   rules: Rules,
 ) {
   require shorter.is_prefix_of(longer)
-  require are_placed_at(shorter, first, rules) and are_placed_at(longer, second, rules)
+  require are_placed_at(shorter, first, start, rules)
+    and are_placed_at(longer, second, start, rules)
   claim every index, placement in first {
     placement.registers == second[index].registers
       and placement.stack == second[index].stack
@@ -35,37 +37,40 @@ internal proof fn longer_call_begins_the_same(
   claim first_result.travels_like(second_result) and first.size <= second.size
   claim every index, argument in first { argument.travels_like(second[index]) }
 
-  spec fewer = argument_needs(shorter, convention)
-  spec more = argument_needs(longer, convention)
-  if returns_in_registers(shorter.result, convention) {
-    same_needs_have_same_places(fewer, first, more, second, argument_rules(convention))
-  } else {
-    spec address = [hidden_result_need(convention)]
-    same_needs_have_same_places(
-      address + fewer,
-      [among_arguments(first_result, convention)] + first,
-      address + more,
-      [among_arguments(second_result, convention)] + second,
-      argument_rules(convention),
-    )
-  }
+  same_needs_have_same_places(
+    argument_needs(shorter, convention),
+    first,
+    argument_needs(longer, convention),
+    second,
+    taken_by_result(shorter.result, convention),
+    argument_rules(convention),
+  )
 }
 
 // Both banks are at the same position, which is past those of the earlier values.
-proof fn positions_advance(needs: [Need], placements: [Placement], index: Int, rules: Rules) {
+proof fn positions_advance(
+  needs: [Need],
+  placements: [Placement],
+  index: Int,
+  start: Taken,
+  rules: Rules,
+) {
   require rules.shared_positions and rules.registers.integers.size == rules.registers.floats.size
-  require are_placed_at(needs, placements, rules) and 0 <= index <= needs.size
+  require start.integers == start.floats and start.integers <= rules.registers.integers.size
+  require are_placed_at(needs, placements, start, rules) and 0 <= index <= needs.size
   decreases index
 
-  spec taken = taken_before(needs, index, rules)
+  spec taken = taken_before(needs, index, start, rules)
 
   claim taken.integers == taken.floats and taken.integers <= rules.registers.integers.size
   claim every earlier in 0..index {
-    taken_before(needs, earlier, rules).integers + placements[earlier].registers.size
+    taken_before(needs, earlier, start, rules).integers + placements[earlier].registers.size
       <= taken.integers
   }
 
-  if index > 0 { positions_advance(needs, placements, index - 1, rules) }
+  if index > 0 {
+    positions_advance(needs, placements, index - 1, start, rules)
+  }
 }
 
 proof fn position_has_one_value(
@@ -73,54 +78,47 @@ proof fn position_has_one_value(
   placements: [Placement],
   index: Int,
   position: Int,
+  start: Taken,
   rules: Rules,
 ) {
   spec pool = rules.registers
 
   require rules.shared_positions and pool.integers.size == pool.floats.size and pool.are_distinct()
-  require are_placed_at(needs, placements, rules) and 0 <= index < needs.size
+  require start.integers == start.floats and start.integers <= rules.registers.integers.size
+  require are_placed_at(needs, placements, start, rules) and 0 <= index < needs.size
   require 0 <= position < pool.integers.size
   require placements[index].registers
     == [Register { bank: :integer, number: pool.integers[position] }]
 
   claim is_free_float(pool.floats[position], placements)
 
-  positions_advance(needs, placements, index, rules)
+  positions_advance(needs, placements, index, start, rules)
 
   // The earlier values' positions are below this one, and the later values' are above it.
-  prove taken_before(needs, index, rules).integers == position
+  prove taken_before(needs, index, start, rules).integers == position
   prove every other, placement in placements {
     not placement.registers.has(Register { bank: :float, number: pool.floats[position] })
   } by {
-    positions_advance(needs, placements, other, rules)
+    positions_advance(needs, placements, other, start, rules)
   }
 }
 
 internal proof fn shared_position_is_free(
   second: FloatCopy,
   arguments: [Placement],
-  returned: Placement,
+  result_placement: Placement,
   signature: Signature,
   convention: Convention,
 ) {
   require convention.is_valid() and convention.shared_positions
-  require follows_convention(arguments, returned, signature, convention)
+  require follows_convention(arguments, result_placement, signature, convention)
   require asks_for_copy(second, arguments, signature, convention)
   claim is_free_float(second.to, arguments)
 
   spec needs = argument_needs(signature, convention)
   spec rules = argument_rules(convention)
   if rules.registers.integers.find(second.from) is some(position) {
-    if returns_in_registers(signature.result, convention) {
-      position_has_one_value(needs, arguments, second.argument, position, rules)
-    } else {
-      position_has_one_value(
-        [hidden_result_need(convention)] + needs,
-        [among_arguments(returned, convention)] + arguments,
-        second.argument + 1,
-        position,
-        rules,
-      )
-    }
+    spec start = taken_by_result(signature.result, convention)
+    position_has_one_value(needs, arguments, second.argument, position, start, rules)
   }
 }
