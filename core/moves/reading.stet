@@ -5,14 +5,23 @@ part of moves
 // Fails unless each address that the machine carries for an argument has its whole value in memory.
 pub inline fn Moves.check_addresses(self, machine: Machine) fails CallError {
   proved require @is_sound() and @is_on(machine)
-  claim never panics
   claim succeeds == has_buffers(machine, @routes)
 
+  // A literal gives each word size its own loop, and most calls need neither.
   proof buffers_are_those_of_indirects(@source(machine))
-  for done, indirect in @indirects {
-    invariant every at in 0..done { @indirects[at].is_in_memory(@word_size, machine) }
+  if @indirects.is_empty() { return }
+  if @word_size == 8 { @locate_buffers(8, machine) } else { @locate_buffers(4, machine) }
+}
 
-    _ = machine.locate(indirect.carrier.address(@word_size, machine), indirect.block.size)
+inline fn Moves.locate_buffers(self, word_size: WordSize, machine: Machine) fails CallError {
+  proved require every indirect in @indirects { indirect.carrier.is_in(word_size, machine) }
+  claim never panics
+  claim succeeds == every indirect in @indirects { indirect.is_in_memory(word_size, machine) }
+
+  for done, indirect in @indirects {
+    invariant every at in 0..done { @indirects[at].is_in_memory(word_size, machine) }
+
+    _ = machine.locate(indirect.carrier.address(word_size, machine), indirect.block.size)
   }
 }
 
