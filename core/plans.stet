@@ -1,6 +1,6 @@
 // Makes a plan from a convention and a signature.
 
-part calls, round_trips
+part calls, round_trips, proofs/round_trips
 
 import ./conventions { BadConvention, Convention }
 import ./demands { describe_arguments }

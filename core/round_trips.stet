@@ -1,5 +1,8 @@
 // Rules about several calls together. Each function here makes the real calls, and its claim holds
 // for every convention, signature, value and machine. No program calls them.
+//
+// A function that returns `true` early has met a call that its rule isn't about. The rule itself is
+// at the function's end, and the longer proofs are in proofs/round_trips.stet.
 
 part of plans
 
@@ -16,36 +19,17 @@ pub fn arguments_arrive(
 
   plan = planner.plan(signature) catch _ { return proof_only(true) }
   plan.send_arguments(sent, edit machine) catch _ { return proof_only(true) }
-
-  spec routes = plan.argument_moves.routes
-  prove every route in routes { route.has_arrived(sent, machine) } by {
-    sent_bytes_arrive(route, sent, machine)
-  }
-
+  proof sent_arguments_can_be_read(plan, sent, machine)
   _ = plan.receive_arguments(machine, edit received)
 
   spec types = signature.parameters + signature.trailing
-  prove every index, type in types {
-    have_same_bytes(sent, received, plan.argument_offsets[index], size_of(type, plan.word_size))
-  } by {
-    spec route = routes[index]
-    prove route.start == plan.argument_offsets[index]
-      and route.size == size_of(type, plan.word_size)
-    prove route.has_arrived(sent, machine) and route.is_received(machine, received)
-    prove route.end() <= plan.argument_moves.values_size
+  spec word_size = planner.convention.word_size
+  spec all_arrive = every index, type in types {
+    have_same_bytes(sent, received, plan.argument_offsets[index], size_of(type, word_size))
   }
 
-  proof_only(
-    every index,
-    type in types {
-      have_same_bytes(
-        sent,
-        received,
-        plan.argument_offsets[index],
-        size_of(type, planner.convention.word_size),
-      )
-    },
-  )
+  proof arguments_keep_their_bytes(plan, types, sent, machine, received)
+  proof_only(all_arrive)
 }
 
 // With shared positions, as under Windows, no copy that the convention asks for is left out. Once
@@ -67,6 +51,7 @@ pub fn copies_arrive(
     or (convention.shared_positions
       and asks_for_copy(second, plan.arguments, signature, convention))
 
+  // No other argument can have the float register at a shared position, so the plan lists the copy.
   prove if is_due { plan.float_copies.has(second) } by {
     if convention.shared_positions {
       placing_rules.shared_position_is_free(
@@ -87,15 +72,7 @@ pub fn copies_arrive(
 
   prove arrives by {
     if is_due {
-      spec route = plan.argument_moves.routes[second.argument]
-      prove types[second.argument] is :f32 | :f64
-      prove route.placement == plan.arguments[second.argument] and route.is_sent(sent, machine)
-      prove route.placement.buffer is none and route.placement.float_size is none
-      prove not route.is_signed and route.size <= route.word_size
-      prove route.start == plan.argument_offsets[second.argument]
-        and route.size == size_of(types[second.argument], convention.word_size)
-      prove route.end() <= sent.size
-      prove route.sends_word(0, :integer, machine.floats[second.to], sent, machine.stack_pointer)
+      copy_has_its_float(plan, second, types[second.argument], sent, machine)
     }
   }
 
@@ -120,15 +97,12 @@ pub fn result_returns(
   plan = planner.plan(signature) catch _ { return proof_only(true) }
   spec at_first = arguments
   plan.send_arguments(arguments, edit machine) catch _ { return proof_only(true) }
-
-  spec routes = plan.argument_moves.routes
-  prove every route in routes { route.has_arrived(at_first, machine) } by {
-    sent_bytes_arrive(route, at_first, machine)
-  }
-
+  proof sent_arguments_can_be_read(plan, at_first, machine)
   reply = plan.receive_arguments(machine, edit arguments)
+
+  // The Reply has the address of the caller's own buffer, whose route comes after the arguments'.
   prove if plan.result.buffer is some(buffer) {
-    routes[plan.arguments.size].has_arrived(at_first, machine)
+    plan.argument_moves.routes[plan.arguments.size].has_arrived(at_first, machine)
       and reply.buffer?.address is some(address)
       and address == machine.stack_pointer + buffer.offset
   }
@@ -186,12 +160,7 @@ pub fn result_stays_in_its_buffer(
 
   spec at_first = arguments
   called.send_arguments(arguments, edit machine) catch _ { return proof_only(true) }
-
-  spec routes = called.argument_moves.routes
-  prove every route in routes { route.has_arrived(at_first, machine) } by {
-    sent_bytes_arrive(route, at_first, machine)
-  }
-
+  proof sent_arguments_can_be_read(called, at_first, machine)
   reply = called.receive_arguments(machine, edit arguments) catch _ { return proof_only(true) }
 
   spec before = later.memory
@@ -222,14 +191,11 @@ pub fn trailing_arguments_move_nothing(
     first.arguments, first.result, shorter, second.arguments, second.result, longer,
     planner.convention,
   )
-  proof_only(
-    first.result.travels_like(second.result)
-      and first.arguments.size <= second.arguments.size
-      and every index,
-    argument in first.arguments {
-      argument.travels_like(second.arguments[index])
-    },
-  )
+
+  spec arguments_stay = first.arguments.size <= second.arguments.size
+    and every index, argument in first.arguments { argument.travels_like(second.arguments[index]) }
+
+  proof_only(arguments_stay and first.result.travels_like(second.result))
 }
 
 spec fn have_same_bytes(sent: [u8], received: [u8], start: Int, size: Int) -> Bool {
