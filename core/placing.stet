@@ -121,9 +121,6 @@ pub fn place_all(demands: [Demand], rules: Rules, edit used: Used) -> List<Place
     }
 
     invariant used.taken() == taken_before(needs, done, start.taken(), rules)
-    invariant every index, placement in placements {
-      needs[index].is_placed_at(placement, taken_before(needs, index, start.taken(), rules), rules)
-    }
 
     placements.push(place(demand, rules, edit used))
   }

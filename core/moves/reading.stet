@@ -18,9 +18,7 @@ inline fn Moves.locate_buffers(self, word_size: WordSize, machine: Machine) fail
   claim never panics
   claim succeeds == every indirect in @indirects { indirect.is_in_memory(word_size, machine) }
 
-  for done, indirect in @indirects {
-    invariant every at in 0..done { @indirects[at].is_in_memory(word_size, machine) }
-
+  for indirect in @indirects {
     _ = machine.locate(indirect.carrier.address(word_size, machine), indirect.block.size)
   }
 }

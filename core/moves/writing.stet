@@ -62,7 +62,6 @@ inline fn Moves.write_words(
     @write_halves(values, edit floats, proof_only(goal))
   }
 
-  prove goal.improves_words(:float, (old machine).floats, floats)
   prove every number: Size {
     if @writes_register(:float, number) { goal.has_word(:float, floats, number) }
   }

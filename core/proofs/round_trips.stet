@@ -38,12 +38,6 @@ proof fn arguments_keep_their_bytes(
 
   claim every index, type in types {
     have_same_bytes(sent, received, plan.argument_offsets[index], size_of(type, plan.word_size))
-  } by {
-    spec route = routes[index]
-    prove route.start == plan.argument_offsets[index]
-      and route.size == size_of(type, plan.word_size)
-    prove route.has_arrived(sent, machine) and route.is_received(machine, received)
-    prove route.end() <= plan.argument_moves.values_size
   }
 }
 
