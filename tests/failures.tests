@@ -1,7 +1,7 @@
 // How a step fails when it lacks bytes or registers, or is given a bad address. The stack pointer's
 // failures are in stack_pointer.tests.
-import argplan { Bank, Convention, Machine, Placement, Planner, Type }
-import ./helpers { begin_call, plan_for, received_arguments, reply_from, small, values_of }
+import argplan { Bank, Convention, Machine, Placement, Planner, Registers, Type }
+import ./helpers { begin_call, called, plan_for, received_arguments, reply_from, small, values_of }
 import ./samples { CopyingSample, Sample, noise }
 
 test "arguments that can't be sent leave the machine as it was" {
@@ -121,4 +121,34 @@ test "the receiver follows an address to wherever it points, but not out of memo
   machine.integers[1] = 83
   _ = plan.receive_arguments(machine, edit received)
   expect received[8..25] == machine.memory[83..]
+}
+
+test "a bad second address, or a bad stack pointer before it, leaves even the first record unread" {
+  convention = Convention {
+    argument_registers: Registers {
+      integers: [7, 6, 2, 1, 8, 9],
+      floats: [0, 1, 2, 3, 4, 5, 6, 7],
+    },
+    result_registers: Registers { integers: [0, 2], floats: [0, 1] },
+  }
+
+  record: Type = :array(:i64, 8)
+  plan = plan_for(convention, [record, record], record)
+  sent = noise(128, 1)
+  var machine = called(plan, sent), received = noise(128, 2)
+  expect machine.stack_pointer == 832
+  expect (machine.integers[7], machine.integers[6], machine.integers[2]) == (832, 896, 960)
+
+  machine.integers[2] = 961
+  expect plan.receive_arguments(machine, edit received) fails :bad_address(961)
+  expect received == noise(128, 2)
+
+  machine.stack_pointer = 840
+  expect plan.receive_arguments(machine, edit received) fails :bad_stack_pointer(840)
+  expect received == noise(128, 2)
+
+  machine.integers[2] = 960
+  machine.stack_pointer = 832
+  _ = plan.receive_arguments(machine, edit received)
+  expect received == sent
 }
