@@ -54,7 +54,7 @@ pub fn Plan.send_arguments(self, arguments: [u8], edit machine: Machine) fails C
   }
 
   @argument_moves.check_room(arguments, machine)
-  machine.check_push(@frame_size, @stack_alignment, @word_size)
+  machine.check_push(@frame_size, @stack_alignment, @argument_moves.word_size)
   machine.check_registers(@extra_registers_needed)
 
   machine.stack_pointer -= @frame_size
@@ -104,8 +104,9 @@ pub fn Plan.receive_arguments(self, machine: Machine, edit arguments: [u8]) -> R
     at >= @arguments.size or not route.is_address_only()
   }
 
-  address = @argument_moves.read_result_address(machine) else return Reply { buffer: none }
-  Reply { buffer: ResultBuffer { address, size: @result_layout.size } }
+  :in_buffer(buffer) = @result_transfer else return Reply { buffer: none }
+  address = @argument_moves.read_result_address(machine) else never
+  Reply { buffer: ResultBuffer { address, size: buffer.size } }
 }
 
 // The receiver's last step. `reply` has to be from this call's `receive_arguments`. One that
@@ -162,7 +163,7 @@ pub fn Plan.receive_result(self, edit machine: Machine, edit value: [u8]) fails 
     :in_registers(moves) => moves.read(machine, edit value, only_registers: true)
     :in_buffer(buffer) => {
       at = machine.stack_pointer + buffer.offset
-      copy_padded(@word_size, machine.memory[at..at + buffer.size], edit value)
+      copy_padded(@argument_moves.word_size, machine.memory[at..at + buffer.size], edit value)
     }
   }
 

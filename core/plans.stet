@@ -50,7 +50,8 @@ pub type Plan {
   pub readonly argument_offsets: List<Size>,
   argument_layouts: List<Layout>,
   result_layout: Layout,
-  word_size: WordSize,
+  // The steps use the one in `argument_moves`, which they have to load anyway.
+  word_size: ProofOnly<WordSize>,
   stack_alignment: Size,
   // Where the stack arguments end, which is as much of the frame as a receiver needs.
   stack_size: Size,
@@ -201,7 +202,7 @@ pub fn Planner.plan(self, signature: Signature) -> Plan fails TooLarge {
     argument_offsets,
     argument_layouts: layouts,
     result_layout,
-    word_size,
+    word_size: proof_only(word_size),
     stack_alignment: convention.stack_alignment,
     stack_size,
     argument_moves,
