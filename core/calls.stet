@@ -162,8 +162,8 @@ pub fn Plan.receive_result(self, edit machine: Machine, edit value: [u8]) fails 
   match @result_transfer {
     :in_registers(moves) => moves.read(machine, edit value, only_registers: true)
     :in_buffer(buffer) => {
-      at = machine.stack_pointer + buffer.offset
-      copy_padded(@argument_moves.word_size, machine.memory[at..at + buffer.size], edit value)
+      bytes = slice_at(machine.memory, machine.stack_pointer + buffer.offset, buffer.size)
+      copy_padded(@argument_moves.word_size, bytes, edit value[..@padded_result_size])
     }
   }
 

@@ -66,6 +66,13 @@ internal spec fn Moves.has_room(self, values: [u8], machine: Machine) -> Bool {
   values.size >= @values_size and has_registers(machine, @routes)
 }
 
+// The `size` bytes at `at`, for the cost of one test. The guard on a plain slice or load would also
+// test that its offset and size aren't negative. The steps are proved never to reach the panic.
+pub inline fn slice_at(bytes: [u8], at: Int, size: Int) -> edit [u8] {
+  if at > bytes.size - size { panic("a move reaches past the end of its bytes") }
+  bytes[at..at + size]
+}
+
 inline fn low_bytes(width: Width, bits: u64) -> u64 {
   claim every at in 0..8 {
     byte_of(result, at) == if at < width { byte_of(bits, at) } else { 0 }
@@ -79,7 +86,7 @@ inline fn load(width: Width, bytes: [u8], at: Int) -> u64 {
     byte_of(result, offset) == if offset < width { byte_at(bytes, at + offset) } else { 0 }
   }
 
-  if width == 8 { bytes.load_le64(at) } else { bytes.load_le32(at) }
+  if width == 8 { slice_at(bytes, at, 8).load_le64(0) } else { slice_at(bytes, at, 4).load_le32(0) }
 }
 
 inline fn store(width: Width, edit bytes: [u8], at: Int, word: u64) {
@@ -87,5 +94,9 @@ inline fn store(width: Width, edit bytes: [u8], at: Int, word: u64) {
     byte == if at <= index < at + width { byte_of(word, index - at) } else { (old bytes)[index] }
   }
 
-  if width == 8 { bytes.store_le64(at, word) } else { bytes.store_le32(at, u32(word)) }
+  if width == 8 {
+    slice_at(edit bytes, at, 8).store_le64(0, word)
+  } else {
+    slice_at(edit bytes, at, 4).store_le32(0, u32(word))
+  }
 }

@@ -13,6 +13,7 @@ import ./layouts { Layout, TooLarge, Type, WordSize, address_space, layout_of, s
 import ./machines { CallError, Machine, RegistersNeeded, is_raised }
 import ./moves {
   Moves, ResultTransfer, are_argument_moves, compile_arguments, compile_result, copy_padded,
+  slice_at,
 }
 import ./placing { Placement, Register, are_apart }
 import ./placing_rules { are_the_copies, asks_for_copy, follows_convention }

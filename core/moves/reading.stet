@@ -153,8 +153,11 @@ inline fn Indirect.read(self, word_size: WordSize, machine: Machine, edit values
       }
   }
 
-  buffer = machine.memory[Int(@carrier.address(word_size, machine))..]
-  copy_padded(word_size, buffer[..@block.size], edit values[@block.value_at..])
+  buffer = slice_at(machine.memory, Int(@carrier.address(word_size, machine)), @block.size)
+
+  // A mask can round up, as a word's size is a power of two, and it costs less than `round_up`.
+  padded_size = (@block.size + word_size - 1) & ~(word_size - 1)
+  copy_padded(word_size, buffer, edit slice_at(edit values, @block.value_at, padded_size))
 }
 
 pub inline fn Moves.read_result_address(self, machine: Machine) -> u64? {
@@ -168,18 +171,13 @@ pub inline fn Moves.read_result_address(self, machine: Machine) -> u64? {
   (try @hidden_result).carrier.address(@word_size, machine)
 }
 
-// Copies a buffer, which is never empty, and zeroes the rest of its last word.
+// Copies a buffer, which is never empty, to a value that has just enough whole words for it, and
+// zeroes the rest of the last word.
 pub inline fn copy_padded(word_size: WordSize, buffer: [u8], edit value: [u8]) {
-  proved require buffer.size > 0
-  claim every at, byte in value {
-    byte
-      == if at < rounded_up(buffer.size, word_size) { byte_at(buffer, at) } else { (old value)[at] }
-  }
+  proved require buffer.size > 0 and value.size == rounded_up(buffer.size, word_size)
+  claim every at, byte in value { byte == byte_at(buffer, at) }
 
-  // This rounds the last byte's offset down to a word. A mask can, as a word's size is a power of
-  // two, and it saves a division in a caller whose word size isn't a literal.
-  last_word_at = (buffer.size - 1) & ~(word_size - 1)
-  store(word_size, edit value, last_word_at, 0)
+  store(word_size, edit value, value.size - word_size, 0)
   value[..buffer.size].copy_from(buffer)
 }
 
@@ -199,5 +197,5 @@ inline fn HalfMove.keep(self, word: u64, edit values: [u8]) {
 }
 
 inline fn Block.read(self, stack: [u8], edit values: [u8]) {
-  values[@value_at..@value_at + @size].copy_from(stack[@stack_at..@stack_at + @size])
+  slice_at(edit values, @value_at, @size).copy_from(slice_at(stack, @stack_at, @size))
 }

@@ -170,5 +170,5 @@ inline fn WordMove.masked(self, word_size: WordSize, values: [u8]) -> u64 {
 }
 
 inline fn Block.write(self, values: [u8], edit stack: [u8]) {
-  stack[@stack_at..@stack_at + @size].copy_from(values[@value_at..@value_at + @size])
+  slice_at(edit stack, @stack_at, @size).copy_from(slice_at(values, @value_at, @size))
 }
