@@ -44,6 +44,8 @@ pub type Moves {
   blocks: List<Block> = [],
   indirects: List<Indirect> = [],
   hidden_result: HiddenResult? = none,
+  // Testing this takes fewer instructions than finding that `halves` is empty, as it usually is.
+  has_halves: Bool = false,
   // Whether any value has stack bytes or a buffer. Most calls can skip those loops with one test.
   uses_memory: Bool = false,
   registers_needed: RegistersNeeded = RegistersNeeded {},

@@ -66,6 +66,7 @@ fn Moves.add(edit self, layout: Layout, placement: Placement) -> Size {
     @indirects.push(Indirect { block, carrier: carrier_of(placement) })
   } else if placement.float_size is some(size) and size < @word_size {
     @add_halves(start, layout, placement)
+    @has_halves = true
   } else {
     @add_to_registers(start, layout, placement)
     @add_to_stack(start, layout, placement)

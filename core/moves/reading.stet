@@ -7,9 +7,8 @@ pub inline fn Moves.check_addresses(self, machine: Machine) fails CallError {
   proved require @is_sound() and @is_on(machine)
   claim succeeds == has_buffers(machine, @routes)
 
-  // A literal gives each word size its own loop, and most calls need neither.
+  // A literal gives each word size its own loop.
   proof buffers_are_those_of_indirects(@source(machine))
-  if @indirects.is_empty() { return }
   if @word_size == 8 { @locate_buffers(8, machine) } else { @locate_buffers(4, machine) }
 }
 
@@ -54,7 +53,6 @@ inline fn Moves.read_words(
   proof buffers_are_those_of_indirects(source)
   integers = machine.integers[..]
   floats = machine.floats[..]
-  stack = machine.memory[machine.stack_pointer..]
   for done, move in @integers {
     invariant source.improves(old values, values)
     invariant every at in 0..done { source.has_bytes(values, @integers[at].value_at, word_size) }
@@ -73,9 +71,7 @@ inline fn Moves.read_words(
   }
 
   spec with_floats = values
-  if word_size == 8 and not @halves.is_empty() {
-    @read_halves(floats, edit values, proof_only(source))
-  }
+  if word_size == 8 and @has_halves { @read_halves(floats, edit values, proof_only(source)) }
 
   prove source.improves(with_floats, values)
   if only_registers or not @uses_memory {
@@ -84,6 +80,7 @@ inline fn Moves.read_words(
     return
   }
 
+  stack = machine.memory[machine.stack_pointer..]
   spec with_halves = values
   for done, move in @stack_words {
     invariant source.improves(with_halves, values)

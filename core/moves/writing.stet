@@ -58,9 +58,7 @@ inline fn Moves.write_words(
   }
 
   // Testing the literal word size keeps this call out of the code for 4-byte words.
-  if word_size == 8 and not @halves.is_empty() {
-    @write_halves(values, edit floats, proof_only(goal))
-  }
+  if word_size == 8 and @has_halves { @write_halves(values, edit floats, proof_only(goal)) }
 
   prove every number: Size {
     if @writes_register(:float, number) { goal.has_word(:float, floats, number) }

@@ -10,6 +10,7 @@ internal spec fn Moves.is_sound(self) -> Bool {
     and @follows_routes()
     and @covers_routes()
     and @counts_registers()
+    and (@has_halves or @halves.is_empty())
     and (@uses_memory or @is_all_in_registers())
 }
 
@@ -287,6 +288,7 @@ spec fn Moves.adds_route(self, before: Moves, route: Route) -> Bool {
     and adds_register_moves(before.integers, @integers, :integer, route)
     and adds_register_moves(before.floats, @floats, :float, route)
     and adds_half_moves(before.halves, @halves, route)
+    and (@has_halves or @halves.is_empty())
     and adds_stack_words(before.stack_words, @stack_words, route)
     and adds_blocks(before.blocks, @blocks, route)
     and before.indirects.is_prefix_of(@indirects)
