@@ -169,3 +169,5 @@ In this folder, `stet prove --thorough` checks the proofs, and `stet test --thor
 
 ## Speed
 On one x86-64 machine, bench/main.stet timed all four steps together at 18 ns for three numbers, 34 ns for eight small records and 0.7 ms for 100,000. Making those plans took 0.3 µs, 0.9 µs and 18 ms. That convention makes none of the nine choices, though they cost even its calls with large records a few nanoseconds.
+
+A few percent is lost in the noise of a timing. So after changing a step, run `bench/count.sh COMMIT`, which needs valgrind. It counts the instructions for a call in four small programs, here and at that commit, and fails if one has risen by more than 2%.
